@@ -1,0 +1,94 @@
+// A line as it was read off the page, and whether its check value bears it out.
+import ./checksum { Scheme }
+
+// Stands for one character that can't be read. It's outside ASCII, since some dialect of BASIC has
+// a use for every character that's in it.
+pub const smudge: Char = '▒'
+
+pub fn has_smudge(text: Str) -> Bool { text.char_list().has(smudge) }
+
+pub fn is_digit_or_smudge(char: Char) -> Bool { char.is_digit() or char == smudge }
+
+pub table Refusal | message: Str {
+  no_number       | "A line has to start with its number."
+  not_printable   | "A line can't hold a line break, a tab or another control character."
+  bad_check       | "A check value is a small decimal number. Leave it empty if none is printed."
+}
+
+fn line_refusal(text: Str) -> Refusal? {
+  chars = text.char_list()
+  if not (chars.first() is some(first) and is_digit_or_smudge(first)) { return :no_number }
+  if chars.any(char => char.is_unsafe_to_print()) { return :not_printable }
+  none
+}
+
+fn is_check(text: Str) -> Bool {
+  text.char_list().all(char => is_digit_or_smudge(char))
+    and (text.is_empty() or has_smudge(text) or text.to_int() is not none)
+}
+
+pub type LineText = Text where line_refusal(it) is none, "isn't a numbered line"
+pub type CheckText = Text where is_check(it), "isn't a check value"
+
+// `check` is empty if the magazine prints none for this line.
+pub data Entry { typed: LineText, check: CheckText }
+
+// Spaces at either end are dropped, since they can't be seen in print.
+pub fn Entry.parse(line: Str, check: Str) -> Entry {
+  typed = line.trim()
+  digits = check.trim()
+  if line_refusal(typed) is some(refusal) { fail refusal }
+  if not is_check(digits) { fail Refusal.bad_check }
+  Entry { typed, check: digits }
+}
+
+// The check value, if all of it could be read.
+pub fn Entry.printed(self) -> Int? {
+  if has_smudge(@check) { none } else { @check.to_int() }
+}
+
+pub table Status | mark: Str | title: Str {
+  verified       | "✓"       | "verified"
+  failing        | "✗"       | "failing"
+  unreadable     | "?"       | "unreadable"
+  unchecked      | "-"       | "unchecked"
+}
+
+pub fn Entry.status(self, scheme: Scheme) -> Status {
+  claim if result is :verified { not @typed.char_list().has(smudge) }
+  claim if result is :verified { not @check.char_list().has(smudge) }
+  claim if not has_smudge(@typed) and not has_smudge(@check) {
+    (result is :verified) == (@check.to_int() == checksum.defined_value(scheme, @typed.char_list()))
+  }
+
+  if has_smudge(@typed) or has_smudge(@check) { return :unreadable }
+  printed = @printed() else return :unchecked
+  if scheme.value(@typed.char_list()) == printed { :verified } else { :failing }
+}
+
+// A line number's digits, without leading zeros. It's kept as text so that no number is too large.
+pub data LineNumber { digits: Text }
+
+// Returns the number at the start of `chars`, unless there's none or a smudge may be part of it.
+pub fn LineNumber.at_start(chars: [Char]) -> LineNumber? {
+  end = chars.find_where(char => not char.is_digit()) else chars.size
+  if end == 0 or chars.get(end) == smudge { return none }
+  start = chars[..end].find_where(char => char != '0') else (end - 1)
+  LineNumber { digits: text_of(chars[start..end]) }
+}
+
+pub fn LineNumber.is_before(self, other: LineNumber) -> Bool {
+  if @digits.size == other.digits.size {
+    @digits < other.digits
+  } else {
+    @digits.size < other.digits.size
+  }
+}
+
+pub fn Entry.number(self) -> LineNumber? { LineNumber.at_start(@typed.char_list()) }
+
+pub fn text_of(chars: [Char]) -> Text {
+  var text = ""
+  for char in chars { text.push_char(char) }
+  text
+}
