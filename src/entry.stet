@@ -66,6 +66,22 @@ pub fn Entry.status(self, scheme: Scheme) -> Status {
   if scheme.value(@typed.char_list()) == printed { :verified } else { :failing }
 }
 
+// Says why the line has its status.
+pub fn Entry.verdict(self, scheme: Scheme) -> Text {
+  chars = @typed.char_list()
+  if has_smudge(@typed) {
+    return "has {chars.count(char => char == smudge).with_noun("unreadable character", "unreadable characters")}"
+  }
+
+  sum = "adds up to {scheme.value(chars)}"
+  match @status(scheme) {
+    :verified => "{sum}, as printed"
+    :failing => "{sum}, not {@check}"
+    :unreadable => "{sum}, but the check value reads {@check}"
+    :unchecked => "{sum}, with no check value to compare"
+  }
+}
+
 // A line number's digits, without leading zeros. It's kept as text so that no number is too large.
 pub data LineNumber { digits: Text }
 

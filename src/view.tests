@@ -1,9 +1,62 @@
-// Returns the text on the screen after these keys are typed.
-fn screen_after(keys: Str) -> Text {
-  var app = App.new(), session = ui.Session.new((80, 24))
-  session.send_keys(keys)
-  frame = session.render((edit provider) => with ui.View = edit provider { show(edit app) })
+import ./listing { Listing }
+
+const smudge_key = "\x18"
+const quit_key = "\x11"
+const escape = "\x1b"
+const up = "\x1b[A"
+const down = "\x1b[B"
+
+// The editor on a screen of 80 by 24, with no terminal.
+type Desk { app: App = App.new(Listing.new()), session: ui.Session = ui.Session.new((80, 24)) }
+
+// Types the keys, and returns what's then on the screen.
+fn Desk.press(edit self, keys: Str) -> Text {
+  @session.send_keys(keys)
+  frame = @session.render((edit provider) => with ui.View = edit provider { show(edit @app) })
   frame.text()
 }
 
-test "a line is added up as it's typed" { expect screen_after("10 END").contains("adds up to 56") }
+fn screen_after(keys: Str) -> Text {
+  var desk = Desk {}
+  desk.press(keys)
+}
+
+test "a line is tested as it's typed" {
+  expect screen_after("10 END").contains("adds up to 56")
+  expect screen_after("10 END\r5").contains("✗ adds up to 56, not 5")
+  expect screen_after("10 END\r56").contains("✓ adds up to 56")
+}
+
+test "entered lines are listed and counted" {
+  screen = screen_after("20 END\r56\r10 END\r56\r30 EN{smudge_key}\r58\r40 END\r\r")
+  expect screen.contains("4 lines: 1 verified, 1 failing, 1 unreadable, 1 unchecked")
+  expect screen.lines()[2].contains("✓ verified      56 10 END")
+  expect screen.lines()[3].contains("✗ failing       56 20 END")
+  expect screen.lines()[4].contains("? unreadable    58 30 EN▒")
+  expect screen.lines()[5].contains("- unchecked        40 END")
+}
+
+test "a check value can be smudged too" {
+  expect screen_after("10 END\r5{smudge_key}\r").contains("? unreadable    5▒ 10 END")
+}
+
+test "a draft that's refused stays, with the cursor in the field that's wrong" {
+  var desk = Desk {}
+  expect desk.press("END\r56\r").contains("A line has to start with its number.")
+  expect desk.press("\x0110 \rx\r").contains("A check value is a small decimal number.")
+  expect desk.press("\x7f\r").contains("1 line: 1 verified")
+}
+
+test "the arrows move through the listing" {
+  var desk = Desk {}
+  _ = desk.press("10 A\r\r20 B\r\r30 C\r\r{up}{up}{down}")
+  expect desk.app.selected == 1
+}
+
+test "quitting doesn't lose a draft unless it's dropped" {
+  var desk = Desk {}
+  expect desk.press("10 END{quit_key}").contains("before you quit") and not desk.session.has_quit()
+  expect not desk.press(escape).contains("10 END")
+  _ = desk.press(quit_key)
+  expect desk.session.has_quit()
+}

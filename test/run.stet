@@ -30,8 +30,8 @@ fn main() {
   terminal = Exec.stream(child, :input) else panic("it has no terminal")
   var screen = tui.Pane.new(80, 24, 0)
   wait_for(terminal, edit screen, "New line")
-  terminal.add("10 END".bytes)
-  wait_for(terminal, edit screen, "adds up to 56")
+  terminal.add("10 END\r56\r".bytes)
+  wait_for(terminal, edit screen, "1 verified")
   terminal.add("\x11".bytes)
 
   // Read to the end, since it can't end while the terminal's buffer is full.

@@ -1,0 +1,32 @@
+// Enters each line after the one before, as the editor does.
+fn typed_in(lines: [Str]) -> Listing {
+  var listing = Listing.new(), near = 0
+  for line in lines { near = listing.add(Entry.parse(line, ""), near) + 1 }
+  listing
+}
+
+fn Listing.shown(self) -> Text { @lines.map(line => "{line.entry.typed}").join(", ") }
+
+test "lines are kept in the order of their numbers" {
+  expect typed_in(["100 C", "9 A", "20 B", "200 D"]).shown() == "9 A, 20 B, 100 C, 200 D"
+}
+
+test "a line doesn't replace another with its number" {
+  expect typed_in(["1 A", "1O B"]).shown() == "1 A, 1O B"
+}
+
+test "a line whose number is smudged stays between the lines that were typed around it" {
+  expect typed_in(["10 A", "▒0 B", "30 C"]).shown() == "10 A, ▒0 B, 30 C"
+  expect typed_in(["90 Z", "10 A", "2▒ B", "30 C"]).shown() == "10 A, 2▒ B, 30 C, 90 Z"
+}
+
+test "the numbers are in order wherever the cursor was" (steps: List<(u8?, u8)>) {
+  var listing = Listing.new()
+  for (number, near) in steps {
+    line = if number is some(known) { "{known} A" } else { "▒ A" }
+    _ = listing.add(Entry.parse(line, ""), near % (listing.lines.size + 1))
+  }
+
+  numbers = listing.lines.filter_map(line => line.entry.typed.cut(' ').0.to_int())
+  expect numbers.is_sorted() and listing.lines.size == steps.size
+}
