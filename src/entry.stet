@@ -104,7 +104,14 @@ pub fn LineNumber.is_before(self, other: LineNumber) -> Bool {
 pub fn Entry.number(self) -> LineNumber? { LineNumber.at_start(@typed.char_list()) }
 
 pub fn text_of(chars: [Char]) -> Text {
+  claim result.char_list() == chars
+
   var text = ""
-  for char in chars { text.push_char(char) }
+  for at, char in chars {
+    invariant text.char_list() == chars[..at]
+
+    text.push_char(char)
+  }
+
   text
 }

@@ -1,0 +1,110 @@
+// The search for what a line that doesn't pass may really say.
+import ./checksum { Scheme }
+import ./entry { Entry, has_smudge, smudge, text_of }
+
+// Characters that are mistaken for each other in faded print. A character can be in several groups.
+const lookalike_groups = """
+  0ODQ 0Oo 08 1Il|! 1i 17 2Z 38 4A 5S$ 56 6G 68 6b 89 8B 8& 9gq
+  BR CG C( EF HMN IT KX MW PF PR UV VY
+  Cc Kk Pp Ss Uu Vv Ww Xx Zz ce hn ij uv
+  ., ,; :; "' '` ([\{< )]}> -= -_ -+ +* /7
+  """
+
+// Each further smudge multiplies the readings by 95. With three, thousands pass by chance.
+pub const max_smudges = 2
+
+// A guess at what's different on the page: these characters at these positions.
+type Guess = List<(Size, Char)>
+
+// Returns every reading that was tried and that produces the printed check value. A line that
+// passes as it's typed has none, and nor does one whose check value isn't known.
+pub fn find(scheme: Scheme, entry: Entry) -> List<Text> {
+  claim every reading in result {
+    entry.check.to_int() == checksum.defined_value(scheme, reading.char_list())
+  }
+
+  claim every reading in result { not reading.char_list().has(smudge) }
+
+  printed = entry.printed() else return []
+  typed = entry.typed.char_list()
+  if passes(scheme, typed, printed) { return [] }
+
+  guesses = if typed.has(smudge) { fillings(typed) } else { lookalikes(typed) + swaps(typed) }
+  var found = List<Text>()
+  for guess in guesses {
+    invariant every reading in found { passes(scheme, reading.char_list(), printed) }
+
+    chars = applied(guess, typed)
+    if passes(scheme, chars, printed) { found.push(text_of(chars)) }
+  }
+
+  found
+}
+
+// A reading has to begin with a line number too.
+fn passes(scheme: Scheme, chars: [Char], printed: Int) -> Bool {
+  scheme.value(chars) == printed
+    and not chars.has(smudge)
+    and chars.first() is some(first)
+    and first.is_digit()
+}
+
+fn applied(guess: Guess, typed: [Char]) -> List<Char> {
+  var chars = copy typed
+  for (at, char) in guess { chars[at] = char }
+  chars
+}
+
+// Every way to put a printable ASCII character in place of each smudge.
+fn fillings(typed: [Char]) -> List<Guess> {
+  if typed.count(char => char == smudge) > max_smudges { return [] }
+  var guesses: List<Guess> = [[]]
+  for at, char in typed {
+    if char != smudge { continue }
+    var longer = List<Guess>()
+    for guess in guesses {
+      for code in u8(' ')..=u8('~') { longer.push(guess + [(at, Char(code))]) }
+    }
+
+    guesses = longer
+  }
+
+  guesses
+}
+
+// One character mistaken for another, or a whole run of it, as in 1OO for 100.
+fn lookalikes(typed: [Char]) -> List<Guess> {
+  var guesses = List<Guess>(), start = 0
+  for run in typed.chunks_by(char => char) {
+    for other in lookalikes_of(run[0]) {
+      for at in start..start + run.size { guesses.push([(at, other)]) }
+      if run.size > 1 {
+        guesses.push(List.filled_by(run.size, offset => (start + offset, other)))
+      }
+    }
+
+    start += run.size
+  }
+
+  guesses
+}
+
+fn lookalikes_of(char: Char) -> List<Char> {
+  var others = List<Char>()
+  for group in lookalike_groups.words() {
+    members = group.char_list()
+    if not members.has(char) { continue }
+    for other in members {
+      if other != char { others.push_unique(other) }
+    }
+  }
+
+  others
+}
+
+// Two neighbors typed in the wrong order.
+fn swaps(typed: [Char]) -> List<Guess> {
+  var guesses = List<Guess>()
+  for at in 1..typed.size { guesses.push([(at - 1, typed[at]), (at, typed[at - 1])]) }
+  guesses
+}
