@@ -1,15 +1,24 @@
 // The editor's state, and what each command does to it.
 import extra/tui { Editor }
 import ./entry { Entry, Refusal }
-import ./listing { Listing }
+import ./listing { Line, Listing }
 import ./survey { Survey }
 
-// The line that's being typed, with its check value.
-pub data Draft { line: Editor = Editor.new([]), check: Editor = Editor.new([]) }
+// The line that's being typed, with its check value. `replaces` is the position of the line that
+// it corrects. The listing doesn't change while that's set.
+pub data Draft {
+  line: Editor = Editor.new([]),
+  check: Editor = Editor.new([]),
+  replaces: Size? = none,
+}
 
 pub fn Draft.entry(self) -> Entry { Entry.parse(@line.text(), @check.text()) }
 
-pub fn Draft.is_empty(self) -> Bool { @line.text().is_empty() and @check.text().is_empty() }
+pub fn Draft.is_empty(self) -> Bool {
+  @line.text().is_empty() and @check.text().is_empty() and @replaces is none
+}
+
+pub type Dialog = removal
 
 pub type App {
   // It's frozen because the event loop copies the state for every key.
@@ -17,6 +26,7 @@ pub type App {
   // A position in the listing, or 0 if that's empty.
   pub readonly selected: Size = 0,
   pub draft: Draft = Draft {},
+  pub dialog: Dialog? = none,
   // A message that's shown until the next key.
   pub notice: Text = "",
 }
@@ -28,6 +38,8 @@ pub fn App.new(take listing: Listing) -> App {
 }
 
 pub fn App.line_count(self) -> Size { @survey.listing.lines.size }
+
+pub fn App.selected_line(self) -> read Line? { @survey.listing.lines.get(@selected) }
 
 pub fn App.select(edit self, at: Size) { @selected = at }
 
@@ -42,7 +54,44 @@ fn App.change(edit self, apply: fn(edit Listing) -> Size) {
 // Puts the draft in the listing, whether or not it passes. Fails if it isn't a line at all.
 pub fn App.enter_draft(edit self) fails Refusal {
   entry = @draft.entry()
-  near = min(@selected + 1, @line_count())
-  @change((edit listing) => listing.add(entry, near))
+  if @draft.replaces is some(at) {
+    @change((edit listing) => listing.revise(at, entry))
+  } else {
+    near = min(@selected + 1, @line_count())
+    @change((edit listing) => listing.add(entry, near))
+  }
+
   @draft = Draft {}
+}
+
+// Returns whether there's no draft to lose. If there is one, it tells the typist.
+pub fn App.is_between_lines(edit self) -> Bool {
+  if not @draft.is_empty() {
+    @notice = "First enter the line that you're typing, or drop it with Esc."
+  }
+
+  @draft.is_empty()
+}
+
+pub fn App.start_correction(edit self) {
+  if not @is_between_lines() { return }
+  line = @selected_line() else return
+  @draft = Draft {
+    line: Editor.with_text(line.entry.typed, []),
+    check: Editor.with_text(line.entry.check, []),
+    replaces: @selected,
+  }
+}
+
+pub fn App.ask_to_remove(edit self) {
+  if @is_between_lines() and @line_count() > 0 { @dialog = :removal }
+}
+
+pub fn App.remove_selected(edit self) {
+  at = @selected
+  @dialog = none
+  @change((edit listing) => {
+    listing.remove(at)
+    max(at - 1, 0)
+  })
 }

@@ -2,7 +2,8 @@
 import ./checksum { Scheme }
 import ./entry { Entry }
 
-pub data Line { entry: Entry }
+// `earlier` holds what the line said before each correction, oldest first.
+pub data Line { entry: Entry, earlier: List<Entry> = [] }
 
 pub type Listing { pub scheme: Scheme = Scheme {}, pub readonly lines: List<Line> = [] }
 
@@ -18,6 +19,38 @@ pub fn Listing.add(edit self, take entry: Entry, near: Size) -> Size {
   at = @place_for(entry, near)
   @lines.insert(at, Line { entry })
   at
+}
+
+// Corrects a line, and returns its position, which follows its number.
+pub fn Listing.revise(edit self, at: Size, entry: Entry) -> Size {
+  require at < @lines.size
+  claim result < @lines.size and @lines[result].entry == entry
+  claim without(@lines, result) == without(old @lines, at)
+  claim @lines[result].earlier == (old @lines)[at].history_before(entry)
+
+  line = @lines.remove(at)
+  to = @place_for(entry, at)
+  @lines.insert(to, Line { entry, earlier: line.history_before(entry) })
+  to
+}
+
+// What stays on record when this line becomes `next`.
+fn Line.history_before(self, next: Entry) -> List<Entry> {
+  claim result[..@earlier.size] == @earlier
+  claim @entry == next or result.last() == @entry
+
+  if @entry == next { @earlier } else { @earlier + [@entry] }
+}
+
+pub fn Listing.remove(edit self, at: Size) {
+  require at < @lines.size
+  claim @lines == without(old @lines, at)
+
+  _ = @lines.remove(at)
+}
+
+spec fn without(lines: [Line], at: Size) -> [Line] {
+  if at < lines.size { lines[..at] + lines[at + 1..] } else { lines }
 }
 
 // Returns the position nearest to `near` that keeps the numbers in order. Lines whose numbers are

@@ -30,3 +30,11 @@ test "the numbers are in order wherever the cursor was" (steps: List<(u8?, u8)>)
   numbers = listing.lines.filter_map(line => line.entry.typed.cut(' ').0.to_int())
   expect numbers.is_sorted() and listing.lines.size == steps.size
 }
+
+test "a corrected line moves with its number, and remembers what it said" {
+  var listing = typed_in(["10 A", "20 B", "3O C"])
+  expect listing.revise(0, Entry.parse("30 C", "")) == 2
+  expect listing.revise(2, Entry.parse("30 C", "")) == 2
+  expect listing.shown() == "10 A, 20 B, 30 C"
+  expect listing.lines[2].earlier == [Entry.parse("3O C", "")]
+}

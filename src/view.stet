@@ -18,20 +18,30 @@ table status_style(status: Status) -> Style {
 pub fn show(edit app: App) {
   ui.intercept_keys(event => {
     app.notice.clear()
-    take_shortcut(edit app, event)
+    app.dialog is none and take_shortcut(edit app, event)
   })
 
   ui.label(" {app.survey.tally()}", style: Style { bold: true })
   listing_panel(edit app)
   draft_panel(edit app)
   footer(app)
+  if app.dialog is some(dialog) {
+    match dialog {
+      :removal => removal_dialog(edit app)
+    }
+  }
 }
 
 // Shortcuts come before the inputs' own keys, some of which they replace.
 fn take_shortcut(edit app: App, event: tui.Event) -> Bool {
   match event {
     :key(:char('x'), :ctrl) => type_smudge(edit app)
-    :key(:char('q'), :ctrl) => quit(edit app)
+    :key(:char('e'), :ctrl) => {
+      app.start_correction()
+      ui.focus("line")
+    }
+    :key(:char('d'), :ctrl) => app.ask_to_remove()
+    :key(:char('q'), :ctrl) => if app.is_between_lines() { ui.quit() }
     :key(:escape, :plain) => {
       app.draft = Draft {}
       ui.focus("line")
@@ -45,11 +55,6 @@ fn take_shortcut(edit app: App, event: tui.Event) -> Bool {
 fn type_smudge(edit app: App) {
   edit editor = if ui.has_focus("check") { app.draft.check } else { app.draft.line }
   _ = editor.handle_event(:key(:char(entry.smudge), :plain))
-}
-
-fn quit(edit app: App) {
-  if app.draft.is_empty() { return ui.quit() }
-  app.notice = "Enter this line, or drop it with Esc, before you quit."
 }
 
 fn listing_panel(edit app: App) {
@@ -79,7 +84,7 @@ fn line_row(entry: Entry, status: Status) {
 }
 
 fn draft_panel(edit app: App) {
-  ui.panel("New line", () => {
+  ui.panel(if app.draft.replaces is none { "New line" } else { "Correction" }, () => {
     ui.row(() => {
       ui.label("Line", width: :fixed(7))
       if ui.command_input("line", edit app.draft.line, max_rows: 4) and not app.draft.is_empty() {
@@ -115,9 +120,25 @@ fn live_verdict(app: App) {
   ui.label("{status.mark} {entry.verdict(scheme)}", style: status_style(status))
 }
 
+fn removal_dialog(edit app: App) {
+  line = copy app.selected_line() else panic("the dialog opens only for a line")
+  ui.dialog("removal", "Delete this line and its record?", width: :percent(80), gap: 1, () => {
+    ui.text(line.entry.typed)
+    key_help([("Y", "delete"), ("Esc", "keep")])
+    if ui.is_pressed(:char('y')) or ui.is_pressed(:char('Y')) { app.remove_selected() }
+    if ui.is_pressed(:escape) { app.dialog = none }
+  })
+}
+
 fn footer(app: App) {
   if not app.notice.is_empty() { ui.text(app.notice, style: alarm) }
-  key_help([("^X", "unreadable {entry.smudge}"), ("Esc", "drop draft"), ("^Q", "quit")])
+  key_help([
+    ("^X", "unreadable {entry.smudge}"),
+    ("Esc", "drop draft"),
+    ("^E", "edit"),
+    ("^D", "delete"),
+    ("^Q", "quit"),
+  ])
 }
 
 fn key_help(keys: [(Str, Str)]) {

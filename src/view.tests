@@ -1,6 +1,8 @@
 import ./listing { Listing }
 
 const smudge_key = "\x18"
+const edit_key = "\x05"
+const delete_key = "\x04"
 const quit_key = "\x11"
 const escape = "\x1b"
 const up = "\x1b[A"
@@ -55,8 +57,34 @@ test "the arrows move through the listing" {
 
 test "quitting doesn't lose a draft unless it's dropped" {
   var desk = Desk {}
-  expect desk.press("10 END{quit_key}").contains("before you quit") and not desk.session.has_quit()
+  expect desk.press("10 END{quit_key}").contains("First enter the line")
+    and not desk.session.has_quit()
   expect not desk.press(escape).contains("10 END")
   _ = desk.press(quit_key)
   expect desk.session.has_quit()
+}
+
+test "a line can be corrected, even if the selection moves meanwhile" {
+  var desk = Desk {}
+  expect desk.press("10 ENF\r56\r20 B\r\r{up}{edit_key}").contains("Correction")
+  expect desk.press("{down}\x7fD\r\r").contains("2 lines: 1 verified, 1 unchecked")
+}
+
+test "a correction that's dropped leaves the line as it was" {
+  expect screen_after("10 END\r56\r{edit_key}XX{escape}").contains("1 line: 1 verified")
+}
+
+test "a line is deleted only after a yes" {
+  var desk = Desk {}
+  expect desk.press("10 A\r\r20 B\r\r{delete_key}\r").contains("Delete this line")
+  expect desk.press(escape).contains("2 lines")
+  screen = desk.press("{delete_key}y")
+  expect screen.contains("10 A") and not screen.contains("20 B")
+  expect desk.press("{delete_key}y{delete_key}{edit_key}10 END\r56\r")
+    .contains("1 line: 1 verified")
+}
+
+test "a draft isn't overwritten by another command" {
+  screen = screen_after("10 A\r\r20 B{each(edit_key, delete_key)}")
+  expect screen.contains("20 B") and screen.contains("First enter the line")
 }
