@@ -1,7 +1,8 @@
 // The editor's state, and what each command does to it.
 import extra/tui { Editor }
-import ./entry { Entry, Refusal }
+import ./entry { Entry, Refusal, has_smudge }
 import ./listing { Line, Listing }
+import ./readings
 import ./survey { Survey }
 
 // The line that's being typed, with its check value. `replaces` is the position of the line that
@@ -18,13 +19,16 @@ pub fn Draft.is_empty(self) -> Bool {
   @line.text().is_empty() and @check.text().is_empty() and @replaces is none
 }
 
-pub type Dialog = removal
+// In `picker`, row 0 keeps the line as it was typed, and the readings follow.
+pub type Dialog = removal | picker(row: Size)
 
 pub type App {
   // It's frozen because the event loop copies the state for every key.
   pub readonly survey: Frozen<Survey>,
   // A position in the listing, or 0 if that's empty.
   pub readonly selected: Size = 0,
+  // The readings that pass for the selected line.
+  pub readonly readings: Frozen<List<Text>>,
   pub draft: Draft = Draft {},
   pub dialog: Dialog? = none,
   // A message that's shown until the next key.
@@ -34,14 +38,23 @@ pub type App {
 // Starts at the last line, where the typist left off.
 pub fn App.new(take listing: Listing) -> App {
   selected = max(listing.lines.size - 1, 0)
-  App { survey: Frozen.of(Survey.of(listing)), selected }
+  readings = readings_at(listing, selected)
+  App { survey: Frozen.of(Survey.of(listing)), selected, readings }
+}
+
+fn readings_at(listing: Listing, at: Size) -> Frozen<List<Text>> {
+  line = listing.lines.get(at) else return Frozen.of(List<Text>())
+  Frozen.of(readings.find(listing.scheme, line.entry))
 }
 
 pub fn App.line_count(self) -> Size { @survey.listing.lines.size }
 
 pub fn App.selected_line(self) -> read Line? { @survey.listing.lines.get(@selected) }
 
-pub fn App.select(edit self, at: Size) { @selected = at }
+pub fn App.select(edit self, at: Size) {
+  @selected = at
+  @readings = readings_at(@survey.listing, at)
+}
 
 // Every change to the listing goes through here. `apply` returns the line to select.
 fn App.change(edit self, apply: fn(edit Listing) -> Size) {
@@ -55,7 +68,9 @@ fn App.change(edit self, apply: fn(edit Listing) -> Size) {
 pub fn App.enter_draft(edit self) fails Refusal {
   entry = @draft.entry()
   if @draft.replaces is some(at) {
-    @change((edit listing) => listing.revise(at, entry))
+    // Passing through a line without altering it keeps its chosen reading.
+    is_altered = entry != starting_point(@survey.listing.lines[at].entry)
+    if is_altered { @change((edit listing) => listing.revise(at, entry)) }
   } else {
     near = min(@selected + 1, @line_count())
     @change((edit listing) => listing.add(entry, near))
@@ -76,11 +91,38 @@ pub fn App.is_between_lines(edit self) -> Bool {
 pub fn App.start_correction(edit self) {
   if not @is_between_lines() { return }
   line = @selected_line() else return
+  entry = starting_point(line.entry)
   @draft = Draft {
-    line: Editor.with_text(line.entry.typed, []),
-    check: Editor.with_text(line.entry.check, []),
+    line: Editor.with_text(entry.typed, []),
+    check: Editor.with_text(entry.check, []),
     replaces: @selected,
   }
+}
+
+// What a correction starts from. Deduced characters turn back into smudges, or entering the line
+// again would pass them off as read from the page.
+fn starting_point(entry: Entry) -> Entry {
+  typed = if has_smudge(entry.typed) { copy entry.typed } else { copy entry.text() }
+  Entry { typed, check: entry.check }
+}
+
+// The cursor starts on what the line says now, so Enter alone never picks a reading.
+pub fn App.open_picker(edit self) {
+  if not @is_between_lines() { return }
+  line = @selected_line() else return
+  if @readings.is_empty() and line.entry.choice is none {
+    @notice = "This line has no readings to choose from."
+    return
+  }
+
+  chosen = @readings.find_where(reading => line.entry.choice?.reading == reading)
+  @dialog = :picker(chosen.map(position => position + 1) else 0)
+}
+
+pub fn App.pick(edit self, row: Size) {
+  at = @selected
+  @dialog = none
+  @change((edit listing) => listing.choose(at, if row == 0 { none } else { row - 1 }))
 }
 
 pub fn App.ask_to_remove(edit self) {

@@ -30,11 +30,16 @@ fn is_check(text: Str) -> Bool {
 pub type LineText = Text where line_refusal(it) is none, "isn't a numbered line"
 pub type CheckText = Text where is_check(it), "isn't a check value"
 
-// `check` is empty if the magazine prints none for this line.
-pub data Entry { typed: LineText, check: CheckText }
+// The reading that the typist picked, and the others that passed at the time.
+pub data Choice { reading: LineText, rivals: List<Text> }
+
+// `check` is empty if the magazine prints none for this line. A choice leaves `typed` as it was.
+pub data Entry { typed: LineText, check: CheckText, choice: Choice? = none }
 
 // Spaces at either end are dropped, since they can't be seen in print.
 pub fn Entry.parse(line: Str, check: Str) -> Entry {
+  claim if succeeds { result.choice is none }
+
   typed = line.trim()
   digits = check.trim()
   if line_refusal(typed) is some(refusal) { fail refusal }
@@ -47,35 +52,48 @@ pub fn Entry.printed(self) -> Int? {
   if has_smudge(@check) { none } else { @check.to_int() }
 }
 
+// What the listing says for this line.
+pub fn Entry.text(self) -> Str {
+  if @choice is some(choice) { choice.reading } else { @typed }
+}
+
 pub table Status | mark: Str | title: Str {
   verified       | "✓"       | "verified"
+  deduced        | "~"       | "deduced"
   failing        | "✗"       | "failing"
   unreadable     | "?"       | "unreadable"
   unchecked      | "-"       | "unchecked"
 }
 
+// A reading that fills a smudge was found from the check value, which therefore can't vouch for it.
+// So such a line is only `deduced`.
 pub fn Entry.status(self, scheme: Scheme) -> Status {
-  claim if result is :verified { not @typed.char_list().has(smudge) }
-  claim if result is :verified { not @check.char_list().has(smudge) }
-  claim if not has_smudge(@typed) and not has_smudge(@check) {
-    (result is :verified) == (@check.to_int() == checksum.defined_value(scheme, @typed.char_list()))
-  }
+  spec chars = (@choice?.reading else @typed).char_list()
+  spec is_legible = not @typed.char_list().has(smudge)
+    and not chars.has(smudge)
+    and not @check.char_list().has(smudge)
+  spec adds_up = @check.to_int() == checksum.defined_value(scheme, chars)
+  claim (result is :verified) == (is_legible and adds_up)
+  claim if result is :deduced { @choice is not none and adds_up }
 
-  if has_smudge(@typed) or has_smudge(@check) { return :unreadable }
+  if has_smudge(@text()) or has_smudge(@check) { return :unreadable }
   printed = @printed() else return :unchecked
-  if scheme.value(@typed.char_list()) == printed { :verified } else { :failing }
+  if scheme.value(@text().char_list()) != printed { return :failing }
+  if has_smudge(@typed) { :deduced } else { :verified }
 }
 
 // Says why the line has its status.
 pub fn Entry.verdict(self, scheme: Scheme) -> Text {
-  chars = @typed.char_list()
-  if has_smudge(@typed) {
-    return "has {chars.count(char => char == smudge).with_noun("unreadable character", "unreadable characters")}"
+  chars = @text().char_list()
+  smudges = chars.count(char => char == smudge)
+  if smudges > 0 {
+    return "has {smudges.with_noun("unreadable character", "unreadable characters")}"
   }
 
   sum = "adds up to {scheme.value(chars)}"
   match @status(scheme) {
     :verified => "{sum}, as printed"
+    :deduced => "{sum}, but only by a guess at what's unreadable"
     :failing => "{sum}, not {@check}"
     :unreadable => "{sum}, but the check value reads {@check}"
     :unchecked => "{sum}, with no check value to compare"
@@ -101,7 +119,7 @@ pub fn LineNumber.is_before(self, other: LineNumber) -> Bool {
   }
 }
 
-pub fn Entry.number(self) -> LineNumber? { LineNumber.at_start(@typed.char_list()) }
+pub fn Entry.number(self) -> LineNumber? { LineNumber.at_start(@text().char_list()) }
 
 pub fn text_of(chars: [Char]) -> Text {
   claim result.char_list() == chars

@@ -35,3 +35,17 @@ test "line numbers are ordered by value" (first: u16, second: u16) {
   expect LineNumber { digits: "{first}" }.is_before(LineNumber { digits: "{second}" })
     == (first < second)
 }
+
+fn with_choice(typed: Str, check: Str, reading: Str) -> Entry {
+  Entry { typed, check, choice: Choice { reading, rivals: [] } }
+}
+
+test "a repaired slip is verified, but a filled smudge is only deduced" {
+  expect with_choice("1O END", "56", "10 END").status(Scheme {}) == :verified
+  expect with_choice("10 EN▒", "56", "10 END").status(Scheme {}) == :deduced
+}
+
+test "a choice that was made under another sum fails" {
+  expect with_choice(each("1O END", "10 EN▒"), "56", "10 END").status(Scheme { sum: :weighted })
+    == :failing
+}

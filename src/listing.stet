@@ -1,6 +1,7 @@
 // The lines that have been entered, in the order of their numbers.
 import ./checksum { Scheme }
-import ./entry { Entry }
+import ./entry { Choice, Entry }
+import ./readings
 
 // `earlier` holds what the line said before each correction, oldest first.
 pub data Line { entry: Entry, earlier: List<Entry> = [] }
@@ -25,7 +26,7 @@ pub fn Listing.add(edit self, take entry: Entry, near: Size) -> Size {
 pub fn Listing.revise(edit self, at: Size, entry: Entry) -> Size {
   require at < @lines.size
   claim result < @lines.size and @lines[result].entry == entry
-  claim without(@lines, result) == without(old @lines, at)
+  claim without(@lines, result) == without(old @lines, at) and @scheme == old @scheme
   claim @lines[result].earlier == (old @lines)[at].history_before(entry)
 
   line = @lines.remove(at)
@@ -37,9 +38,31 @@ pub fn Listing.revise(edit self, at: Size, entry: Entry) -> Size {
 // What stays on record when this line becomes `next`.
 fn Line.history_before(self, next: Entry) -> List<Entry> {
   claim result[..@earlier.size] == @earlier
-  claim @entry == next or result.last() == @entry
+  claim result.last() == @entry or @entry.typed == next.typed and @entry.check == next.check
 
-  if @entry == next { @earlier } else { @earlier + [@entry] }
+  // A first choice loses nothing, since it keeps what was typed.
+  is_still_known = @entry == next or @entry == Entry { ..next, choice: none }
+  if is_still_known { @earlier } else { @earlier + [@entry] }
+}
+
+// Settles a line on one of its readings, by its position among them, or on what was typed.
+pub fn Listing.choose(edit self, at: Size, pick: Size?) -> Size {
+  require at < @lines.size
+  claim result < @lines.size and @lines[result].entry.typed == (old @lines)[at].entry.typed
+  claim without(@lines, result) == without(old @lines, at)
+  claim if @lines[result].entry.choice is some(choice) {
+    @lines[result].entry.check.to_int()
+      == checksum.defined_value(@scheme, choice.reading.char_list())
+  }
+
+  var entry = Entry { ..@lines[at].entry, choice: none }
+  if pick is some(position) {
+    var rivals = readings.find(@scheme, entry)
+    reading = rivals.remove(position)
+    entry.choice = Choice { reading, rivals }
+  }
+
+  @revise(at, entry)
 }
 
 pub fn Listing.remove(edit self, at: Size) {

@@ -38,3 +38,20 @@ test "a corrected line moves with its number, and remembers what it said" {
   expect listing.shown() == "10 A, 20 B, 30 C"
   expect listing.lines[2].earlier == [Entry.parse("3O C", "")]
 }
+
+test "a choice is kept with its rivals, and so is a change of mind" {
+  var listing = Listing.new()
+  typed = Entry.parse("20 X=O+O", "161")
+  _ = listing.add(typed, 0)
+  _ = listing.choose(0, 1)
+  chosen = Entry { ..typed, choice: Choice { reading: "20 X=O+0", rivals: ["20 X=0+O"] } }
+  expect listing.lines == [Line { entry: chosen }]
+  _ = listing.choose(0, none)
+  expect listing.lines == [Line { entry: typed, earlier: [chosen] }]
+}
+
+test "a line moves when a reading settles its number" {
+  var listing = typed_in(["20 B"])
+  _ = listing.add(Entry.parse("▒0 END", "56"), 1)
+  expect listing.choose(1, 0) == 0 and listing.lines[0].entry.text() == "10 END"
+}

@@ -108,3 +108,48 @@ fn swaps(typed: [Char]) -> List<Guess> {
   for at in 1..typed.size { guesses.push([(at - 1, typed[at]), (at, typed[at - 1])]) }
   guesses
 }
+
+// The positions at which a reading differs from what was typed.
+pub fn differences(typed: Str, reading: Str) -> List<Size> {
+  before = typed.char_list()
+  var positions = List<Size>()
+  for at, char in reading.char_list() {
+    if before.get(at) != char { positions.push(at) }
+  }
+
+  positions
+}
+
+// Says what a reading changes. Single characters are named, since they look alike on a screen too.
+pub fn describe(typed: Str, reading: Str) -> Text {
+  positions = differences(typed, reading)
+  "{spell(typed.char_list(), positions)} → {spell(reading.char_list(), positions)}"
+}
+
+fn spell(chars: [Char], positions: [Size]) -> Text {
+  picked = positions.filter_map(at => chars.get(at))
+  [char] = picked else return "[{text_of(picked)}]"
+  match char {
+    '0'..='9' => "digit {char}"
+    'A'..='Z' => "letter {char}"
+    'a'..='z' => "small {char}"
+    ' ' => "space"
+    else => "{char}"
+  }
+}
+
+// Sums up a search that found this many readings, or says why it could find none.
+pub fn outcome(entry: Entry, count: Size) -> Text {
+  smudges = entry.typed.char_list().count(char => char == smudge)
+  if count > 0 {
+    count.with_noun("reading passes", "readings pass") + "."
+  } else if entry.printed() is none {
+    "Without a whole check value, no reading can be tested."
+  } else if smudges > max_smudges {
+    "One check value can't settle more than {max_smudges} unreadable characters."
+  } else if smudges > 0 {
+    "No character fits, so there's probably a slip as well."
+  } else {
+    "No lookalike or swap fits. Compare the line and its check value with the page."
+  }
+}

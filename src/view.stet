@@ -2,13 +2,18 @@
 import extra/term_ui as ui
 import extra/tui { Run, Style }
 import ./app { App, Draft }
-import ./entry { Entry, Status }
+import ./entry { Entry, Status, text_of }
+import ./readings
 
 const muted = Style { dim: true }
 const alarm = Style { color: :red, bold: true }
+const changed_style = Style { color: :cyan, bold: true, underline: true }
+const description_width = 19
+const previewed_readings = 3
 
 table status_style(status: Status) -> Style {
   :verified   => Style { color: :green }
+  :deduced    => Style { color: :cyan }
   :failing    => Style { color: :red, bold: true }
   :unreadable => Style { color: :yellow, bold: true }
   :unchecked  => Style { dim: true }
@@ -23,11 +28,13 @@ pub fn show(edit app: App) {
 
   ui.label(" {app.survey.tally()}", style: Style { bold: true })
   listing_panel(edit app)
+  details(app)
   draft_panel(edit app)
   footer(app)
   if app.dialog is some(dialog) {
     match dialog {
       :removal => removal_dialog(edit app)
+      :picker(row) => picker_dialog(edit app, row)
     }
   }
 }
@@ -40,6 +47,7 @@ fn take_shortcut(edit app: App, event: tui.Event) -> Bool {
       app.start_correction()
       ui.focus("line")
     }
+    :key(:char('r'), :ctrl) => app.open_picker()
     :key(:char('d'), :ctrl) => app.ask_to_remove()
     :key(:char('q'), :ctrl) => if app.is_between_lines() { ui.quit() }
     :key(:escape, :plain) => {
@@ -71,7 +79,7 @@ fn listing_panel(edit app: App) {
       line_row(app.survey.listing.lines[at].entry, app.survey.statuses[at])
     })
 
-    app.select(selected)
+    if selected != app.selected { app.select(selected) }
   })
 }
 
@@ -79,7 +87,88 @@ fn line_row(entry: Entry, status: Status) {
   ui.row(gap: 1, () => {
     ui.label("{status.mark} {status.title}", style: status_style(status), width: :fixed(12))
     ui.label(entry.check, align: :right, width: :fixed(5))
-    ui.styled_text([Run { text: entry.typed }], width: :fill)
+    ui.styled_text(marked_up(entry.typed, entry.text()), width: :fill)
+  })
+}
+
+// A reading, with the characters that differ from what was typed picked out.
+fn marked_up(typed: Str, reading: Str) -> List<Run> {
+  changed = readings.differences(typed, reading)
+  var runs = List<Run>(), start = 0
+  chars = reading.char_list()
+  for at in changed {
+    runs.push(Run { text: text_of(chars[start..at]) })
+    runs.push(Run { text: "{chars[at]}", style: changed_style })
+    start = at + 1
+  }
+
+  runs + [Run { text: text_of(chars[start..]) }]
+}
+
+fn reading_row(typed: Str, reading: Str, wraps: Bool) {
+  ui.row(gap: 1, () => {
+    ui.label(readings.describe(typed, reading), width: :fixed(description_width))
+    ui.styled_text(marked_up(typed, reading), wraps: wraps, width: :fill)
+  })
+}
+
+// The selected line's verdict and its first few readings. They don't open in a dialog by
+// themselves, since that would swallow the next line from a typist who's looking at the page.
+fn details(app: App) {
+  ui.column(height: :fixed(2 + previewed_readings), padding: (1, 0), () => {
+    line = app.selected_line() else return
+    status = app.survey.statuses[app.selected]
+    ui.label(
+      "This line {line.entry.verdict(app.survey.listing.scheme)}.",
+      style: status_style(status),
+    )
+    if line.entry.choice is some(choice) {
+      among = (choice.rivals.size + 1).with_noun("reading", "readings")
+      ui.label("You chose this from {among}. Ctrl-R changes it.", style: muted)
+      reading_row(line.entry.typed, choice.reading, wraps: false)
+    } else if status is not :verified {
+      preview_readings(line.entry, app.readings)
+    }
+  })
+}
+
+fn preview_readings(entry: Entry, found: [Text]) {
+  hint = if found.size > previewed_readings {
+    " These are the first {previewed_readings}. Ctrl-R shows them all, to choose from."
+  } else if found.size > 0 {
+    " Ctrl-R lets you choose."
+  } else {
+    ""
+  }
+
+  ui.label(readings.outcome(entry, found.size) + hint)
+  for reading in found.first_items(previewed_readings) {
+    reading_row(entry.typed, reading, wraps: false)
+  }
+}
+
+fn picker_dialog(edit app: App, row: Size) {
+  line = copy app.selected_line() else panic("the dialog opens only for a line")
+  title = readings.outcome(line.entry, app.readings.size)
+  ui.dialog("picker", title, width: :fill, height: :percent(80), () => {
+    cursor = ui.list("readings", app.readings.size + 1, row, at => {
+      if at > 0 {
+        return reading_row(line.entry.typed, app.readings[at - 1], wraps: true)
+      }
+
+      ui.row(gap: 1, () => {
+        ui.label("keep as typed", width: :fixed(description_width))
+        ui.text(line.entry.typed, width: :fill)
+      })
+    })
+
+    app.dialog = :picker(cursor)
+
+    ui.separator()
+    ui.text("A reading can pass by chance, so choose one only if the page bears it out.")
+    key_help([("↑↓ PgUp PgDn", "move"), ("Enter", "choose"), ("Esc", "back")])
+    if ui.is_pressed(:enter) { app.pick(cursor) }
+    if ui.is_pressed(:escape) { app.dialog = none }
   })
 }
 
@@ -123,7 +212,7 @@ fn live_verdict(app: App) {
 fn removal_dialog(edit app: App) {
   line = copy app.selected_line() else panic("the dialog opens only for a line")
   ui.dialog("removal", "Delete this line and its record?", width: :percent(80), gap: 1, () => {
-    ui.text(line.entry.typed)
+    ui.text(line.entry.text())
     key_help([("Y", "delete"), ("Esc", "keep")])
     if ui.is_pressed(:char('y')) or ui.is_pressed(:char('Y')) { app.remove_selected() }
     if ui.is_pressed(:escape) { app.dialog = none }
@@ -135,6 +224,7 @@ fn footer(app: App) {
   key_help([
     ("^X", "unreadable {entry.smudge}"),
     ("Esc", "drop draft"),
+    ("^R", "readings"),
     ("^E", "edit"),
     ("^D", "delete"),
     ("^Q", "quit"),

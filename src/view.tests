@@ -1,8 +1,10 @@
+import ./checksum { Scheme }
 import ./listing { Listing }
 
 const smudge_key = "\x18"
 const edit_key = "\x05"
 const delete_key = "\x04"
+const readings_key = "\x12"
 const quit_key = "\x11"
 const escape = "\x1b"
 const up = "\x1b[A"
@@ -85,6 +87,56 @@ test "a line is deleted only after a yes" {
 }
 
 test "a draft isn't overwritten by another command" {
-  screen = screen_after("10 A\r\r20 B{each(edit_key, delete_key)}")
+  screen = screen_after("10 A\r\r20 B{each(edit_key, delete_key, readings_key)}")
   expect screen.contains("20 B") and screen.contains("First enter the line")
+}
+
+fn Desk.entry(self) -> Entry { (@app.selected_line() else panic("there's no line")).entry }
+
+test "all the readings are shown, and none is chosen until the cursor is moved to it" {
+  var desk = Desk {}
+  screen = desk.press("20 X=O+O\r161\r")
+  expect screen.contains("2 readings pass") and screen.contains("1 failing")
+  expect screen.contains("letter O → digit 0  20 X=0+O") and screen.contains("20 X=O+0")
+  expect desk.press("{readings_key}\r").contains("1 failing") and desk.entry().choice is none
+  expect desk.press("{readings_key}{down}{escape}").contains("1 failing")
+  expect desk.press("{readings_key}{down}{down}\r").contains("1 line: 1 verified")
+  expect desk.entry().text() == "20 X=O+0"
+}
+
+test "even a lone reading isn't chosen for the typist" {
+  var desk = Desk {}
+  expect desk.press("10 EN{smudge_key}\r56\r").contains("1 reading passes")
+  expect desk.press("{readings_key}\r").contains("0 verified, 1 unreadable")
+}
+
+test "a long list of readings can be scrolled from end to end" {
+  var desk = Desk {}, seen = ""
+  expect desk.press("10 E{smudge_key}{smudge_key}\r56\r{readings_key}").contains("81 readings pass")
+  for _ in 0..10 { seen += desk.press("") + desk.press("\x1b[6~") }
+  expect readings.find(Scheme {}, desk.entry()).all(reading => seen.contains(reading.trim()))
+}
+
+test "a deduced line doesn't become verified by being entered again" {
+  var desk = Desk {}
+  expect desk.press("10 EN{smudge_key}\r56\r{readings_key}{down}\r")
+    .contains("0 verified, 1 deduced")
+  expect desk.press(edit_key).contains("Line   10 EN▒")
+  expect desk.press("\r\r").contains("0 verified, 1 deduced")
+  expect desk.press("{edit_key}\x01\x1b[C\x1b[C \r\r").contains("0 verified, 1 unreadable")
+}
+
+test "a choice can be taken back" {
+  var desk = Desk {}
+  expect desk.press("10 EN{smudge_key}\r56\r{readings_key}{down}\r{readings_key}\r")
+    .contains("1 deduced")
+  expect desk.press("{readings_key}{up}\r").contains("1 unreadable")
+}
+
+test "it says why there are no readings" {
+  expect screen_after("10 EN\r56\r").contains("No lookalike or swap fits")
+  expect screen_after("10 ▒▒▒\r56\r").contains("can't settle more than 2")
+  expect screen_after("10 E▒\r56\r").contains("No character fits")
+  expect screen_after("10 EN▒\r5▒\r").contains("Without a whole check value")
+  expect screen_after("10 END\r56\r{readings_key}").contains("no readings to choose from")
 }
