@@ -1,12 +1,13 @@
 // The editor's state, and what each command does to it.
 import extra/tui { Editor }
+import ./checksum { Modulus, Scheme, Sum }
 import ./entry { Entry, Refusal, has_smudge }
 import ./listing { Line, Listing }
 import ./readings
 import ./survey { Survey }
 
 // The line that's being typed, with its check value. `replaces` is the position of the line that
-// it corrects. The listing doesn't change while that's set.
+// it corrects. No line moves while that's set.
 pub data Draft {
   line: Editor = Editor.new([]),
   check: Editor = Editor.new([]),
@@ -19,8 +20,16 @@ pub fn Draft.is_empty(self) -> Bool {
   @line.text().is_empty() and @check.text().is_empty() and @replaces is none
 }
 
+// A scheme as it's being filled in. `sum` is a position in `Sum.all`.
+pub data SchemeForm { sum: Size, modulus: Text, counts_spaces: Bool }
+
+pub fn SchemeForm.scheme(self) -> Scheme? {
+  modulus = try Modulus.of(try @modulus.trim().to_int())
+  Scheme { sum: Sum.all[@sum], modulus, counts_spaces: @counts_spaces }
+}
+
 // In `picker`, row 0 keeps the line as it was typed, and the readings follow.
-pub type Dialog = removal | picker(row: Size)
+pub type Dialog = removal | picker(row: Size) | scheme(SchemeForm)
 
 pub type App {
   // It's frozen because the event loop copies the state for every key.
@@ -135,5 +144,24 @@ pub fn App.remove_selected(edit self) {
   @change((edit listing) => {
     listing.remove(at)
     max(at - 1, 0)
+  })
+}
+
+pub fn App.ask_for_scheme(edit self) {
+  scheme = @survey.listing.scheme
+  @dialog = :scheme(SchemeForm {
+    sum: Int(scheme.sum),
+    modulus: "{scheme.modulus}",
+    counts_spaces: scheme.counts_spaces,
+  })
+}
+
+// Tests every line again. None of them changes.
+pub fn App.set_scheme(edit self, scheme: Scheme) {
+  at = @selected
+  @dialog = none
+  @change((edit listing) => {
+    listing.scheme = scheme
+    at
   })
 }

@@ -11,6 +11,10 @@ pub type Modulus = Int where 2 <= it <= max_modulus
 
 pub data Scheme { sum: Sum = :simple, modulus: Modulus = 256, counts_spaces: Bool = false }
 
+pub fn Scheme.describe(self) -> Text {
+  "{@sum.title} modulo {@modulus}, {if @counts_spaces { "counting" } else { "ignoring" }} spaces"
+}
+
 // The check value as README.md defines it, for claims.
 pub spec fn defined_value(scheme: Scheme, chars: [Char]) -> Int {
   total(scheme.sum, counted(scheme, chars)) % scheme.modulus

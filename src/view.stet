@@ -1,7 +1,8 @@
 // What the screen shows, and what each key does.
 import extra/term_ui as ui
 import extra/tui { Run, Style }
-import ./app { App, Draft }
+import ./app { App, Draft, SchemeForm }
+import ./checksum { Sum }
 import ./entry { Entry, Status, text_of }
 import ./readings
 
@@ -33,6 +34,7 @@ pub fn show(edit app: App) {
   footer(app)
   if app.dialog is some(dialog) {
     match dialog {
+      :scheme(form) => scheme_dialog(edit app, form)
       :removal => removal_dialog(edit app)
       :picker(row) => picker_dialog(edit app, row)
     }
@@ -48,6 +50,7 @@ fn take_shortcut(edit app: App, event: tui.Event) -> Bool {
       ui.focus("line")
     }
     :key(:char('r'), :ctrl) => app.open_picker()
+    :key(:char('t'), :ctrl) => app.ask_for_scheme()
     :key(:char('d'), :ctrl) => app.ask_to_remove()
     :key(:char('q'), :ctrl) => if app.is_between_lines() { ui.quit() }
     :key(:escape, :plain) => {
@@ -67,7 +70,7 @@ fn type_smudge(edit app: App) {
 
 fn listing_panel(edit app: App) {
   scheme = app.survey.listing.scheme
-  ui.panel("Listing, by {scheme.sum.title}", height: :fill, () => {
+  ui.panel("Listing, by {scheme.describe()}", height: :fill, () => {
     if app.line_count() == 0 {
       return ui.text(
         "Type a line with its number, Enter, its check value, and Enter again.",
@@ -219,14 +222,62 @@ fn removal_dialog(edit app: App) {
   })
 }
 
+fn scheme_dialog(edit app: App, opened: SchemeForm) {
+  var form = copy opened
+  ui.dialog("scheme", "How does the magazine add up a line?", width: :fixed(66), gap: 1, () => {
+    ui.tabs("sum", Sum.all.map(sum => sum.title), edit form.sum)
+    ui.text(sum_help(Sum.all[form.sum]), style: muted)
+    var is_submitted = false
+    ui.row(gap: 1, () => {
+      ui.label("Modulus")
+      is_submitted = ui.text_input("modulus", edit form.modulus, width: :fixed(8))
+      ui.checkbox("spaces", "Spaces count", edit form.counts_spaces)
+    })
+
+    app.dialog = :scheme(form)
+
+    if form.scheme() is some(scheme) {
+      trial(app, scheme)
+      if ui.is_pressed(:enter) or is_submitted { app.set_scheme(scheme) }
+    } else {
+      ui.label("The modulus has to be from 2 to {checksum.max_modulus}.", style: alarm)
+    }
+
+    key_help([
+      ("←→", "sum"),
+      ("Tab", "next"),
+      ("Space", "tick"),
+      ("Enter", "use this"),
+      ("Esc", "back"),
+    ])
+    if ui.is_pressed(:escape) { app.dialog = none }
+  })
+}
+
+table sum_help(sum: Sum) -> Str {
+  :simple   => "Adds the characters' codes. It can't notice a swap."
+  :weighted => "Adds each character's code times its position."
+}
+
+// The right scheme is the one under which the lines pass.
+fn trial(app: App, scheme: checksum.Scheme) {
+  if app.line_count() == 0 {
+    return ui.label("Not sure? Type a few lines, and then compare with Ctrl-T.")
+  }
+
+  passing = app.survey.listing.lines.count(line => line.entry.status(scheme) is :verified)
+  ui.label("This would verify {passing} of {app.line_count().with_noun("line", "lines")}.")
+}
+
 fn footer(app: App) {
   if not app.notice.is_empty() { ui.text(app.notice, style: alarm) }
   key_help([
-    ("^X", "unreadable {entry.smudge}"),
-    ("Esc", "drop draft"),
+    ("^X", "unreadable"),
+    ("Esc", "clear"),
     ("^R", "readings"),
     ("^E", "edit"),
     ("^D", "delete"),
+    ("^T", "sum"),
     ("^Q", "quit"),
   ])
 }

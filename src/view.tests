@@ -5,9 +5,11 @@ const smudge_key = "\x18"
 const edit_key = "\x05"
 const delete_key = "\x04"
 const readings_key = "\x12"
+const sum_key = "\x14"
 const quit_key = "\x11"
 const escape = "\x1b"
 const up = "\x1b[A"
+const right = "\x1b[C"
 const down = "\x1b[B"
 
 // The editor on a screen of 80 by 24, with no terminal.
@@ -123,7 +125,7 @@ test "a deduced line doesn't become verified by being entered again" {
     .contains("0 verified, 1 deduced")
   expect desk.press(edit_key).contains("Line   10 EN▒")
   expect desk.press("\r\r").contains("0 verified, 1 deduced")
-  expect desk.press("{edit_key}\x01\x1b[C\x1b[C \r\r").contains("0 verified, 1 unreadable")
+  expect desk.press("{edit_key}\x01{right}{right} \r\r").contains("0 verified, 1 unreadable")
 }
 
 test "a choice can be taken back" {
@@ -139,4 +141,26 @@ test "it says why there are no readings" {
   expect screen_after("10 E▒\r56\r").contains("No character fits")
   expect screen_after("10 EN▒\r5▒\r").contains("Without a whole check value")
   expect screen_after("10 END\r56\r{readings_key}").contains("no readings to choose from")
+}
+
+test "choosing the other sum tests every line again" {
+  var desk = Desk {}
+  expect desk.press("10 END\r236\r{sum_key}").contains("This would verify 0 of 1 line.")
+  expect desk.press(right).contains("This would verify 1 of 1 line.")
+  expect desk.press(escape).contains("0 verified, 1 failing")
+  screen = desk.press("{sum_key}{right}\r")
+  expect screen.contains("1 line: 1 verified") and screen.contains("weighted sum modulo 256")
+}
+
+test "the readings follow the sum" {
+  var desk = Desk {}
+  expect not desk.press("10 EDN\r236\r").contains("10 END")
+  expect desk.press("{sum_key}{right}\r").contains("[DN] → [ND]")
+}
+
+test "the modulus and the spaces can be set, and a bad modulus is refused" {
+  var desk = Desk {}
+  bad = each("", "0", "1", "65537", "x")
+  expect desk.press("{sum_key}\t\x15{bad}\r").contains("The modulus has to be")
+  expect desk.press("\x151000\t \r10 END\r344\r").contains("1 line: 1 verified")
 }
