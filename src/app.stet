@@ -65,6 +65,14 @@ pub fn App.select(edit self, at: Size) {
   @readings = readings_at(@survey.listing, at)
 }
 
+pub fn App.select_next_doubt(edit self) {
+  if @survey.next_doubt(@selected) is some(at) {
+    @select(at)
+  } else {
+    @notice = "No line is in doubt."
+  }
+}
+
 // Every change to the listing goes through here. `apply` returns the line to select.
 fn App.change(edit self, apply: fn(edit Listing) -> Size) {
   var listing = copy @survey.listing

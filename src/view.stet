@@ -3,11 +3,13 @@ import extra/term_ui as ui
 import extra/tui { Run, Style }
 import ./app { App, Draft, SchemeForm }
 import ./checksum { Sum }
-import ./entry { Entry, Status, text_of }
+import ./entry { Entry, LineNumber, Status, text_of }
 import ./readings
+import ./survey { Warning }
 
 const muted = Style { dim: true }
 const alarm = Style { color: :red, bold: true }
+const warning_style = Style { color: :magenta }
 const changed_style = Style { color: :cyan, bold: true, underline: true }
 const description_width = 19
 const previewed_readings = 3
@@ -29,6 +31,7 @@ pub fn show(edit app: App) {
 
   ui.label(" {app.survey.tally()}", style: Style { bold: true })
   listing_panel(edit app)
+  missing_lines(app.survey.missing)
   details(app)
   draft_panel(edit app)
   footer(app)
@@ -51,6 +54,7 @@ fn take_shortcut(edit app: App, event: tui.Event) -> Bool {
     }
     :key(:char('r'), :ctrl) => app.open_picker()
     :key(:char('t'), :ctrl) => app.ask_for_scheme()
+    :key(:char('n'), :ctrl) => app.select_next_doubt()
     :key(:char('d'), :ctrl) => app.ask_to_remove()
     :key(:char('q'), :ctrl) => if app.is_between_lines() { ui.quit() }
     :key(:escape, :plain) => {
@@ -79,19 +83,33 @@ fn listing_panel(edit app: App) {
     }
 
     selected = ui.list("lines", app.line_count(), app.selected, takes_focus: false, at => {
-      line_row(app.survey.listing.lines[at].entry, app.survey.statuses[at])
+      line_row(app.survey.listing.lines[at].entry, app.survey.statuses[at], app.survey.warnings[at])
     })
 
     if selected != app.selected { app.select(selected) }
   })
 }
 
-fn line_row(entry: Entry, status: Status) {
+fn line_row(entry: Entry, status: Status, warnings: [Warning]) {
   ui.row(gap: 1, () => {
     ui.label("{status.mark} {status.title}", style: status_style(status), width: :fixed(12))
     ui.label(entry.check, align: :right, width: :fixed(5))
-    ui.styled_text(marked_up(entry.typed, entry.text()), width: :fill)
+    ui.column(width: :fill, () => {
+      ui.styled_text(marked_up(entry.typed, entry.text()))
+      if not warnings.is_empty() {
+        ui.text("! {warnings.map(warning => warning.message()).join(", ")}", style: warning_style)
+      }
+    })
   })
+}
+
+fn missing_lines(missing: [LineNumber]) {
+  if missing.is_empty() { return }
+  numbers = missing.map(number => number.digits).join(", ")
+  ui.label(
+    " Jumps to {missing.size.with_noun("line", "lines")} not yet entered: {numbers}",
+    style: warning_style,
+  )
 }
 
 // A reading, with the characters that differ from what was typed picked out.
@@ -273,10 +291,10 @@ fn footer(app: App) {
   if not app.notice.is_empty() { ui.text(app.notice, style: alarm) }
   key_help([
     ("^X", "unreadable"),
-    ("Esc", "clear"),
     ("^R", "readings"),
     ("^E", "edit"),
     ("^D", "delete"),
+    ("^N", "next doubt"),
     ("^T", "sum"),
     ("^Q", "quit"),
   ])

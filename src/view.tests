@@ -6,6 +6,7 @@ const edit_key = "\x05"
 const delete_key = "\x04"
 const readings_key = "\x12"
 const sum_key = "\x14"
+const next_key = "\x0e"
 const quit_key = "\x11"
 const escape = "\x1b"
 const up = "\x1b[A"
@@ -163,4 +164,24 @@ test "the modulus and the spaces can be set, and a bad modulus is refused" {
   bad = each("", "0", "1", "65537", "x")
   expect desk.press("{sum_key}\t\x15{bad}\r").contains("The modulus has to be")
   expect desk.press("\x151000\t \r10 END\r344\r").contains("1 line: 1 verified")
+}
+
+test "a jump is pointed out for as long as its line is missing" {
+  var desk = Desk {}
+  screen = desk.press("10 GOSUB 500\r\r")
+  expect screen.contains("! line 500 isn't entered yet")
+    and screen.contains("1 line not yet entered: 500")
+  expect not desk.press("500 RETURN\r\r").contains("entered")
+  expect desk.press("{delete_key}y").contains("1 line not yet entered: 500")
+}
+
+test "a jump follows the reading that's chosen" {
+  var desk = Desk {}
+  expect not desk.press("40 GOTO {smudge_key}\r210\r").contains("entered")
+  expect desk.press("{readings_key}{down}\r").contains("not yet entered: 5")
+}
+
+test "Ctrl-N goes to the next line in doubt" {
+  expect screen_after("10 ENF\r56\r20 END\r57\r{next_key}").contains("adds up to 58, not 56")
+  expect screen_after("10 END\r56\r{next_key}").contains("No line is in doubt.")
 }

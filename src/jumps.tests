@@ -1,0 +1,40 @@
+fn jumps_in(line: Str) -> Text { targets(line).map(target => target.digits).join(" ") }
+
+test "each kind of jump is found" {
+  keyword =
+    each("GOTO", "GO TO", "goto", "GOSUB", "GO SUB", "IF A THEN", "RESTORE", "RESUME", "RUN")
+  expect jumps_in("10 {keyword} 0500") == "500"
+  expect jumps_in("10 IF A THEN 20 ELSE 30") == "20 30"
+  expect jumps_in("10 IF A THEN GOSUB 20:GOTO 30 ELSE RESTORE 40") == "20 30 40"
+  expect jumps_in("10IFA=1THEN90") == "90"
+  expect jumps_in("10 ON X GOTO 20, 30,,4▒,20,50:END") == "20 30 50"
+}
+
+test "strings, comments and data aren't code" {
+  expect jumps_in(`10 PRINT "GOTO 20:REM":GOTO 30`) == "30"
+  expect jumps_in(`10 PRINT "GOTO 20`) == ""
+  expect jumps_in("10 GOSUB 20:REM X:GOTO 30") == "20"
+  expect jumps_in("10 IF A THEN REM GOTO 30") == ""
+  expect jumps_in("10 GOSUB 20 ' then 30") == "20"
+  expect jumps_in(`10 DATA GOTO 20,"A:GOTO 25",IT'S:GOTO 30`) == "30"
+}
+
+test "what only looks like a comment doesn't hide a jump" {
+  expect jumps_in("10 PREMIUM=1:GOTO 30") == "30"
+  expect jumps_in("10 IF A THEN PRINT A'B:GOTO 30") == "30"
+}
+
+test "a target that isn't a plain number is left out" {
+  expect jumps_in(each("10 GOTO 100+X", "10 GOTO X", "10 GOTO 1▒0", "10 GOTO 10▒", "10 GOTO")) == ""
+  expect jumps_in("10 RUN1=5:PRINT RERUN2") == ""
+}
+
+test "0 is a line, except to ON ERROR and RESUME" {
+  expect jumps_in("10 ON ERROR GOTO 0:RESUME 0") == ""
+  expect jumps_in("10 ON ERROR GOTO 90:GOTO 0") == "90 0"
+}
+
+test "a jump is found after any string" (text: Text, target: u16) {
+  _ = targets(text)
+  expect jumps_in("10 A$=\"{text.replace("\"", "")}\":GOTO {target}") == "{target}"
+}
