@@ -1,4 +1,5 @@
 // The lines that have been entered, in the order of their numbers.
+import json { Json }
 import ./checksum { Scheme }
 import ./entry { Choice, Entry }
 import ./readings
@@ -7,6 +8,8 @@ import ./readings
 pub data Line { entry: Entry, earlier: List<Entry> = [] }
 
 pub type Listing { pub scheme: Scheme = Scheme {}, pub readonly lines: List<Line> = [] }
+
+pub Listing is Json { is_saved = true }
 
 pub fn Listing.new() -> Listing { Listing {} }
 
