@@ -34,6 +34,8 @@ pub type Dialog = removal | picker(row: Size) | scheme(SchemeForm)
 pub type App {
   // It's frozen because the event loop copies the state for every key.
   pub readonly survey: Frozen<Survey>,
+  // Counts the changes to the listing.
+  pub readonly revision: Int = 0,
   // A position in the listing, or 0 if that's empty.
   pub readonly selected: Size = 0,
   // The readings that pass for the selected line.
@@ -42,6 +44,7 @@ pub type App {
   pub dialog: Dialog? = none,
   // A message that's shown until the next key.
   pub notice: Text = "",
+  pub save_failure: Text? = none,
 }
 
 // Starts at the last line, where the typist left off.
@@ -78,6 +81,7 @@ fn App.change(edit self, apply: fn(edit Listing) -> Size) {
   var listing = copy @survey.listing
   at = apply(edit listing)
   @survey = Frozen.of(Survey.of(listing))
+  @revision += 1
   @select(at)
 }
 

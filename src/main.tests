@@ -1,38 +1,142 @@
-// These tests run the real main on a fake terminal. Time is simulated, so waiting takes no time.
+// These tests run the real main on a simulated machine, with a terminal.
 import sockets { FakeSignals }
-import system { FakeEnv, FakeLog, FakeStdin, FakeStdout }
+import system { FakeDisk, FakeEnv, FakeLog, FakeStdin, FakeStdout }
+import tasks
 import unix { FakeTerminal }
-
-with Env = FakeEnv.new(),
-  Log = FakeLog.new(),
-  Signals = FakeSignals.new(),
-  Stdin = FakeStdin { input: [], stays_open: true },
-  Stdout, Console = FakeStdout.new(),
-  Terminal = FakeTerminal.new()
-
-test "Ctrl-Q quits, and the terminal is put back" {
-  // If the key were lost, the program would rightly keep running.
-  run_as_written()
-  Stdin.after(1s, "10 END\r56\r")
-  Stdin.after(2s, "\x11")
-  expect main() == 0 and Terminal.mode is :normal
-  expect Stdout.out.contains("verified")
+import extra/tui
+import server/scenarios {
+  HostProcess, becomes_true, main_host, read_file, run_command, start_command, write_file,
 }
 
-test "Ctrl-C isn't a success" {
-  run_as_written()
-  Stdin.after(1s, "\x03")
-  expect main() == 130
+const quit_key = "\x11"
+
+fn on_machine(scene: fn()) { scenarios.run(main, autostart: false, scene) }
+
+fn screen(editor: HostProcess) -> Text {
+  var pane = tui.Pane.new(80, 24, 0)
+  _ = pane.push(editor.terminal_output().bytes)
+  pane.frame(0).text()
 }
 
-test "the terminal is put back after SIGTERM" {
-  run_as_written()  // If the signal were lost, the program would rightly keep running.
-  Signals.after(1s, :term)
-  _ = main()
-  expect Terminal.mode is :normal and Signals.exit_signal == :term
+// Types the keys, and waits for the screen to show the text.
+fn press(editor: HostProcess, keys: Str, expected: Str) {
+  editor.type_text(keys)
+  expect becomes_true(5s, () => screen(editor).contains(expected))
 }
 
-test "it says so if there's no terminal" {
-  Terminal.attached = false
-  expect main() == 1 and Log.lines.any(line => line.contains("can't use the terminal"))
+fn start_editor(file: Str, expected: Str) -> HostProcess {
+  editor = start_command(file, has_terminal: true)
+  press(editor, "", expected)
+  editor
+}
+
+// Starts a listing that has a simple sum and one line.
+fn start_new() -> HostProcess {
+  editor = start_editor("game.json", "How does the magazine add up a line?")
+  press(editor, "\r10 END\r56\r", "1 line: 1 verified")
+  editor
+}
+
+fn quit(editor: HostProcess) -> Int? {
+  editor.type_text(quit_key)
+  editor.wait_for_exit(10s)
+}
+
+fn set_free_bytes(count: Size) { main_host().edit_disk(disk => disk.free_bytes = count) }
+
+test "work carries on in the next session" with scenarios {
+  on_machine(() => {
+    editor = start_new()
+    press(editor, "20 EN\x18\r57\r\x12\x1b[B\r", "1 deduced")
+    expect quit(editor) == 0
+    _ = start_editor("game.json", "2 lines: 1 verified, 1 deduced")
+  })
+}
+
+test "a line that's on the screen survives a kill or a signal" with scenarios {
+  on_machine(() => {
+    editor = start_new()
+    editor.signal(each(:kill, :term, :hup))
+    _ = editor.wait_for_exit(10s)
+    _ = start_editor("game.json", "1 line: 1 verified")
+  })
+}
+
+test "Ctrl-C isn't a success, and prints the line that was being typed" with scenarios {
+  on_machine(() => {
+    editor = start_new()
+    editor.type_text("20 PRI\x03")
+    expect editor.wait_for_exit(10s) == 130
+    expect editor.terminal_output().contains(`wasn't entered: "20 PRI"`)
+  })
+}
+
+test "a full disk is reported until there's room" with scenarios {
+  on_machine(() => {
+    editor = start_new()
+    set_free_bytes(0)
+    press(editor, "20 END\r57\r", "Not saved")
+    set_free_bytes(1 << 20)
+    _ = tasks.sleep(3s)
+    expect not screen(editor).contains("Not saved")
+    _ = start_editor("game.json", "2 lines: 2 verified")
+  })
+}
+
+test "a listing that can't be saved anywhere is printed" with scenarios {
+  on_machine(() => {
+    editor = start_new()
+    set_free_bytes(0)
+    press(editor, "20 END\r57\r", "Not saved")
+    expect quit(editor) == 1 and editor.terminal_output().contains(`"typed": "20 END"`)
+  })
+}
+
+test "of two editors that save at once, one keeps the file and the other is rescued"
+    with scenarios {
+  on_machine(() => {
+    editors = [start_new(), start_editor("game.json", "1 verified")]
+    for at, editor in editors { editor.type_text("20 EDITOR {at}\r\r") }
+    exit_codes = editors.map(editor => quit(editor))
+    expect exit_codes.has(0) and exit_codes.has(1)
+
+    for at, editor in editors {
+      rescued = editor.terminal_output().cut_text("it's in ").1.map(rest => copy rest.cut(':').0)
+      expect (rescued is none) == (exit_codes[at] == 0)
+      expect (read_file(rescued else "game.json") else "").contains("20 EDITOR {at}")
+    }
+  })
+}
+
+test "a file that isn't a listing is left alone" with scenarios {
+  on_machine(() => {
+    write_file("game.bas", "10 END")
+    result = run_command("game.bas")
+    expect result.exit_code == 1 and result.stderr.contains("can't open the listing")
+    expect read_file("game.bas") == "10 END"
+  })
+}
+
+test "it says so if there's no terminal" with scenarios {
+  on_machine(() => {
+    result = run_command("game.json")
+    expect result.exit_code == 1 and result.stderr.contains("can't use the terminal")
+    expect read_file("game.json") is none
+  })
+}
+
+test "the terminal is put back after a quit or SIGTERM"
+    with Env = FakeEnv { vars: Map(), arguments: ["game.json"] },
+      Fs, Disk, FileInfo, FileControl = FakeDisk.new(),
+      Log = FakeLog.new(),
+      Signals = FakeSignals.new(),
+      Stdin = FakeStdin { input: [], stays_open: true },
+      Stdout, Console = FakeStdout.new(),
+      Terminal = FakeTerminal.new() {
+  run_as_written()  // If the key or the signal were lost, the program would rightly keep running.
+  is_signaled = each(false, true)
+  if is_signaled { Signals.after(1s, :term) } else { Stdin.after(1s, "\r{quit_key}") }
+  exit_code = main()
+  expect Terminal.mode is :normal
+  expect if is_signaled { Signals.exit_signal == :term } else { exit_code == 0 }
 }

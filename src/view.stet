@@ -288,6 +288,10 @@ fn trial(app: App, scheme: checksum.Scheme) {
 }
 
 fn footer(app: App) {
+  if app.save_failure is some(reason) {
+    ui.text("Not saved: {reason}. Quitting keeps a copy.", style: alarm)
+  }
+
   if not app.notice.is_empty() { ui.text(app.notice, style: alarm) }
   key_help([
     ("^X", "unreadable"),

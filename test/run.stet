@@ -25,12 +25,11 @@ fn main() {
     input_permit: exec.any_input(),
   }
 
-  // To pass arguments, write "{program} ARG" in place of `program`.
-  :started(child) = exec.start(program, options) else panic("it didn't start")
+  :started(child) = exec.start("{program} game.json", options) else panic("it didn't start")
   terminal = Exec.stream(child, :input) else panic("it has no terminal")
   var screen = tui.Pane.new(80, 24, 0)
-  wait_for(terminal, edit screen, "New line")
-  terminal.add("10 END\r56\r".bytes)
+  wait_for(terminal, edit screen, "How does the magazine")
+  terminal.add("\r10 END\r56\r".bytes)
   wait_for(terminal, edit screen, "1 verified")
   terminal.add("\x11".bytes)
 
