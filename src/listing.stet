@@ -62,6 +62,8 @@ pub fn Listing.choose(edit self, at: Size, pick: Size?) -> Size {
   if pick is some(position) {
     var rivals = readings.find(@scheme, entry)
     reading = rivals.remove(position)
+
+    // allow(slow-guard): it looks at one line, once for each choice.
     entry.choice = Choice { reading, rivals }
   }
 

@@ -10,14 +10,21 @@ const lookalike_groups = """
   ., ,; :; "' '` ([\{< )]}> -= -_ -+ +* /7
   """
 
+// Words that make a reading likelier. They only decide the order in which readings are shown.
+const basic_words = """
+  AND ASC CHR$ CLOSE CLS DATA DEF DIM ELSE END FOR GET GOSUB GOTO IF INKEY$ INPUT INT LEFT$ LEN LET
+  MID$ NEXT NOT OPEN PEEK PLOT POKE PRINT READ REM RESTORE RETURN RIGHT$ RND RUN SOUND STEP STOP STR$
+  TAB THEN TO VAL
+  """
+
 // Each further smudge multiplies the readings by 95. With three, thousands pass by chance.
 pub const max_smudges = 2
 
 // A guess at what's different on the page: these characters at these positions.
 type Guess = List<(Size, Char)>
 
-// Returns every reading that was tried and that produces the printed check value. A line that
-// passes as it's typed has none, and nor does one whose check value isn't known.
+// Returns every reading that was tried and that produces the printed check value, likeliest first.
+// A line that passes as it's typed has none, and nor does one whose check value isn't known.
 pub fn find(scheme: Scheme, entry: Entry) -> List<Text> {
   claim every reading in result {
     entry.check.to_int() == checksum.defined_value(scheme, reading.char_list())
@@ -38,7 +45,15 @@ pub fn find(scheme: Scheme, entry: Entry) -> List<Text> {
     if passes(scheme, chars, printed) { found.push(text_of(chars)) }
   }
 
+  found.sort_by(reading => -likelihood(reading))
   found
+}
+
+// Higher for a reading that spells more BASIC, and has fewer characters that old listings seldom
+// do.
+fn likelihood(reading: Str) -> Int {
+  spelled = basic_words.words().list().sum(word => word.size * reading.count(word))
+  spelled - reading.bytes.count(byte => byte is '['..='~')
 }
 
 // A reading has to begin with a line number too.

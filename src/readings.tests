@@ -59,7 +59,7 @@ test "one smudge gives exactly the characters that fit" (scheme: Scheme, body: B
   (before, after) = (text_of(page[..at]), text_of(page[at + 1..]))
   printed = model_value(scheme, text_of(page))
   every_filling = List.filled_by(95, offset => "{before}{Char(u8(32 + offset))}{after}")
-  expect offered(scheme, "{before}▒{after}", text_of(page))
+  expect offered(scheme, "{before}▒{after}", text_of(page)).sorted()
     == every_filling.filter(line => model_value(scheme, line) == printed)
 }
 
@@ -96,4 +96,10 @@ test "a change is put in words" {
   expect describe("1O END", "10 END") == "letter O → digit 0"
   expect describe("10▒END", "10 END") == "▒ → space"
   expect describe("10 EDN", "10 END") == "[DN] → [ND]"
+}
+
+test "a reading that spells BASIC comes first" {
+  scheme = each(Scheme {}, weighted)
+  expect offered(scheme, "10 PR▒▒T X", "10 PRINT X")[0] == "10 PRINT X"
+  expect offered(scheme, "10 G▒SU▒ 90", "10 GOSUB 90")[0] == "10 GOSUB 90"
 }
