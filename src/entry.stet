@@ -32,6 +32,7 @@ pub type CheckText = Text where is_check(it), "isn't a check value"
 
 // The reading that the typist picked, and the others that passed at the time.
 pub data Choice { reading: LineText, rivals: List<Text> }
+  where rivals.all(rival => line_refusal(rival) is none), "has a rival that isn't a numbered line"
 
 // `check` is empty if the magazine prints none for this line. A choice leaves `typed` as it was.
 pub data Entry { typed: LineText, check: CheckText, choice: Choice? = none }

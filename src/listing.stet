@@ -63,7 +63,7 @@ pub fn Listing.choose(edit self, at: Size, pick: Size?) -> Size {
     var rivals = readings.find(@scheme, entry)
     reading = rivals.remove(position)
 
-    // allow(slow-guard): it looks at one line, once for each choice.
+    // allow(slow-guard): it looks at one line's readings, once for each choice.
     entry.choice = Choice { reading, rivals }
   }
 

@@ -1,4 +1,4 @@
-// typist FILE
+// typist FILE [--print listing|record]
 //
 // An editor for retyping printed program listings, which tests each line against its check value.
 import cli
@@ -8,13 +8,20 @@ import terminal
 import extra/term_ui as ui
 import ./app { App }
 import ./listing { Listing }
+import ./report
 import ./storage { Storage }
+import ./survey { Survey }
 import ./view
 
 // Retypes a printed program listing, and saves it in FILE after every change.
-data Options { file: cli.File }
+data Options {
+  file: cli.File,
+  print: Printout?,  // print the listing, or its record of uncertain readings, and exit
+}
 
-Options is cli.Cli { file as "FILE" }
+type Printout = listing | record
+
+Options is cli.Cli { file as "FILE", print as "--print" }
 
 // How long the program has to finish after a signal such as SIGTERM.
 const time_to_stop = 5s
@@ -94,7 +101,30 @@ fn run_editor(path: Path) -> u8 {
   }
 }
 
+fn run_printout(path: Path, printout: Printout) -> u8 {
+  saved = open(path).1 else fail Failure { message: "{io.error(path, :missing)}" }
+  survey = Survey.of(saved)
+  text = match printout {
+    :listing => report.program(survey.listing)
+    :record => report.record(survey)
+  }
+
+  io.write_stdout(text) catch e { fail Failure { message: "can't print: {e}" } }
+
+  // The bare program doesn't show which of its lines can't be trusted.
+  if printout is :listing and survey.next_doubt(0) is not none {
+    Log.line("typist: some lines are in doubt, and --print record lists them")
+  }
+
+  0
+}
+
+fn run(options: Options) -> u8 {
+  path = options.file.path()
+  if options.print is some(printout) { run_printout(path, printout) } else { run_editor(path) }
+}
+
 fn main() -> u8 {
   options = cli.read<Options>("typist") catch e { return cli.report(e) }
-  run_editor(options.file.path()) catch failure { io.report(1, "typist: {failure.message}") }
+  run(options) catch failure { io.report(1, "typist: {failure.message}") }
 }

@@ -108,6 +108,20 @@ test "of two editors that save at once, one keeps the file and the other is resc
   })
 }
 
+test "the listing and its record can be printed" with scenarios {
+  on_machine(() => {
+    expect run_command("game.json --print listing").exit_code == 1
+    editor = start_new()
+    expect run_command("game.json --print listing")
+      == scenarios.CommandResult { stdout: "10 END\n" }
+
+    press(editor, "20 EN\x18\r57\r", "1 unreadable")
+    result = run_command("game.json --print listing")
+    expect result.stdout == "10 END\n20 EN▒\n" and result.stderr.contains("in doubt")
+    expect run_command("game.json --print record").stdout.contains("could be:   20 END")
+  })
+}
+
 test "a file that isn't a listing is left alone" with scenarios {
   on_machine(() => {
     write_file("game.bas", "10 END")

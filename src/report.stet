@@ -1,0 +1,64 @@
+// A listing as plain text, for an emulator or for a reader.
+import ./entry { Choice, Entry }
+import ./listing { Listing }
+import ./readings
+import ./survey { Survey }
+
+// The program alone. What's still unreadable is left as a smudge.
+pub fn program(listing: Listing) -> Text {
+  listing.lines.map(line => "{line.entry.text()}\n").join("")
+}
+
+// Every line that's in doubt, or that wasn't entered as it now stands.
+pub fn record(survey: Survey) -> Text {
+  var text = "Checked by {survey.listing.scheme.describe()}\n{survey.tally()}\n"
+  for at, line in survey.listing.lines {
+    has_history = line.entry.choice is not none or not line.earlier.is_empty()
+    if survey.is_in_doubt(at) or has_history {
+      text.add("\n{line.entry.text()}\n")
+      for (label, note) in notes(survey, at) { text.add("  {"{label}:".pad_end(12)}{note}\n") }
+    }
+  }
+
+  text
+}
+
+fn notes(survey: Survey, at: Size) -> List<(Str, Text)> {
+  scheme = survey.listing.scheme
+  line = survey.listing.lines[at]
+  status = survey.statuses[at]
+  var rows: List<(Str, Text)> = [(status.title, line.entry.verdict(scheme))]
+  for warning in survey.warnings[at] { rows.push(("warning", warning.message())) }
+
+  if line.entry.choice is some(choice) {
+    rows.push(("typed", as_typed(line.entry)))
+    rows.extend(choice_notes(line.entry.typed, choice))
+  } else if status is not :verified {
+    found = readings.find(scheme, line.entry)
+    rows.push(("search", readings.outcome(line.entry, found.size)))
+    for reading in found {
+      rows.push(("could be", with_change(line.entry.typed, reading)))
+    }
+  }
+
+  for earlier in reverse line.earlier {
+    rows.push(("earlier", as_typed(earlier)))
+    if earlier.choice is some(choice) { rows.extend(choice_notes(earlier.typed, choice)) }
+  }
+
+  rows
+}
+
+fn choice_notes(typed: Str, choice: Choice) -> List<(Str, Text)> {
+  var rows: List<(Str, Text)> = [("chosen", with_change(typed, choice.reading))]
+  for rival in choice.rivals { rows.push(("not chosen", with_change(typed, rival))) }
+  rows
+}
+
+fn as_typed(entry: Entry) -> Text {
+  "{entry.typed}   ({if entry.check.is_empty() { "no check value" } else { "check {entry.check}" }})"
+}
+
+fn with_change(typed: Str, reading: Str) -> Text {
+  "{reading}   ({readings.describe(typed, reading)})"
+}
