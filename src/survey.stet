@@ -80,6 +80,6 @@ pub fn Survey.count(self, status: Status) -> Size {
 // Such as "3 lines: 2 verified, 1 failing".
 pub fn Survey.tally(self) -> Text {
   shown = Status.all.filter(status => status is :verified or @count(status) > 0)
-  counts = shown.map(status => "{@count(status)} {status.title}")
+  counts = shown.map(status => "{@count(status).with_commas()} {status.title}")
   "{@statuses.size.with_noun("line", "lines")}: {counts.join(", ")}"
 }

@@ -185,3 +185,54 @@ test "Ctrl-N goes to the next line in doubt" {
   expect screen_after("10 ENF\r56\r20 END\r57\r{next_key}").contains("adds up to 58, not 56")
   expect screen_after("10 END\r56\r{next_key}").contains("No line is in doubt.")
 }
+
+table Step   | keys: Str {
+  slip       | "20 X=O+O\r161\r"
+  smudged    | "▒0 EN▒\r56\r"
+  jump       | "10 GOTO 20\r\r"
+  digit      | "1"
+  unreadable | "\x18"
+  backspace  | "\x7f"
+  enter      | "\r"
+  tab        | "\t"
+  cancel     | "\x1b"
+  previous   | "\x1b[A"
+  following  | "\x1b[B"
+  other_sum  | "\x14\x1b[C\r"
+  sum        | "\x14"
+  correct    | "\x05"
+  delete     | "\x04"
+  yes        | "y"
+  picker     | "\x12"
+  pick_next  | "\x12\x1b[B\r"
+  doubt      | "\x0e"
+  paste      | "\x1b[200~30 A\n40 B\x1b[201~"
+}
+
+type Steps = List<Step> where it.size <= 40
+
+test "whatever is pressed, nothing is chosen or deleted unasked, and no smudge is verified" (
+  steps: Steps,
+  is_tiny: Bool,
+) {
+  set_time_limit(120s)
+  var desk = Desk { session: ui.Session.new(if is_tiny { (10, 4) } else { (80, 24) }) }
+  for step in steps {
+    before = copy desk.app
+    _ = desk.press(step.keys)
+    lines = desk.app.survey.listing.lines
+
+    may_choose = before.dialog is some(:picker(_)) or step is :pick_next
+    for line in lines {
+      expect may_choose or line.entry.choice is none or before.survey.listing.lines.has(line)
+    }
+
+    may_delete = before.dialog is some(:removal) and step is :yes
+    expect lines.size >= before.line_count() - (if may_delete { 1 } else { 0 })
+    expect desk.app.survey.count(:verified)
+      <= lines.count(line => not line.entry.typed.contains("▒"))
+    if desk.app.selected_line() is some(line) {
+      expect desk.app.readings.value == readings.find(desk.app.survey.listing.scheme, line.entry)
+    }
+  }
+}
