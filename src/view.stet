@@ -170,7 +170,7 @@ fn preview_readings(entry: Entry, found: [Text]) {
 
 fn picker_dialog(edit app: App, row: Size) {
   line = copy app.selected_line() else panic("the dialog opens only for a line")
-  title = readings.outcome(line.entry, app.readings.size)
+  title = app.readings.size.with_noun("reading passes", "readings pass")
   ui.dialog("picker", title, width: :fill, height: :percent(80), () => {
     cursor = ui.list("readings", app.readings.size + 1, row, at => {
       if at > 0 {

@@ -236,3 +236,12 @@ test "whatever is pressed, nothing is chosen or deleted unasked, and no smudge i
     }
   }
 }
+
+test "a choice that another sum rules out can still be taken back" {
+  var desk = Desk {}
+  expect desk.press("{sum_key}{right}\r1O END\r236\r{readings_key}{down}\r").contains("1 verified")
+  expect desk.press("{sum_key}\x1b[D\r").contains("0 verified, 1 failing")
+  expect desk.press(readings_key).contains("0 readings pass")
+  _ = desk.press("\r")
+  expect desk.entry() == Entry.parse("1O END", "236")
+}
