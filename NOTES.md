@@ -19,3 +19,23 @@
 5. I'm told of every jump to a plain line number that I haven't entered yet.
 
 ## Other rules
+- A line has to start with a digit or a smudge, and can't hold control characters. Spaces at its
+  ends are dropped. A reading has to start with a digit.
+- Entering a number that's already there doesn't replace that line. Both stay, with a warning.
+- A line whose number touches a smudge goes after the selected line, and isn't a jump's target
+  until a reading settles its number.
+- The search assumes one kind of fault. It doesn't combine a smudge with a slip, or two separate
+  slips, and it gives up on three smudges, because chance matches would bury the right reading.
+- No readings are offered unless the whole check value is legible.
+- Editing a deduced line brings its smudges back. Typing over them counts as reading the page, so
+  the line can then be verified, and its earlier form stays on record.
+- Changing the sum keeps every choice. One that no longer adds up shows as failing.
+- Deleting a line deletes its record, and asks first.
+- A jump is a plain number after GOTO, GOSUB (with ON's lists), THEN, ELSE, RESTORE, RESUME or RUN,
+  outside strings, DATA and comments. Computed and smudged targets are left out, as is the 0 of ON
+  ERROR GOTO and RESUME. An apostrophe starts a comment, except in PRINT, INPUT and DATA.
+- A file that isn't a listing is refused and left alone. One that something else has changed isn't
+  overwritten.
+- A failed save is shown and retried. If it still fails at exit, the listing goes to
+  typist-rescued-TIME.json in the working folder, or else to standard output, and the exit code is 1.
+- A half-typed line isn't saved. Ctrl-Q refuses to leave it. Ctrl-C prints it, and exits with 130.
