@@ -17,6 +17,7 @@ pub fn Listing.new() -> Listing { Listing {} }
 // be a slip. A line whose number is smudged goes at `near`.
 pub fn Listing.add(edit self, take entry: Entry, near: Size) -> Size {
   require near <= @lines.size
+  proved require entry.choice is none
   claim result <= (old @lines).size
   claim @lines == (old @lines)[..result] + [Line { entry: old entry }] + (old @lines)[result..]
 
@@ -53,6 +54,8 @@ pub fn Listing.choose(edit self, at: Size, pick: Size?) -> Size {
   require at < @lines.size
   claim result < @lines.size and @lines[result].entry.typed == (old @lines)[at].entry.typed
   claim without(@lines, result) == without(old @lines, at)
+  claim @lines[result].earlier[..(old @lines)[at].earlier.size] == (old @lines)[at].earlier
+  claim (@lines[result].entry.choice is none) == (pick is none)
   claim if @lines[result].entry.choice is some(choice) {
     @lines[result].entry.check.to_int()
       == checksum.defined_value(@scheme, choice.reading.char_list())
