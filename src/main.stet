@@ -109,7 +109,11 @@ fn run_printout(path: Path, printout: Printout) -> u8 {
     :record => report.record(survey)
   }
 
-  io.write_stdout(text) catch e { fail Failure { message: "can't print: {e}" } }
+  io.write_stdout(text) catch e {
+    // as a shell reports a reader that has left, such as head
+    if e.reason is :closed { return 141 }
+    fail Failure { message: "can't print: {e}" }
+  }
 
   // The bare program doesn't show which of its lines can't be trusted.
   if printout is :listing and survey.next_doubt(0) is not none {

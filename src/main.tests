@@ -119,6 +119,10 @@ test "the listing and its record can be printed" with scenarios {
     result = run_command("game.json --print listing")
     expect result.stdout == "10 END\n20 EN▒\n" and result.stderr.contains("in doubt")
     expect run_command("game.json --print record").stdout.contains("could be:   20 END")
+
+    unread = start_command("game.json --print listing")
+    unread.close_output()
+    expect unread.wait_for_exit(10s) == 141 and unread.stderr().is_empty()
   })
 }
 
