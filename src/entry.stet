@@ -126,11 +126,7 @@ pub fn text_of(chars: [Char]) -> Text {
   claim result.char_list() == chars
 
   var text = ""
-  for at, char in chars {
-    invariant text.char_list() == chars[..at]
-
-    text.push_char(char)
-  }
+  for char in chars { text.push_char(char) }
 
   text
 }

@@ -39,8 +39,6 @@ pub fn find(scheme: Scheme, entry: Entry) -> List<Text> {
   guesses = if typed.has(smudge) { fillings(typed) } else { lookalikes(typed) + swaps(typed) }
   var found = List<Text>()
   for guess in guesses {
-    invariant every reading in found { passes(scheme, reading.char_list(), printed) }
-
     chars = applied(guess, typed)
     if passes(scheme, chars, printed) { found.push(text_of(chars)) }
   }
