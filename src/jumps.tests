@@ -10,6 +10,18 @@ test "each kind of jump is found" {
   expect jumps_in("10 ON X GOTO 20, 30,,4▒,20,50:END") == "20 30 50"
 }
 
+test "a computed target doesn't hide the rest of ON's list" {
+  expect jumps_in("33 ON X GOTO 132,A,133") == "132 133"
+  expect jumps_in("10 ON X GOSUB A,20+B,30") == "30"
+  expect jumps_in(`10 IF A ON X GOTO 20,T(1,25,2),VAL(",26")+LEN",27",30`) == "20 30"
+}
+
+test "commas outside ON's list don't mark targets" {
+  expect jumps_in("10 ON X GOTO 20,A{each(":", " ELSE ", " ' ")}POKE A,30") == "20"
+  expect jumps_in("10 ON F(1,15) GOTO 20") == "20"
+  expect jumps_in(each("10 IF MOON THEN POKE A,30", "10 GOTOXY A,30")) == ""
+}
+
 test "strings, comments and data aren't code" {
   expect jumps_in(`10 PRINT "GOTO 20:REM":GOTO 30`) == "30"
   expect jumps_in(`10 PRINT "GOTO 20`) == ""
