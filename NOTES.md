@@ -8,6 +8,9 @@
 - **Is a line verified once a reading is chosen for its smudge?** Here it isn't. The check value was
   used up in finding the character, so the line counts as "deduced". A line whose typing slip was
   repaired does count as verified, and the repair stays on record.
+- **Which dialect of BASIC is it?** The spec names none, and they disagree. `REMAIN=5:GOTO 112` is a
+  comment to some and a jump to others. Here it's a jump, since a needless warning does less harm
+  than a missed one. The limits are under "Other rules".
 
 ## Rules that must always hold
 1. Every repair that I'm offered produces the printed check value.
@@ -34,6 +37,8 @@
 - A jump is a plain number after GOTO, GOSUB (with ON's lists), THEN, ELSE, RESTORE, RESUME or RUN,
   outside strings, DATA and comments. Computed and smudged targets are left out, as is the 0 of ON
   ERROR GOTO and RESUME. An apostrophe starts a comment, except in PRINT, INPUT and DATA.
+- A statement that begins with REM or DATA is a variable's assignment if the word runs on, with no
+  space, into a name that's followed by `=` or `(`, as in `REMAIN=5`.
 - A file that isn't a listing is refused and left alone. One that something else has changed isn't
   overwritten.
 - A failed save is shown and retried. If it still fails at exit, the listing goes to

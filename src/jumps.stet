@@ -18,6 +18,26 @@ table Keyword | text: Str | only_at_start: Bool {
   on          | "ON"      | false
 }
 
+// A line in capitals and without its spaces, which are optional in most dialects, as in
+// IFA=1THEN90. `follows_space` has an item for each character.
+type Code { chars: List<Char> = [], follows_space: List<Bool> = [] }
+
+fn Code.of(line: Str) -> Code {
+  var code = Code {}, follows_space = false
+  code.chars.reserve(line.size)
+  code.follows_space.reserve(line.size)
+  for char in line.chars {
+    if char != ' ' {
+      code.chars.push(char.upper_ascii())
+      code.follows_space.push(follows_space)
+    }
+
+    follows_space = char == ' '
+  }
+
+  code
+}
+
 // What's been seen of the statement that's being read.
 type Statement {
   start: Size,
@@ -30,14 +50,14 @@ type Statement {
 
 // Returns each target once. One that's computed, or has a smudge in it, is left out.
 pub fn targets(line: Str) -> List<LineNumber> {
-  // Spaces are optional in most dialects, as in IFA=1THEN90, and GO TO means GOTO.
-  code = line.upper_ascii().replace(" ", "").char_list()
-  var found = List<LineNumber>(), at = number_end(code, 0), statement = Statement { start: at }
-  while at < code.size {
+  code = Code.of(line)
+  chars = code.chars
+  var found = List<LineNumber>(), at = number_end(chars, 0), statement = Statement { start: at }
+  while at < chars.size {
     keyword = if statement.opener is :values {
       none
     } else {
-      keyword_at(code[at..], at == statement.start)
+      code.keyword_at(at, at == statement.start)
     }
 
     if keyword is some(word) {
@@ -47,7 +67,7 @@ pub fn targets(line: Str) -> List<LineNumber> {
       at += word.text.size
       if word is :goto | :gosub | :then | :otherwise | :restore | :resume | :run {
         statement.is_in_list = statement.has_on
-        for target in number_list(code[at..]) {
+        for target in number_list(chars[at..]) {
           // After ON ERROR GOTO and RESUME, 0 doesn't name a line.
           if target.digits != "0" or statement.opener is not :on_error | :resume {
             found.push_unique(target)
@@ -59,13 +79,13 @@ pub fn targets(line: Str) -> List<LineNumber> {
       continue
     }
 
-    match code[at] {
-      '"' => at += 1 + (code[at + 1..].find('"') else break)
+    match chars[at] {
+      '"' => at += 1 + (chars[at + 1..].find('"') else break)
       ':' => statement = Statement { start: at + 1 }
       '(' | '[' => statement.open_brackets += 1
       ')' | ']' => statement.open_brackets -= 1
       ',' if statement.is_in_list and statement.open_brackets <= 0 => {
-        if plain_number(code[at + 1..]) is some(target) { found.push_unique(target) }
+        if plain_number(chars[at + 1..]) is some(target) { found.push_unique(target) }
       }
       // An apostrophe begins a comment, except where some dialects use it to start a new row.
       '\'' if statement.opener is not :print | :input | :values => break
@@ -78,12 +98,30 @@ pub fn targets(line: Str) -> List<LineNumber> {
   found
 }
 
-fn keyword_at(code: [Char], is_at_start: Bool) -> Keyword? {
+fn Code.keyword_at(self, at: Size, is_at_start: Bool) -> Keyword? {
   for word in Keyword.all {
-    if (is_at_start or not word.only_at_start) and begins_with(code, word.text) { return word }
+    if word.only_at_start and not is_at_start or not begins_with(@chars[at..], word.text) {
+      continue
+    }
+
+    may_be_variable = word is :remark | :values | :restore | :resume | :run
+    if not (may_be_variable and @continues_as_variable(at + word.text.size)) { return word }
   }
 
   none
+}
+
+// Whether the word that ends at `word_end` is only the start of a variable that's being assigned,
+// as in REMAIN=5 or DATA$(1)="A". Some dialects read the keyword even so, but a needless warning
+// does less harm than a jump that's missed.
+fn Code.continues_as_variable(self, word_end: Size) -> Bool {
+  var end = word_end
+  while end < @chars.size and not @follows_space[end] and is_in_name(@chars[end]) { end += 1 }
+  end > word_end and @chars.get(end) is some('=' | '(')
+}
+
+fn is_in_name(char: Char) -> Bool {
+  is_digit_or_smudge(char) or char is 'A'..='Z' | '_' | '$' | '%' | '!' | '#'
 }
 
 fn begins_with(code: [Char], word: Str) -> Bool {

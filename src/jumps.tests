@@ -36,6 +36,17 @@ test "what only looks like a comment doesn't hide a jump" {
   expect jumps_in("10 IF A THEN PRINT A'B:GOTO 30") == "30"
 }
 
+test "a variable that begins like a keyword is still a variable" {
+  name = each("REMAIN", "REM$", "REM1%", "REMA▒N ", "remain(I,2)", "DATAX", "DATA$(1)", "RUN1$")
+  expect jumps_in("9 {name}=5:GOTO 112") == "112"
+  expect jumps_in("9 IF A THEN {name}=5 ELSE 112") == "112"
+}
+
+test "a comment needs no space after REM, and may look like an assignment after one" {
+  comment = each("REM", "REMARK", "REM=====", "REM(C)", "REM AIN=5", "REMARK THAT X=5")
+  expect jumps_in("9 {comment}:GOTO 112") == ""
+}
+
 test "a target that isn't a plain number is left out" {
   expect jumps_in(each("10 GOTO 100+X", "10 GOTO X", "10 GOTO 1▒0", "10 GOTO 10▒", "10 GOTO")) == ""
   expect jumps_in("10 RUN1=5:PRINT RERUN2") == ""
