@@ -34,11 +34,16 @@
   the line can then be verified, and its earlier form stays on record.
 - Changing the sum keeps every choice. One that no longer adds up shows as failing.
 - Deleting a line deletes its record, and asks first.
-- A jump is a plain number after GOTO, GOSUB (with ON's lists), THEN, ELSE, RESTORE, RESUME or RUN,
+- A jump is a plain number after GOTO, GOSUB, THEN, ELSE, RESTORE, RESUME or RUN, or in ON's list,
   outside strings, DATA and comments. Computed and smudged targets are left out, as is the 0 of ON
-  ERROR GOTO and RESUME. An apostrophe starts a comment, except in PRINT, INPUT and DATA.
+  ERROR GOTO and RESUME. A number is smudged if only spaces part it from a smudge.
+- Other words aren't followed, such as TRAP, RETURN with a number, `G.` or a smudged keyword.
+- RESTORE, RESUME and RUN need a space after them unless they begin a statement, since `RUN2` may be
+  a variable. Only a colon, THEN or ELSE begins a new statement.
+- An apostrophe starts a comment, except in DATA and after PRINT or INPUT. It never starts a string.
 - A statement that begins with REM or DATA is a variable's assignment if the word runs on, with no
-  space, into a name that's followed by `=` or `(`, as in `REMAIN=5`.
+  space, into a name that's followed by `=` or `(`, as in `REMAIN=5`. Otherwise REM starts a comment,
+  even in `REMOVE A`.
 - A file that isn't a listing is refused and left alone. One that something else has changed isn't
   overwritten.
 - A failed save is shown and retried. If it still fails at exit, the listing goes to

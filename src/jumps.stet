@@ -1,21 +1,24 @@
 // Finds the line numbers that a line of BASIC jumps to, in the common home-computer dialects.
 import ./entry { LineNumber, is_digit_or_smudge }
 
-// Some keywords count only at the start of a statement, since they're common inside names.
-table Keyword | text: Str | only_at_start: Bool {
-  goto        | "GOTO"    | false
-  gosub       | "GOSUB"   | false
-  then        | "THEN"    | false
-  otherwise   | "ELSE"    | false
-  restore     | "RESTORE" | true
-  resume      | "RESUME"  | true
-  run         | "RUN"     | true
-  remark      | "REM"     | true
-  values      | "DATA"    | true
-  print       | "PRINT"   | true
-  input       | "INPUT"   | true
-  on_error    | "ONERROR" | true
-  on          | "ON"      | false
+// Where a keyword counts. Some are common inside names, so they have to begin a statement, or have
+// a space after them, as in IF A=1 RUN 100.
+type Place = anywhere | at_start | at_start_or_spaced
+
+table Keyword | text: Str     | place: Place        | is_jump: Bool {
+  goto        | "GOTO"        | :anywhere           | true
+  gosub       | "GOSUB"       | :anywhere           | true
+  then        | "THEN"        | :anywhere           | true
+  otherwise   | "ELSE"        | :anywhere           | true
+  on_error    | "ONERRORGOTO" | :anywhere           | true
+  restore     | "RESTORE"     | :at_start_or_spaced | true
+  resume      | "RESUME"      | :at_start_or_spaced | true
+  run         | "RUN"         | :at_start_or_spaced | true
+  remark      | "REM"         | :at_start           | false
+  values      | "DATA"        | :at_start           | false
+  print       | "PRINT"       | :anywhere           | false
+  input       | "INPUT"       | :anywhere           | false
+  on          | "ON"          | :anywhere           | false
 }
 
 // A line in capitals and without its spaces, which are optional in most dialects, as in
@@ -41,11 +44,24 @@ fn Code.of(line: Str) -> Code {
 // What's been seen of the statement that's being read.
 type Statement {
   start: Size,
-  opener: Keyword? = none,
+  is_data: Bool = false,
+  // An apostrophe begins a comment, except in data, and where some dialects start a new row by it.
+  allows_apostrophe: Bool = false,
   has_on: Bool = false,
   // ON's list of targets has begun. It runs to the statement's end, and may hold expressions.
   is_in_list: Bool = false,
   open_brackets: Int = 0,
+}
+
+fn Statement.note(edit self, word: Keyword, word_end: Size) {
+  match word {
+    :then | :otherwise => self = Statement { start: word_end }
+    :goto | :gosub | :restore | :resume | :run => @is_in_list = @has_on
+    :values => (@is_data, @allows_apostrophe) = (true, true)
+    :print | :input => @allows_apostrophe = true
+    :on => @has_on = true
+    :on_error | :remark => {}
+  }
 }
 
 // Returns each target once. One that's computed, or has a smudge in it, is left out.
@@ -54,28 +70,20 @@ pub fn targets(line: Str) -> List<LineNumber> {
   chars = code.chars
   var found = List<LineNumber>(), at = number_end(chars, 0), statement = Statement { start: at }
   while at < chars.size {
-    keyword = if statement.opener is :values {
-      none
-    } else {
-      code.keyword_at(at, at == statement.start)
-    }
-
-    if keyword is some(word) {
+    is_at_start = at == statement.start
+    if not statement.is_data and code.keyword_at(at, is_at_start) is some(word) {
       if word is :remark { break }
-      if word is :on { statement.has_on = true }
-      if at == statement.start { statement.opener = word }
-      at += word.text.size
-      if word is :goto | :gosub | :then | :otherwise | :restore | :resume | :run {
-        statement.is_in_list = statement.has_on
-        for target in number_list(chars[at..]) {
+      word_end = at + word.text.size
+      statement.note(word, word_end)
+      if word.is_jump {
+        for target in number_list(chars[word_end..]) {
           // After ON ERROR GOTO and RESUME, 0 doesn't name a line.
-          if target.digits != "0" or statement.opener is not :on_error | :resume {
-            found.push_unique(target)
-          }
+          if target.digits != "0" or word is not :on_error | :resume { found.push_unique(target) }
         }
       }
 
-      if word is :then | :otherwise { statement = Statement { start: at } }
+      // Any other word may share its letters with a jump, as PRINT does in IF X>PRIN THEN 20.
+      at = if word.is_jump or is_at_start { word_end } else { at + 1 }
       continue
     }
 
@@ -87,8 +95,7 @@ pub fn targets(line: Str) -> List<LineNumber> {
       ',' if statement.is_in_list and statement.open_brackets <= 0 => {
         if plain_number(chars[at + 1..]) is some(target) { found.push_unique(target) }
       }
-      // An apostrophe begins a comment, except where some dialects use it to start a new row.
-      '\'' if statement.opener is not :print | :input | :values => break
+      '\'' if not statement.allows_apostrophe => break
       else => {}
     }
 
@@ -99,13 +106,19 @@ pub fn targets(line: Str) -> List<LineNumber> {
 }
 
 fn Code.keyword_at(self, at: Size, is_at_start: Bool) -> Keyword? {
+  rest = @chars[at..]
+  if not (rest.first() is some(first) and first is 'A'..='Z') { return none }
   for word in Keyword.all {
-    if word.only_at_start and not is_at_start or not begins_with(@chars[at..], word.text) {
-      continue
+    if not begins_with(rest, word.text) { continue }
+    word_end = at + word.text.size
+    is_opener = is_at_start and not @continues_as_variable(word_end)
+    counts = match word.place {
+      :anywhere => true
+      :at_start => is_opener
+      :at_start_or_spaced => is_opener or @follows_space.get(word_end) == true
     }
 
-    may_be_variable = word is :remark | :values | :restore | :resume | :run
-    if not (may_be_variable and @continues_as_variable(at + word.text.size)) { return word }
+    if counts { return word }
   }
 
   none

@@ -36,6 +36,18 @@ test "what only looks like a comment doesn't hide a jump" {
   expect jumps_in("10 IF A THEN PRINT A'B:GOTO 30") == "30"
 }
 
+test "a statement can follow a condition with no THEN" {
+  expect jumps_in("10 IF A=1 {each("GOTO", "RESTORE", "RESUME", "RUN")} 30") == "30"
+  expect jumps_in("10 IF A {each("PRINT", "INPUT")} A'B:GOTO 30") == "30"
+  expect jumps_in("10 ON X RESTORE 20,A,30") == "20 30"
+}
+
+test "a word that ends in PRINT or INPUT hides no jump" {
+  expect jumps_in("10 {each("LPRINT", "LINE INPUT")} A'B:GOTO 30") == "30"
+  expect jumps_in("10 IF X>{each("PRIN", "INPU")} THEN 30") == "30"
+  expect jumps_in("10 PRINT HEN1,RUN2") == ""
+}
+
 test "a variable that begins like a keyword is still a variable" {
   name = each("REMAIN", "REM$", "REM1%", "REMA▒N ", "remain(I,2)", "DATAX", "DATA$(1)", "RUN1$")
   expect jumps_in("9 {name}=5:GOTO 112") == "112"
@@ -55,6 +67,8 @@ test "a target that isn't a plain number is left out" {
 test "0 is a line, except to ON ERROR and RESUME" {
   expect jumps_in("10 ON ERROR GOTO 0:RESUME 0") == ""
   expect jumps_in("10 ON ERROR GOTO 90:GOTO 0") == "90 0"
+  expect jumps_in("10 ON ERROR IF A THEN 0") == "0"
+  expect jumps_in("10 IF A RESUME 0") == ""
 }
 
 test "a jump is found after any string" (text: Text, target: u16) {
