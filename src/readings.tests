@@ -63,6 +63,102 @@ test "one smudge gives exactly the characters that fit" (scheme: Scheme, body: B
     == every_filling.filter(line => model_value(scheme, line) == printed)
 }
 
+// Every pair that's mistaken for each other, either way round. It's written apart from the
+// program's groups, so that a pair can't drop out of both at once.
+const confused_pairs = """
+  0O 0o Oo 0D 0Q OD OQ DQ 08
+  1I 1l Il 1| I| l| 1! I! l! |! 1i 17 7/
+  2Z 38 4A 5S 5$ S$ 56 68 6G 6b 89 8B 8& 9g 9q gq
+  BR CG C( EF HM HN MN IT KX MW PF PR UV VY
+  Cc Kk Pp Ss Uu Vv Ww Xx Zz ce hn ij uv
+  ., ,; :; "' '` -= -_ -+ +*
+  ([ (\{ (< [\{ [< \{< )] )} )> ]} ]> }>
+  """
+
+const printable = List.filled_by(95, offset => Char(u8(32 + offset)))
+
+fn confused_with(char: Char) -> List<Char> {
+  confused_pairs.words().filter_map(pair => match pair.char_list() {
+    [first, second] if first == char => second
+    [first, second] if second == char => first
+    else => none
+  })
+}
+
+test "the lookalikes are the usual pairs, and each is repaired either way round" {
+  for char in printable {
+    expect lookalikes_of(char).sorted() == confused_with(char).sorted()
+    for other in confused_with(char) {
+      expect offered(Scheme {}, "10 {char};", "10 {other};").has("10 {other};")
+    }
+  }
+}
+
+// Every line that README.md says is tried, built without the program's guesses.
+fn model_candidates(typed: [Char]) -> Set<Text> {
+  var lines = Set<Text>()
+  match text_of(typed).replace("▒", "\n").split('\n').list() {
+    [_] => for start in 0..typed.size {
+      before = text_of(typed[..start])
+      char = typed[start]
+      run_size = typed[start..].find_where(other => other != char) else (typed.size - start)
+      begins_run = start == 0 or typed[start - 1] != char
+      for other in confused_with(char) {
+        for size in [1, if begins_run { run_size } else { 1 }] {
+          lines.add("{before}{"{other}".repeat(size)}{text_of(typed[start + size..])}")
+        }
+      }
+
+      if typed.get(start + 1) is some(next) {
+        lines.add("{before}{next}{char}{text_of(typed[start + 2..])}")
+      }
+    }
+    [before, after] => for char in printable { lines.add("{before}{char}{after}") }
+    [before, between, after] => for first in printable {
+      for second in printable { lines.add("{before}{first}{between}{second}{after}") }
+    }
+    else => {}
+  }
+
+  lines
+}
+
+// With a small modulus many readings pass, so one that's left out is noticed.
+type SmallModulus = Int where 2 <= it <= 8
+
+// Few characters, so that runs and several smudges are common.
+table Glyph | char: Char {
+  zero      | '0'
+  letter_o  | 'O'
+  five      | '5'
+  letter_b  | 'B'
+  semicolon | ';'
+  space     | ' '
+  pound     | '£'
+  smudged   | '▒'
+}
+
+type Glyphs = List<Glyph> where it.size <= 8
+
+test "the readings are exactly the lines that are tried and pass, each once" (
+  sum: checksum.Sum,
+  modulus: SmallModulus,
+  counts_spaces: Bool,
+  first: u8,
+  glyphs: Glyphs,
+  check: u8,
+) {
+  set_time_limit(120s)
+  scheme = Scheme { sum, modulus, counts_spaces }
+  printed = Int(check) % modulus
+  start = ["0", "1", "5", "▒"][first % 4]
+  line = Entry.parse(start + text_of(glyphs.map(glyph => glyph.char)), "{printed}")
+  is_sound = not line.typed.contains("▒") and model_value(scheme, line.typed) == printed
+  expected = model_candidates(line.typed.char_list())
+    .filter(text => not is_sound and text[0].is_digit() and model_value(scheme, text) == printed)
+  expect find(scheme, line).sorted() == expected.keys().sorted()
+}
+
 test "what's on the page is offered, once, after any slip that's searched for" (
   scheme: Scheme,
   body: Body,
@@ -75,7 +171,7 @@ test "what's on the page is offered, once, after any slip that's searched for" (
   match other % 3 {
     0 => typed.swap(at, at + 1)
     1 => {
-      similar = lookalikes_of(page[at])
+      similar = confused_with(page[at])
       if not similar.is_empty() { typed[at] = similar[other % similar.size] }
     }
     else => {
