@@ -1,14 +1,11 @@
 // The search for what a line that doesn't pass may really say.
+part proofs/readings
+
 import ./checksum { Scheme }
 import ./entry { Entry, has_smudge, smudge, text_of }
-
-// Characters that are mistaken for each other in faded print. A character can be in several groups.
-const lookalike_groups = """
-  0ODQ 0Oo 08 1Il|! 1i 17 2Z 38 4A 5S$ 56 6G 68 6b 89 8B 8& 9gq
-  BR CG C( EF HMN IT KX MW PF PR UV VY
-  Cc Kk Pp Ss Uu Vv Ww Xx Zz ce hn ij uv
-  ., ,; :; "' '` ([\{< )]}> -= -_ -+ +* /7
-  """
+import ./faults {
+  has_lookalike, is_filled_in, is_searched_for, is_swapped, is_whole_run, lookalikes_of,
+}
 
 // Words that make a reading likelier. They only decide the order in which readings are shown.
 const basic_words = """
@@ -23,6 +20,14 @@ pub const max_smudges = 2
 // A guess at what's different on the page: these characters at these positions.
 type Guess = List<(Size, Char)>
 
+// A line that starts with its number, is all legible, and produces this check value.
+spec fn is_passing(scheme: Scheme, chars: [Char], value: Int) -> Bool {
+  chars.size > 0
+    and chars[0] is '0'..='9'
+    and not chars.has(smudge)
+    and checksum.defined_value(scheme, chars) == value
+}
+
 // Returns every reading that was tried and that produces the printed check value, likeliest first.
 // A line that passes as it's typed has none, and nor does one whose check value isn't known.
 pub fn find(scheme: Scheme, entry: Entry) -> List<Text> {
@@ -32,13 +37,32 @@ pub fn find(scheme: Scheme, entry: Entry) -> List<Text> {
 
   claim every reading in result { not reading.char_list().has(smudge) }
 
+  // No reading is left out: whatever the page says, it's offered if its fault is searched for.
+  spec as_typed = entry.typed.char_list()
+  claim every page: List<Char> {
+    if not entry.check.char_list().has(smudge)
+        and entry.check.to_int() is some(value)
+        and not is_passing(scheme, as_typed, value)
+        and is_searched_for(as_typed, page)
+        and is_passing(scheme, page, value) {
+      any reading in result { reading.char_list() == page }
+    }
+  }
+
   printed = entry.printed() else return []
   typed = entry.typed.char_list()
   if passes(scheme, typed, printed) { return [] }
 
   guesses = if typed.has(smudge) { fillings(typed) } else { lookalikes(typed) + swaps(typed) }
   var found = List<Text>()
-  for guess in guesses {
+  for done, guess in guesses {
+    invariant every earlier in guesses[..done] {
+      page = patched(earlier, typed)
+      if is_passing(scheme, page, printed) {
+        any reading in found { reading.char_list() == page }
+      }
+    }
+
     chars = applied(guess, typed)
     if passes(scheme, chars, printed) { found.push(text_of(chars)) }
   }
@@ -63,20 +87,43 @@ fn passes(scheme: Scheme, chars: [Char], printed: Int) -> Bool {
 }
 
 fn applied(guess: Guess, typed: [Char]) -> List<Char> {
+  claim result == patched(guess, typed)
+
   var chars = copy typed
-  for (at, char) in guess { chars[at] = char }
+  for done, (at, char) in guess {
+    invariant chars == patched(guess[..done], typed)
+
+    chars[at] = char
+  }
+
   chars
 }
 
 // Every way to put a printable ASCII character in place of each smudge.
 fn fillings(typed: [Char]) -> List<Guess> {
+  claim every page: List<Char> {
+    if typed.count(char => char == smudge) <= 2 and is_filled_in(typed, page) {
+      is_guessed(page, result, typed)
+    }
+  } by {
+    filling_gives_page(page, typed, typed.size)
+  }
+
   if typed.count(char => char == smudge) > max_smudges { return [] }
   var guesses: List<Guess> = [[]]
   for at, char in typed {
+    invariant every page: List<Char> {
+      if is_filled_in(typed, page) { guesses.has(filling_for(page, typed, at)) }
+    }
+
     if char != smudge { continue }
-    var longer = List<Guess>()
-    for guess in guesses {
-      for code in u8(' ')..=u8('~') { longer.push(guess + [(at, Char(code))]) }
+    longer = with_each_character(guesses, at)
+    prove every page: List<Char> {
+      if is_filled_in(typed, page) { longer.has(filling_for(page, typed, at + 1)) }
+    } by {
+      prove guesses.has(filling_for(page, typed, at))
+      prove page[at] is ' '..='~'
+      prove longer.has(filling_for(page, typed, at) + [(at, page[at])])
     }
 
     guesses = longer
@@ -85,38 +132,69 @@ fn fillings(typed: [Char]) -> List<Guess> {
   guesses
 }
 
+fn with_each_character(guesses: [Guess], at: Size) -> List<Guess> {
+  claim every guess in guesses {
+    every char in ' '..='~' { result.has(guess + [(at, char)]) }
+  }
+
+  var longer = List<Guess>()
+  for guess in guesses {
+    for code in u8(' ')..=u8('~') { longer.push(guess + [(at, Char(code))]) }
+  }
+
+  longer
+}
+
 // One character mistaken for another, or a whole run of it, as in 1OO for 100.
 fn lookalikes(typed: [Char]) -> List<Guess> {
+  claim every page: List<Char> {
+    if has_lookalike(typed, page, 0, typed.size) { is_guessed(page, result, typed) }
+  }
+
   var guesses = List<Guess>(), start = 0
-  for run in typed.chunks_by(char => char) {
-    for other in lookalikes_of(run[0]) {
-      for at in start..start + run.size { guesses.push([(at, other)]) }
-      if run.size > 1 {
-        guesses.push(List.filled_by(run.size, offset => (start + offset, other)))
-      }
+  while start < typed.size {
+    invariant 0 <= start <= typed.size
+    invariant start == 0 or start == typed.size or typed[start - 1] != typed[start]
+    invariant every page: List<Char> {
+      if has_lookalike(typed, page, 0, start) { is_guessed(page, guesses, typed) }
     }
 
-    start += run.size
+    size = typed[start..].find_where(char => char != typed[start]) else (typed.size - start)
+    guesses.append(lookalikes_in_run(typed, start, start + size))
+    start += size
   }
 
   guesses
 }
 
-fn lookalikes_of(char: Char) -> List<Char> {
-  var others = List<Char>()
-  for group in lookalike_groups.words() {
-    members = group.char_list()
-    if not members.has(char) { continue }
-    for other in members {
-      if other != char { others.push_unique(other) }
+fn lookalikes_in_run(typed: [Char], start: Size, end: Size) -> List<Guess> {
+  proved require is_whole_run(typed, start, end)
+  claim every page: List<Char> {
+    if has_lookalike(typed, page, start, end) { is_guessed(page, result, typed) }
+  } by {
+    run_is_covered(typed, page, start, end, result)
+  }
+
+  var guesses = List<Guess>()
+  others = lookalikes_of(typed[start])
+  for done, other in others {
+    invariant every char in others[..done] { tries_in_run(guesses, start, end, char) }
+
+    for at in start..end { guesses.push([(at, other)]) }
+    if end > start + 1 {
+      guesses.push(List.filled_by(end - start, offset => (start + offset, other)))
     }
   }
 
-  others
+  guesses
 }
 
 // Two neighbors typed in the wrong order.
 fn swaps(typed: [Char]) -> List<Guess> {
+  claim every page: List<Char> {
+    if is_swapped(typed, page) { is_guessed(page, result, typed) }
+  }
+
   var guesses = List<Guess>()
   for at in 1..typed.size { guesses.push([(at - 1, typed[at]), (at, typed[at - 1])]) }
   guesses

@@ -1,0 +1,78 @@
+// The ways in which a typed line can differ from the page, of those that README.md promises a
+// search for. The spec functions say what each is, and know nothing of how the search goes about
+// it.
+import ./entry { smudge }
+
+// Characters that are mistaken for each other in faded print. A character can be in several groups.
+const lookalike_table = """
+  0ODQ 0Oo 08 1Il|! 1i 17 2Z 38 4A 5S$ 56 6G 68 6b 89 8B 8& 9gq
+  BR CG C( EF HMN IT KX MW PF PR UV VY
+  Cc Kk Pp Ss Uu Vv Ww Xx Zz ce hn ij uv
+  ., ,; :; "' '` ([\{< )]}> -= -_ -+ +* /7
+  """
+
+const lookalike_groups: List<List<Char>> = lookalike_table.words().map(group => group.char_list())
+
+pub spec fn looks_like(char: Char, other: Char) -> Bool {
+  char != other and any group in lookalike_groups { group.has(char) and group.has(other) }
+}
+
+pub fn lookalikes_of(char: Char) -> List<Char> {
+  claim every other: Char { result.has(other) == looks_like(char, other) }
+
+  var others = List<Char>()
+  for group in lookalike_groups {
+    if not group.has(char) { continue }
+    for other in group {
+      if other != char { others.push_unique(other) }
+    }
+  }
+
+  others
+}
+
+pub spec fn is_searched_for(typed: [Char], page: [Char]) -> Bool {
+  if typed.has(smudge) {
+    typed.count(char => char == smudge) <= 2 and is_filled_in(typed, page)
+  } else {
+    is_swapped(typed, page) or has_lookalike(typed, page, 0, typed.size)
+  }
+}
+
+// The page has a printable ASCII character for each smudge.
+pub spec fn is_filled_in(typed: [Char], page: [Char]) -> Bool {
+  page.size == typed.size and every at in 0..typed.size {
+    if typed[at] == smudge { page[at] is ' '..='~' } else { page[at] == typed[at] }
+  }
+}
+
+pub spec fn is_swapped(typed: [Char], page: [Char]) -> Bool {
+  any at in 1..typed.size {
+    page == typed.with_item_at(at - 1, typed[at]).with_item_at(at, typed[at - 1])
+  }
+}
+
+// The only fault is a lookalike, which starts somewhere in `from..to`.
+pub spec fn has_lookalike(typed: [Char], page: [Char], from: Int, to: Int) -> Bool {
+  any start in from..to {
+    any end in start + 1..=typed.size { is_lookalike(typed, page, start, end) }
+  }
+}
+
+// The page has a lookalike in `start..end`, which is one character or a whole run of it.
+pub spec fn is_lookalike(typed: [Char], page: [Char], start: Int, end: Int) -> Bool {
+  0 <= start < end <= typed.size
+    and page.size == typed.size
+    and (end == start + 1 or is_whole_run(typed, start, end))
+    and looks_like(typed[start], page[start])
+    and every at in 0..typed.size {
+      page[at] == if start <= at < end { page[start] } else { typed[at] }
+    }
+}
+
+pub spec fn is_whole_run(chars: [Char], start: Int, end: Int) -> Bool {
+  0 <= start < end <= chars.size
+    and (start == 0 or chars[start - 1] != chars[start])
+    and (end == chars.size or chars[end] != chars[start])
+    and every at in start..end { chars[at] == chars[start] }
+}

@@ -1,0 +1,76 @@
+// Why the search's guesses cover each kind of fault.
+part of readings
+
+spec fn patched(guess: [(Size, Char)], typed: [Char]) -> [Char] {
+  claim result.size == typed.size
+
+  (at, char) = guess.last() else return typed
+  before = patched(guess[..guess.size - 1], typed)
+  if at < before.size { before.with_item_at(at, char) } else { before }
+}
+
+spec fn is_guessed(page: [Char], guesses: [Guess], typed: [Char]) -> Bool {
+  any guess in guesses { patched(guess, typed) == page }
+}
+
+// The guess that fills the smudges before `end` as the page has them.
+spec fn filling_for(page: [Char], typed: [Char], end: Int) -> [(Size, Char)] {
+  require 0 <= end <= typed.size, page.size == typed.size, typed.size <= 1 << 48
+
+  if end == 0 { return [] }
+  before = filling_for(page, typed, end - 1)
+  if typed[end - 1] == smudge { before + [(end - 1, page[end - 1])] } else { before }
+}
+
+proof fn filling_gives_page(page: [Char], typed: [Char], end: Int) {
+  require 0 <= end <= typed.size, is_filled_in(typed, page), typed.size <= 1 << 48
+  claim patched(filling_for(page, typed, end), typed) == page[..end] + typed[end..]
+
+  if end > 0 { filling_gives_page(page, typed, end - 1) }
+}
+
+// The guess that puts `char` all through `start..end`.
+spec fn replacing(start: Int, end: Int, char: Char) -> [(Size, Char)] {
+  require 0 <= start <= end <= 1 << 48
+  claim result.size == end - start
+  claim every at in 0..end - start { result[at] == (start + at, char) }
+
+  if end == start { [] } else { replacing(start, end - 1, char) + [(end - 1, char)] }
+}
+
+proof fn replacing_patches(typed: [Char], start: Int, end: Int, char: Char) {
+  require 0 <= start <= end <= typed.size <= 1 << 48
+  claim every at in 0..typed.size {
+    patched(replacing(start, end, char), typed)[at]
+      == if start <= at < end { char } else { typed[at] }
+  }
+
+  if end > start { replacing_patches(typed, start, end - 1, char) }
+}
+
+spec fn tries_in_run(guesses: [Guess], start: Size, end: Size, char: Char) -> Bool {
+  start < end <= 1 << 48
+    and guesses.has(replacing(start, end, char))
+    and every at in start..end { guesses.has([(at, char)]) }
+}
+
+proof fn run_is_covered(typed: [Char], page: [Char], start: Size, end: Size, guesses: [Guess]) {
+  require is_whole_run(typed, start, end), typed.size <= 1 << 48
+  require every char: Char {
+    if faults.looks_like(typed[start], char) { tries_in_run(guesses, start, end, char) }
+  }
+
+  claim if has_lookalike(typed, page, start, end) { is_guessed(page, guesses, typed) }
+
+  prove every from in start..end {
+    every to in from + 1..=typed.size {
+      if faults.is_lookalike(typed, page, from, to) { is_guessed(page, guesses, typed) }
+    }
+  } by {
+    replacing_patches(typed, from, to, page[from])
+    prove patched(replacing(from, to, page[from]), typed) == page
+    prove to == from + 1 or from == start and to == end
+    prove tries_in_run(guesses, start, end, page[from])
+    prove guesses.has(replacing(from, to, page[from]))
+  }
+}
