@@ -121,10 +121,11 @@ pub fn App.start_correction(edit self) {
 }
 
 // What a correction starts from. Deduced characters turn back into smudges, or entering the line
-// again would pass them off as read from the page.
+// again would pass them off as read from the page. A reading can end in a space, which a draft
+// drops.
 fn starting_point(entry: Entry) -> Entry {
-  typed = if has_smudge(entry.typed) { copy entry.typed } else { copy entry.text() }
-  Entry { typed, check: entry.check }
+  typed = if has_smudge(entry.typed) { entry.typed[..] } else { entry.text() }
+  Entry { typed: typed.trim(), check: entry.check }
 }
 
 // The cursor starts on what the line says now, so Enter alone never picks a reading.

@@ -129,6 +129,15 @@ test "a deduced line doesn't become verified by being entered again" {
   expect desk.press("{edit_key}\x01{right}{right} \r\r").contains("0 verified, 1 unreadable")
 }
 
+test "passing through a repaired line leaves it alone, even if its reading ends in a space" {
+  var desk = Desk {}
+  _ = desk.press("{sum_key}{right}\t\t \r10 EN D\r3\r{readings_key}{down}\r")
+  repaired = desk.app.survey.listing
+  expect desk.entry().text() == "10 END "
+  _ = desk.press("{edit_key}\r\r")
+  expect desk.app.survey.listing == repaired
+}
+
 test "a choice can be taken back" {
   var desk = Desk {}
   expect desk.press("10 EN{smudge_key}\r56\r{readings_key}{down}\r{readings_key}\r")
