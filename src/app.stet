@@ -2,7 +2,7 @@
 import extra/tui { Editor }
 import ./checksum { Modulus, Scheme, Sum }
 import ./entry { Entry, Refusal, has_smudge }
-import ./listing { Line, Listing }
+import ./listing { Line, Listing, is_pick }
 import ./readings
 import ./survey { Survey }
 
@@ -46,6 +46,12 @@ pub type App {
   pub notice: Text = "",
   pub save_failure: Text? = none,
 }
+  // The readings on offer are never those of another line or another sum.
+  claim if @survey.listing.lines.get(@selected) is some(line) {
+    @readings.value == readings.find(@survey.listing.scheme, line.entry.without_choice())
+  } else {
+    @readings.is_empty()
+  }
 
 // Starts at the last line, where the typist left off.
 pub fn App.new(take listing: Listing) -> App {
@@ -56,7 +62,7 @@ pub fn App.new(take listing: Listing) -> App {
 
 fn readings_at(listing: Listing, at: Size) -> Frozen<List<Text>> {
   line = listing.lines.get(at) else return Frozen.of(List<Text>())
-  Frozen.of(readings.find(listing.scheme, line.entry))
+  Frozen.of(readings.find(listing.scheme, line.entry.without_choice()))
 }
 
 pub fn App.line_count(self) -> Size { @survey.listing.lines.size }
@@ -80,9 +86,10 @@ pub fn App.select_next_doubt(edit self) {
 fn App.change(edit self, apply: fn(edit Listing) -> Size) {
   var listing = copy @survey.listing
   at = apply(edit listing)
+  @selected = at
+  @readings = readings_at(listing, at)
   @survey = Frozen.of(Survey.of(listing))
   @revision += 1
-  @select(at)
 }
 
 // Puts the draft in the listing, whether or not it passes. Fails if it isn't a line at all.
@@ -142,6 +149,14 @@ pub fn App.open_picker(edit self) {
 }
 
 pub fn App.pick(edit self, row: Size) {
+  // What's stored is the reading that was on offer in that row, with all the others as its rivals.
+  claim @selected_line() is some(line)
+    and if row == 0 {
+      line.entry.choice is none
+    } else {
+      is_pick(line.entry, (old @readings).value, row - 1)
+    }
+
   at = @selected
   @dialog = none
   @change((edit listing) => listing.choose(at, if row == 0 { none } else { row - 1 }))

@@ -48,6 +48,8 @@ pub fn Entry.parse(line: Str, check: Str) -> Entry {
   Entry { typed, check: digits }
 }
 
+pub fn Entry.without_choice(self) -> Entry { Entry { typed: @typed, check: @check } }
+
 // The check value, if all of it could be read.
 pub fn Entry.printed(self) -> Int? {
   if has_smudge(@check) { none } else { @check.to_int() }

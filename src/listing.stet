@@ -45,15 +45,16 @@ fn Line.history_before(self, next: Entry) -> List<Entry> {
   claim result.last() == @entry or @entry.typed == next.typed and @entry.check == next.check
 
   // A first choice loses nothing, since it keeps what was typed.
-  is_still_known = @entry == next or @entry == Entry { ..next, choice: none }
+  is_still_known = @entry == next or @entry == next.without_choice()
   if is_still_known { @earlier } else { @earlier + [@entry] }
 }
 
 // Settles a line on one of its readings, by its position among them, or on what was typed.
 pub fn Listing.choose(edit self, at: Size, pick: Size?) -> Size {
   require at < @lines.size
-  claim result < @lines.size and @lines[result].entry.typed == (old @lines)[at].entry.typed
-  claim without(@lines, result) == without(old @lines, at)
+  spec as_typed = (old @lines)[at].entry.without_choice()
+  claim result < @lines.size and @lines[result].entry.without_choice() == as_typed
+  claim without(@lines, result) == without(old @lines, at) and @scheme == old @scheme
   claim @lines[result].earlier[..(old @lines)[at].earlier.size] == (old @lines)[at].earlier
   claim (@lines[result].entry.choice is none) == (pick is none)
   claim if @lines[result].entry.choice is some(choice) {
@@ -61,7 +62,11 @@ pub fn Listing.choose(edit self, at: Size, pick: Size?) -> Size {
       == checksum.defined_value(@scheme, choice.reading.char_list())
   }
 
-  var entry = Entry { ..@lines[at].entry, choice: none }
+  claim if pick is some(position) {
+    is_pick(@lines[result].entry, readings.find(@scheme, as_typed), position)
+  }
+
+  var entry = @lines[at].entry.without_choice()
   if pick is some(position) {
     var rivals = readings.find(@scheme, entry)
     reading = rivals.remove(position)
@@ -71,6 +76,14 @@ pub fn Listing.choose(edit self, at: Size, pick: Size?) -> Size {
   }
 
   @revise(at, entry)
+}
+
+// The entry holds the reading at this position, and has all the others as its rivals.
+pub spec fn is_pick(entry: Entry, offered: [Text], position: Int) -> Bool {
+  0 <= position < offered.size
+    and entry.choice is some(choice)
+    and choice.reading == offered[position]
+    and choice.rivals == offered.without(position)
 }
 
 pub fn Listing.remove(edit self, at: Size) {
