@@ -53,6 +53,25 @@ pub type App {
     @readings.is_empty()
   }
 
+  // These three cover any command that's added later. `change` is private, and does as it's told.
+  claim every method except [change, enter_draft, pick, remove_selected] {
+    @survey.listing.lines == (old @survey).listing.lines
+  }
+
+  // Only `pick` chooses a reading.
+  claim every method except [change, pick] {
+    every line in @survey.listing.lines {
+      line.entry.choice is none or (old @survey).listing.lines.has(line)
+    }
+  }
+
+  // Only `remove_selected` loses what was first typed for a line.
+  claim every method except [change, remove_selected] {
+    every was in (old @survey).listing.lines {
+      any line in @survey.listing.lines { line.original() == was.original() }
+    }
+  }
+
 // Starts at the last line, where the typist left off.
 pub fn App.new(take listing: Listing) -> App {
   selected = max(listing.lines.size - 1, 0)
@@ -68,6 +87,10 @@ fn readings_at(listing: Listing, at: Size) -> Frozen<List<Text>> {
 pub fn App.line_count(self) -> Size { @survey.listing.lines.size }
 
 pub fn App.selected_line(self) -> read Line? { @survey.listing.lines.get(@selected) }
+
+spec fn App.keeps_all_but(self, before: App, changed: Int) -> Bool {
+  every at, was in before.survey.listing.lines { at == changed or @survey.listing.lines.has(was) }
+}
 
 pub fn App.select(edit self, at: Size) {
   @selected = at
@@ -94,6 +117,12 @@ fn App.change(edit self, apply: fn(edit Listing) -> Size) {
 
 // Puts the draft in the listing, whether or not it passes. Fails if it isn't a line at all.
 pub fn App.enter_draft(edit self) fails Refusal {
+  // A new line, or one that's refused, leaves every line as it was. A correction alters only its
+  // own.
+  claim every at, was in (old @survey).listing.lines {
+    succeeds and (old @draft).replaces == at or @survey.listing.lines.has(was)
+  }
+
   entry = @draft.entry()
   if @draft.replaces is some(at) {
     // Passing through a line without altering it keeps its chosen reading.
@@ -157,6 +186,8 @@ pub fn App.pick(edit self, row: Size) {
       is_pick(line.entry, (old @readings).value, row - 1)
     }
 
+  claim @keeps_all_but(old self, old @selected)
+
   at = @selected
   @dialog = none
   @change((edit listing) => listing.choose(at, if row == 0 { none } else { row - 1 }))
@@ -167,6 +198,8 @@ pub fn App.ask_to_remove(edit self) {
 }
 
 pub fn App.remove_selected(edit self) {
+  claim @keeps_all_but(old self, old @selected)
+
   at = @selected
   @dialog = none
   @change((edit listing) => {

@@ -7,6 +7,9 @@ import ./readings
 // `earlier` holds what the line said before each correction, oldest first.
 pub data Line { entry: Entry, earlier: List<Entry> = [] }
 
+// What was first typed for this line.
+pub spec fn Line.original(self) -> Entry { (@earlier.first() else @entry).without_choice() }
+
 pub type Listing { pub scheme: Scheme = Scheme {}, pub readonly lines: List<Line> = [] }
 
 pub Listing is Json { is_saved = true }
@@ -32,6 +35,7 @@ pub fn Listing.revise(edit self, at: Size, entry: Entry) -> Size {
   claim result < @lines.size and @lines[result].entry == entry
   claim without(@lines, result) == without(old @lines, at) and @scheme == old @scheme
   claim @lines[result].earlier == (old @lines)[at].history_before(entry)
+  claim @lines[result].original() == (old @lines)[at].original()
 
   line = @lines.remove(at)
   to = @place_for(entry, at)
@@ -56,6 +60,7 @@ pub fn Listing.choose(edit self, at: Size, pick: Size?) -> Size {
   claim result < @lines.size and @lines[result].entry.without_choice() == as_typed
   claim without(@lines, result) == without(old @lines, at) and @scheme == old @scheme
   claim @lines[result].earlier[..(old @lines)[at].earlier.size] == (old @lines)[at].earlier
+  claim @lines[result].original() == (old @lines)[at].original()
   claim (@lines[result].entry.choice is none) == (pick is none)
   claim if @lines[result].entry.choice is some(choice) {
     @lines[result].entry.check.to_int()
