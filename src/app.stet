@@ -92,6 +92,13 @@ spec fn App.keeps_all_but(self, before: App, changed: Int) -> Bool {
   every at, was in before.survey.listing.lines { at == changed or @survey.listing.lines.has(was) }
 }
 
+spec fn App.verifies_nothing_new(self, before: App) -> Bool {
+  @survey.listing.scheme == before.survey.listing.scheme and every line in @survey.listing.lines {
+    line.entry.status(@survey.listing.scheme) is not :verified
+      or before.survey.listing.lines.has(line)
+  }
+}
+
 pub fn App.select(edit self, at: Size) {
   @selected = at
   @readings = readings_at(@survey.listing, at)
@@ -123,7 +130,16 @@ pub fn App.enter_draft(edit self) fails Refusal {
     succeeds and (old @draft).replaces == at or @survey.listing.lines.has(was)
   }
 
+  // While the draft has a smudge, entering it makes no line verified.
+  claim if has_smudge((old @draft).line.text()) or has_smudge((old @draft).check.text()) {
+    @verifies_nothing_new(old self)
+  }
+
   entry = @draft.entry()
+  prove if has_smudge(@draft.line.text()) or has_smudge(@draft.check.text()) {
+    entry.status(@survey.listing.scheme) is not :verified
+  }
+
   if @draft.replaces is some(at) {
     // Passing through a line without altering it keeps its chosen reading.
     is_altered = entry != starting_point(@survey.listing.lines[at].entry)
@@ -146,6 +162,13 @@ pub fn App.is_between_lines(edit self) -> Bool {
 }
 
 pub fn App.start_correction(edit self) {
+  // A line that was typed with smudges is corrected from what was typed, and not from its reading.
+  claim if (old @draft).is_empty() and @selected_line() is some(line) {
+    @draft.replaces == @selected
+      and @draft.check.text() == line.entry.check
+      and (not has_smudge(line.entry.typed) or @draft.line.text() == line.entry.typed.trim())
+  }
+
   if not @is_between_lines() { return }
   line = @selected_line() else return
   entry = starting_point(line.entry)
@@ -187,6 +210,11 @@ pub fn App.pick(edit self, row: Size) {
     }
 
   claim @keeps_all_but(old self, old @selected)
+
+  // No choice makes a smudged line verified.
+  claim if (old self).selected_line() is some(was) and has_smudge(was.entry.typed) {
+    @verifies_nothing_new(old self)
+  }
 
   at = @selected
   @dialog = none

@@ -7,6 +7,12 @@ pub const smudge: Char = '▒'
 
 pub fn has_smudge(text: Str) -> Bool { text.char_list().has(smudge) }
 
+proof fn trimming_keeps_smudges(text: Str) {
+  claim has_smudge(text.trim()) == has_smudge(text)
+
+  utf8_chars_trimmed(text, code => code == Int(smudge))
+}
+
 pub fn is_digit_or_smudge(char: Char) -> Bool { char.is_digit() or char == smudge }
 
 pub table Refusal | message: Str {
@@ -40,6 +46,13 @@ pub data Entry { typed: LineText, check: CheckText, choice: Choice? = none }
 // Spaces at either end are dropped, since they can't be seen in print.
 pub fn Entry.parse(line: Str, check: Str) -> Entry {
   claim if succeeds { result.choice is none }
+  claim if succeeds { result.typed == line.trim() and result.check == check.trim() }
+  claim if succeeds {
+    has_smudge(result.typed) == has_smudge(line) and has_smudge(result.check) == has_smudge(check)
+  } by {
+    trimming_keeps_smudges(line)
+    trimming_keeps_smudges(check)
+  }
 
   typed = line.trim()
   digits = check.trim()

@@ -21,7 +21,7 @@ pub fn Listing.new() -> Listing { Listing {} }
 pub fn Listing.add(edit self, take entry: Entry, near: Size) -> Size {
   require near <= @lines.size
   proved require entry.choice is none
-  claim result <= (old @lines).size
+  claim result <= (old @lines).size and @scheme == old @scheme
   claim @lines == (old @lines)[..result] + [Line { entry: old entry }] + (old @lines)[result..]
 
   at = @place_for(entry, near)
