@@ -130,6 +130,14 @@ pub fn App.enter_draft(edit self) fails Refusal {
     succeeds and (old @draft).replaces == at or @survey.listing.lines.has(was)
   }
 
+  // A draft that's accepted is in the listing, unless it's a correction that alters nothing.
+  claim if (old @draft).entry() returns typed {
+    succeeds
+      and ((any line in @survey.listing.lines { line.entry == typed })
+        or (old @draft).replaces is some(at)
+          and typed == starting_point((old @survey).listing.lines[at].entry))
+  }
+
   // While the draft has a smudge, entering it makes no line verified.
   claim if has_smudge((old @draft).line.text()) or has_smudge((old @draft).check.text()) {
     @verifies_nothing_new(old self)

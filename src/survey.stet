@@ -2,7 +2,7 @@
 // so that drawing the screen doesn't have to add up every line.
 import ./entry { Entry, LineNumber, Status }
 import ./jumps
-import ./listing { Listing }
+import ./listing { Line, Listing }
 
 // Something that's amiss with a line, and that its check value can't show.
 pub type Warning = missing_target(LineNumber) | repeated_number
@@ -24,33 +24,87 @@ pub type Survey {
 }
   claim @statuses.size == @listing.lines.size
   claim every at, line in @listing.lines { @statuses[at] == line.entry.status(@listing.scheme) }
+  claim @warnings.size == @listing.lines.size
+  // A line is warned of just those of its jumps that lead to no line.
+  claim every at, line in @listing.lines {
+    every number: LineNumber {
+      @warnings[at].has(:missing_target(number))
+        == (jumps.targets(line.entry.text()).has(number) and not is_entered(@listing.lines, number))
+    }
+  }
+  claim every number: LineNumber { @missing.has(number) == is_warned_of(@warnings, number) }
+
+spec fn is_entered(lines: [Line], number: LineNumber) -> Bool {
+  any line in lines { line.entry.number() == number }
+}
+
+spec fn is_warned_of(warnings: [List<Warning>], number: LineNumber) -> Bool {
+  any of_line in warnings { of_line.has(:missing_target(number)) }
+}
 
 pub fn Survey.of(take listing: Listing) -> Survey {
-  statuses = listing.lines.map(line => line.entry.status(listing.scheme))
-  var uses = Map<LineNumber, Int>()
-  for line in listing.lines {
-    if line.entry.number() is some(number) { uses.increment(number) }
-  }
+  claim result.listing == old listing
 
+  statuses = listing.lines.map(line => line.entry.status(listing.scheme))
+  uses = count_numbers(listing.lines)
   warnings = listing.lines.map(line => warnings_for(line.entry, uses))
+  missing = missing_in_order(warnings)
+  Survey { listing, statuses, warnings, missing }
+}
+
+fn missing_in_order(warnings: [List<Warning>]) -> List<LineNumber> {
+  claim every number: LineNumber { result.has(number) == is_warned_of(warnings, number) }
 
   var missing = Set<LineNumber>()
-  for of_line in warnings {
-    for warning in of_line {
+  for done, of_line in warnings {
+    invariant every number: LineNumber {
+      missing.has(number) == is_warned_of(warnings[..done], number)
+    }
+
+    for at, warning in of_line {
+      invariant every number: LineNumber {
+        missing.has(number)
+          == (is_warned_of(warnings[..done], number) or of_line[..at].has(:missing_target(number)))
+      }
+
       if warning is :missing_target(number) { missing.add(number) }
     }
   }
 
   var in_order = missing.keys()
   in_order.sort_with((first, second) => first.is_before(second))
-  Survey { listing, statuses, warnings, missing: in_order }
+  in_order
+}
+
+fn count_numbers(lines: [Line]) -> Map<LineNumber, Int> {
+  claim every number: LineNumber { result.has(number) == is_entered(lines, number) }
+
+  var uses = Map<LineNumber, Int>()
+  for done, line in lines {
+    invariant every number: LineNumber { uses.has(number) == is_entered(lines[..done], number) }
+
+    if line.entry.number() is some(number) { uses.increment(number) }
+  }
+
+  uses
 }
 
 // `uses` counts the lines that have each number.
 fn warnings_for(entry: Entry, uses: Map<LineNumber, Int>) -> List<Warning> {
+  claim every number: LineNumber {
+    result.has(:missing_target(number))
+      == (jumps.targets(entry.text()).has(number) and not uses.has(number))
+  }
+
   var warnings = List<Warning>()
   if entry.number() is some(number) and uses.get(number) != 1 { warnings.push(:repeated_number) }
-  for target in jumps.targets(entry.text()) {
+  targets = jumps.targets(entry.text())
+  for done, target in targets {
+    invariant every number: LineNumber {
+      warnings.has(:missing_target(number))
+        == (targets[..done].has(number) and not uses.has(number))
+    }
+
     if not uses.has(target) { warnings.push(:missing_target(target)) }
   }
 
