@@ -24,6 +24,16 @@ table status_style(status: Status) -> Style {
 
 // This runs again after every key, so the state changes only inside a handler.
 pub fn show(edit app: App) {
+  // A reading is chosen only by Enter, from the row that the cursor is on, and a line deleted by Y.
+  claim before App.pick(_, row) {
+    (last ui.is_pressed(key, _, _) returned true and key is :enter)
+      and (last ui.list returned cursor and cursor == row)
+  }
+
+  claim before App.remove_selected(_) {
+    last ui.is_pressed(key, _, _) returned true and key is :char('y' | 'Y')
+  }
+
   ui.intercept_keys(event => {
     app.notice.clear()
     app.dialog is none and take_shortcut(edit app, event)

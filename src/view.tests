@@ -254,3 +254,56 @@ test "a choice that another sum rules out can still be taken back" {
   _ = desk.press("\r")
   expect desk.entry() == Entry.parse("1O END", "236")
 }
+
+test "the reading that's stored is the one in the row that was picked, and the rest are its rivals" {
+  var desk = Desk {}
+  row = each(0..4)
+  screen = desk.press("20 X=O+O+O+O\r149\r{readings_key}")
+  dialog = screen.cut_text("keep as typed").1 else panic("the picker isn't open")
+  shown = dialog.cut_text("by chance").0
+    .lines()
+    .filter_map(line => line.cut_text("digit 0  ").1.map(rest => copy rest.first_bytes(12)))
+  expect shown == ["20 X=0+O+O+O", "20 X=O+0+O+O", "20 X=O+O+0+O", "20 X=O+O+O+0"]
+
+  _ = desk.press("{down.repeat(row + 1)}\r")
+  rivals = shown.filter(reading => reading != shown[row])
+  expect desk.entry().choice == entry.Choice { reading: shown[row], rivals }
+}
+
+// None of these erases a character, so none types over a smudge.
+table Touch | keys: Str {
+  correct   | "\x05"
+  left      | "\x1b[D"
+  letter    | "A"
+  other     | "B"
+  space     | " "
+  undo      | "\x1a"
+  submit    | "\r\r"
+  cancel    | "\x1b"
+  pick_next | "\x12\x1b[B\r"
+  take_back | "\x12\x1b[H\r"
+  other_sum | "\x14\x1b[C\r"
+}
+
+type Touches = List<Touch> where it.size <= 20
+
+test "no edit that leaves its smudge makes a deduced line verified" (touches: Touches) {
+  set_time_limit(120s)
+  var desk = Desk {}
+
+  // Under a modulus of 2, every other line adds up.
+  expect desk.press("{sum_key}\t\x152\r10 EN{smudge_key}\r0\r{readings_key}{down}\r{edit_key}")
+    .contains("1 deduced")
+  for touch in touches {
+    screen = desk.press(touch.keys)
+    expect screen.contains("1 line: 0 verified") and not screen.contains("✓")
+  }
+}
+
+test "typing over its smudge verifies a deduced line, and its earlier form stays on record" {
+  var desk = Desk {}
+  _ = desk.press("10 EN{smudge_key}\r56\r{readings_key}{down}\r")
+  deduced = desk.entry()
+  expect desk.press("{edit_key}\x7fD\r\r").contains("1 line: 1 verified")
+  expect desk.app.survey.listing.lines[0].earlier == [deduced]
+}
