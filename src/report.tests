@@ -1,3 +1,6 @@
+import json
+import ./storage
+
 fn sample() -> Listing {
   var listing = Listing.new()
   lines = [
@@ -48,4 +51,64 @@ test "the record has every line that is or was uncertain" {
       earlier:    50 EMD   (no check value)
 
     """
+}
+
+table Typing | line: Str      | check: Str {
+  slip       | "20 X=O+O+O"   | "27"
+  smudged    | "▒0 EN▒"       | "56"
+  jump       | `30 GOTO 9:?"` | ""
+  faded      | "40 END"       | "5▒"
+}
+
+type Change = add(Typing) | revise(u8, Typing) | choose(u8, u8) | take_back(u8) | other_sum
+type Changes = List<Change> where it.size <= 12
+
+// The lines in the record that have this label, without what's said of them in brackets.
+fn labeled(printout: Str, label: Str) -> List<Text> {
+  rows = printout.lines().filter_map(row => row.strip_prefix("  {label}:"))
+  rows.map(row => copy row.cut_text("   (").0.trim()).sorted()
+}
+
+test "after any changes and a reload, the record has every reading and all that was typed" (
+  changes: Changes,
+) {
+  var listing = Listing.new(), ever_typed = Set<Text>()
+  for change in changes {
+    count = listing.lines.size
+    match change {
+      :add(typing) => {
+        _ = listing.add(Entry.parse(typing.line, typing.check), count)
+        ever_typed.add(typing.line)
+      }
+      :revise(at, typing) => if count > 0 {
+        _ = listing.revise(at % count, Entry.parse(typing.line, typing.check))
+        ever_typed.add(typing.line)
+      }
+      :choose(at, pick) => if count > 0 {
+        offered = readings.find(listing.scheme, listing.lines[at % count].entry).size
+        if offered > 0 { _ = listing.choose(at % count, pick % offered) }
+      }
+      :take_back(at) => if count > 0 { _ = listing.choose(at % count, none) }
+      :other_sum => listing.scheme.sum = if listing.scheme.sum is :simple {
+        :weighted
+      } else {
+        :simple
+      }
+    }
+  }
+
+  reloaded = json.decode_saved<Listing>(storage.encode(listing))
+  expect reloaded == listing
+  printout = record(Survey.of(reloaded))
+  expect ever_typed.all(line => printout.contains(line))
+
+  choices =
+    listing.lines.flat_map(line => line.earlier + [line.entry]).filter_map(entry => entry.choice)
+  expect labeled(printout, "chosen") == choices.map(choice => copy choice.reading.trim()).sorted()
+  expect labeled(printout, "not chosen")
+    == choices.flat_map(choice => choice.rivals).map(rival => copy rival.trim()).sorted()
+
+  unsettled = listing.lines.filter(line => line.entry.choice is none)
+  found = unsettled.flat_map(line => readings.find(listing.scheme, line.entry))
+  expect labeled(printout, "could be") == found.map(reading => copy reading.trim()).sorted()
 }
