@@ -53,6 +53,11 @@ pub type App {
     @readings.is_empty()
   }
 
+  // The listing is saved when its revision changes.
+  claim every method {
+    @survey.listing == (old @survey).listing or @revision > old @revision
+  }
+
   // These three cover any command that's added later. `change` is private, and does as it's told.
   claim every method except [change, enter_draft, pick, remove_selected] {
     @survey.listing.lines == (old @survey).listing.lines
