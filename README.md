@@ -53,19 +53,48 @@ A check value is small, so a wrong line or reading can pass by chance, and a sim
 notice a swap at all. Compare a reading with the page before you choose it.
 
 ## What's proved, and what's tested
-Proved, for every input:
-- The check value is worked out as described above.
-- Every reading that the search returns, and every one that's stored as your choice, produces the
-  printed check value under the sum in use at the time. The search checks each guess as it runs.
-- A line is verified exactly when it adds up and there's no `▒` in what you typed, in the reading
-  that you chose or in its check value. The count of verified lines counts just those.
-- A line goes into the listing with no reading chosen. Adding, correcting, deleting or choosing for
-  one line leaves the others as they were. A correction or a choice keeps what you typed before.
+The numbers are those of the rules in NOTES.md. A proof covers every input, for calls that return.
 
-Only tested:
-- That the search finds the right reading, and that the screen and the record show all it finds.
-- That no key chooses a reading or deletes a line unasked, and that editing a deduced line brings
-  its smudges back.
-- Finding jumps, and keeping lines in order.
-- Saving, including through a kill, a power cut, a full disk and two editors on one file.
-- The built program, on a listing of 20,000 lines.
+**1. Repairs produce the check value.**
+- Proved: The check value is worked out as described above. Every reading that the search returns,
+  and every one that's stored as your choice, produces it under the sum in use at the time. The
+  search checks each guess as it runs. The readings on offer are always those of the selected line
+  and the present sum.
+- Only tested: drawing them on the screen.
+
+**2. All readings are shown, and you choose.**
+- Proved: If a line is smudged or doesn't add up, and its check value is legible, the search returns
+  every numbered line that passes and differs by one of the faults above. A reading is chosen only
+  by Enter, and no other command chooses one. What's stored is the reading in the cursor's row, with
+  all the others that were found as its rivals.
+- Only tested: which characters count as lookalikes. That the search returns nothing else, and
+  nothing twice. That the screen and the record show all it finds, and that the cursor starts on the
+  line as it stands.
+
+**3. A smudge is never verified.**
+- Proved: A line is verified exactly when it adds up and there's no `▒` in what you typed, in the
+  reading that you chose or in its check value. The count of verified lines counts just those.
+  Editing a deduced line starts from its smudges. No line becomes verified by entering a draft that
+  still has one, or by choosing a reading for one.
+- Only tested: that the keys which edit a draft keep its smudges until you erase them.
+
+**4. Your work isn't lost.**
+- Proved: A line that's accepted goes into the listing. Entering, correcting, deleting or choosing
+  for one line leaves the others as they were, and no other command changes a line. Only a deletion
+  loses what you first typed, and only Y deletes. Every change is marked for saving.
+- Only tested: that the line which is corrected or deleted is the one that you meant, and that
+  passing through one leaves it alone. Saving and loading, including through a kill, a power cut, a
+  full disk and two editors on one file.
+
+**5. Missing lines are reported.**
+- Proved: Of the jumps that were found in a line, you're warned of exactly those whose number no
+  line has. The list of missing lines has just those numbers.
+- Only tested: finding the jumps in BASIC, reading a line's own number, and showing the warnings.
+  NOTES.md gives the limits.
+
+The search is also compared with a plain model that has its own list of lookalikes, and the missing
+lines with those of programs that are generated with known jumps.
+
+Keeping lines in order, the order of readings, and the built program on a listing of 20,000 lines are
+only tested too. That a line, a check value and a modulus are well formed is checked at run time,
+whether they're typed or read from the file.
