@@ -51,7 +51,6 @@ pub fn Entry.parse(line: Str, check: Str) -> Entry {
     has_smudge(result.typed) == has_smudge(line) and has_smudge(result.check) == has_smudge(check)
   } by {
     trimming_keeps_smudges(line)
-    trimming_keeps_smudges(check)
   }
 
   typed = line.trim()

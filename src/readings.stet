@@ -90,11 +90,7 @@ fn applied(guess: Guess, typed: [Char]) -> List<Char> {
   claim result == patched(guess, typed)
 
   var chars = copy typed
-  for done, (at, char) in guess {
-    invariant chars == patched(guess[..done], typed)
-
-    chars[at] = char
-  }
+  for (at, char) in guess { chars[at] = char }
 
   chars
 }
@@ -121,9 +117,7 @@ fn fillings(typed: [Char]) -> List<Guess> {
     prove every page: List<Char> {
       if is_filled_in(typed, page) { longer.has(filling_for(page, typed, at + 1)) }
     } by {
-      prove guesses.has(filling_for(page, typed, at))
       prove page[at] is ' '..='~'
-      prove longer.has(filling_for(page, typed, at) + [(at, page[at])])
     }
 
     guesses = longer
@@ -153,7 +147,6 @@ fn lookalikes(typed: [Char]) -> List<Guess> {
 
   var guesses = List<Guess>(), start = 0
   while start < typed.size {
-    invariant 0 <= start <= typed.size
     invariant start == 0 or start == typed.size or typed[start - 1] != typed[start]
     invariant every page: List<Char> {
       if has_lookalike(typed, page, 0, start) { is_guessed(page, guesses, typed) }

@@ -57,10 +57,6 @@ fn missing_in_order(warnings: [List<Warning>]) -> List<LineNumber> {
 
   var missing = Set<LineNumber>()
   for done, of_line in warnings {
-    invariant every number: LineNumber {
-      missing.has(number) == is_warned_of(warnings[..done], number)
-    }
-
     for at, warning in of_line {
       invariant every number: LineNumber {
         missing.has(number)
@@ -80,9 +76,7 @@ fn count_numbers(lines: [Line]) -> Map<LineNumber, Int> {
   claim every number: LineNumber { result.has(number) == is_entered(lines, number) }
 
   var uses = Map<LineNumber, Int>()
-  for done, line in lines {
-    invariant every number: LineNumber { uses.has(number) == is_entered(lines[..done], number) }
-
+  for line in lines {
     if line.entry.number() is some(number) { uses.increment(number) }
   }
 

@@ -67,10 +67,8 @@ proof fn run_is_covered(typed: [Char], page: [Char], start: Size, end: Size, gue
       if faults.is_lookalike(typed, page, from, to) { is_guessed(page, guesses, typed) }
     }
   } by {
-    replacing_patches(typed, from, to, page[from])
-    prove patched(replacing(from, to, page[from]), typed) == page
+    // A whole run that starts inside this one is this one.
     prove to == from + 1 or from == start and to == end
-    prove tries_in_run(guesses, start, end, page[from])
-    prove guesses.has(replacing(from, to, page[from]))
+    replacing_patches(typed, from, to, page[from])
   }
 }
