@@ -36,7 +36,7 @@
 - Deleting a line deletes its record, and asks first.
 - A jump is a plain number after GOTO, GOSUB, THEN, ELSE, RESTORE, RESUME or RUN, or in ON's list,
   outside strings, DATA and comments. Computed and smudged targets are left out, as is the 0 of ON
-  ERROR GOTO and RESUME. A number is smudged if only spaces part it from a smudge.
+  ERROR GOTO and RESUME. A target counts as smudged even if spaces come between it and the smudge.
 - Other words aren't followed, such as TRAP, RETURN with a number, `G.` or a smudged keyword.
 - RESTORE, RESUME and RUN need a space after them unless they begin a statement, since `RUN2` may be
   a variable. Only a colon, THEN or ELSE begins a new statement.

@@ -74,8 +74,8 @@ The numbers are those of the rules in NOTES.md. A proof covers every input, for 
 **3. A smudge is never verified.**
 - Proved: A line is verified exactly when it adds up and there's no `▒` in what you typed, in the
   reading that you chose or in its check value. The count of verified lines counts just those.
-  Editing a deduced line starts from its smudges. No line becomes verified by entering a draft that
-  still has one, or by choosing a reading for one.
+  Editing a line that was typed with smudges starts from them, even once it's deduced. No line becomes
+  verified by entering a draft that still has a smudge, or by choosing a reading for one.
 - Only tested: that the keys which edit a draft keep its smudges until you erase them.
 
 **4. Your work isn't lost.**
@@ -95,6 +95,6 @@ The numbers are those of the rules in NOTES.md. A proof covers every input, for 
 The search is also compared with a plain model that has its own list of lookalikes, and the missing
 lines with those of programs that are generated with known jumps.
 
-Keeping lines in order, the order of readings, and the built program on a listing of 20,000 lines are
-only tested too. That a line, a check value and a modulus are well formed is checked at run time,
-whether they're typed or read from the file.
+The order of lines and of readings, the warning of a repeated number, and the built program on a
+listing of 20,000 lines are only tested too. That a line, a check value and a modulus are well formed
+is checked at run time, whether they're typed or read from the file.
