@@ -54,6 +54,11 @@ test "a variable that begins like a keyword is still a variable" {
   expect jumps_in("9 IF A THEN {name}=5 ELSE 112") == "112"
 }
 
+test "a jump that runs on into ELSE isn't a variable" {
+  expect jumps_in("10IFA=1THENRESTORE100ELSEA=1") == "100"
+  expect jumps_in("10IFERR=5THENRESUME100ELSEPRINTCHR$(7)") == "100"
+}
+
 test "a comment needs no space after REM, and may look like an assignment after one" {
   comment = each("REM", "REMARK", "REM=====", "REM(C)", "REM AIN=5", "REMARK THAT X=5")
   expect jumps_in("9 {comment}:GOTO 112") == ""
