@@ -113,6 +113,21 @@ fn DrawnLine.jumps_to(self, number: Number) -> Bool {
   })
 }
 
+test "a statement has the same jumps whichever statement is beside it" {
+  is_crunched = each(false, true)
+  for first in Phrase.all {
+    // DATA runs to the next colon, so it has no ELSE.
+    joint = if first is :values { ":" } else { "ELSE" }
+    for second in Phrase.all {
+      (before, after) = (first.form.replace("#", "10"), second.form.replace("#", "90"))
+      line = "5 IF B THEN {before} {joint} {after}"
+      survey = survey_of([(if is_crunched { line.replace(" ", "") } else { line }, "")])
+      expected = [(first, "10"), (second, "90")].filter(pair => pair.0.jumps).map(pair => pair.1)
+      expect survey.missing.map(number => number.digits).join(" ") == expected.join(" ")
+    }
+  }
+}
+
 test "a program's missing lines are those that it jumps to and doesn't have" (
   program: DrawnProgram,
 ) {
