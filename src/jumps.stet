@@ -128,6 +128,9 @@ fn Code.keyword_at(self, at: Size, is_at_start: Bool) -> Keyword? {
 // as in REMAIN=5 or DATA$(1)="A". Some dialects read the keyword even so, but a needless warning
 // does less harm than a jump that's missed.
 fn Code.continues_as_variable(self, word_end: Size) -> Bool {
+  // RESTORE100ELSEA=1 is two statements.
+  if begins_with(@chars[number_end(@chars, word_end)..], "ELSE") { return false }
+
   var end = word_end
   while end < @chars.size and not @follows_space[end] and is_in_name(@chars[end]) { end += 1 }
   end > word_end and @chars.get(end) is some('=' | '(')
