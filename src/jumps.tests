@@ -48,6 +48,11 @@ test "a word that ends in PRINT or INPUT hides no jump" {
   expect jumps_in("10 PRINT HEN1,RUN2") == ""
 }
 
+test "a name that runs into the next keyword hides no jump" {
+  expect jumps_in("10 IF A THEN PRINT JEWELS ELSE 300") == "300"
+  expect jumps_in("10 IF INGOT ON X GOTO A,300") == "300"
+}
+
 test "a variable that begins like a keyword is still a variable" {
   name = each("REMAIN", "REM$", "REM1%", "REMA▒N ", "remain(I,2)", "DATAX", "DATA$(1)", "RUN1$")
   expect jumps_in("9 {name}=5:GOTO 112") == "112"
