@@ -53,6 +53,27 @@ test "a name that runs into the next keyword hides no jump" {
   expect jumps_in("10 IF INGOT ON X GOTO A,300") == "300"
 }
 
+test "a line has the same jumps whichever piece of a keyword its variable is named with" {
+  line = each(
+    "IF @ THEN 30",
+    "IF @ GOTO 30",
+    "IF @ RESTORE 30",
+    "IF @ ON X GOTO A,30",
+    "IF @ PRINT A'B:GOTO 30",
+    "IF A THEN PRINT @ ELSE 30",
+    "IF A THEN @=1 ELSE 30",
+    "IF A THEN RUN 30 ELSE @=1",
+    "ON @ GOSUB @,30",
+  )
+  for keyword in Keyword.all {
+    for cut in 1..keyword.text.size {
+      for name in ["X{keyword.text[..cut]}", "{keyword.text[cut..]}X"] {
+        expect (name, jumps_in("10 {line.replace("@", name)}")) == (name, "30")
+      }
+    }
+  }
+}
+
 test "a variable that begins like a keyword is still a variable" {
   name = each("REMAIN", "REM$", "REM1%", "REMA▒N ", "remain(I,2)", "DATAX", "DATA$(1)", "RUN1$")
   expect jumps_in("9 {name}=5:GOTO 112") == "112"
