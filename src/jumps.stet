@@ -5,20 +5,19 @@ import ./entry { LineNumber, is_digit_or_smudge }
 // a space after them, as in IF A=1 RUN 100.
 type Place = anywhere | at_start | at_start_or_spaced
 
-table Keyword | text: Str     | place: Place        | is_jump: Bool {
-  goto        | "GOTO"        | :anywhere           | true
-  gosub       | "GOSUB"       | :anywhere           | true
-  then        | "THEN"        | :anywhere           | true
-  otherwise   | "ELSE"        | :anywhere           | true
-  on_error    | "ONERRORGOTO" | :anywhere           | true
-  restore     | "RESTORE"     | :at_start_or_spaced | true
-  resume      | "RESUME"      | :at_start_or_spaced | true
-  run         | "RUN"         | :at_start_or_spaced | true
-  remark      | "REM"         | :at_start           | false
-  values      | "DATA"        | :at_start           | false
-  print       | "PRINT"       | :anywhere           | false
-  input       | "INPUT"       | :anywhere           | false
-  on          | "ON"          | :anywhere           | false
+table Keyword | text: Str | place: Place        | is_jump: Bool {
+  goto        | "GOTO"    | :anywhere           | true
+  gosub       | "GOSUB"   | :anywhere           | true
+  then        | "THEN"    | :anywhere           | true
+  otherwise   | "ELSE"    | :anywhere           | true
+  restore     | "RESTORE" | :at_start_or_spaced | true
+  resume      | "RESUME"  | :at_start_or_spaced | true
+  run         | "RUN"     | :at_start_or_spaced | true
+  remark      | "REM"     | :at_start           | false
+  values      | "DATA"    | :at_start           | false
+  print       | "PRINT"   | :anywhere           | false
+  input       | "INPUT"   | :anywhere           | false
+  on          | "ON"      | :anywhere           | false
 }
 
 // A line in capitals and without its spaces, which are optional in most dialects, as in
@@ -60,7 +59,7 @@ fn Statement.note(edit self, word: Keyword, word_end: Size) {
     :values => (@is_data, @allows_apostrophe) = (true, true)
     :print | :input => @allows_apostrophe = true
     :on => @has_on = true
-    :on_error | :remark => {}
+    :remark => {}
   }
 }
 
@@ -76,14 +75,16 @@ pub fn targets(line: Str) -> List<LineNumber> {
       word_end = at + word.text.size
       statement.note(word, word_end)
       if word.is_jump {
+        // After ON ERROR GOTO and RESUME, 0 doesn't name a line.
+        skips_zero = word is :resume or word is :goto and ends_with(chars[..at], "ONERROR")
         for target in number_list(chars[word_end..]) {
-          // After ON ERROR GOTO and RESUME, 0 doesn't name a line.
-          if target.digits != "0" or word is not :on_error | :resume { found.push_unique(target) }
+          if target.digits != "0" or not skips_zero { found.push_unique(target) }
         }
       }
 
-      // Any other word may share its letters with a jump, as PRINT does in IF X>PRIN THEN 20.
-      at = if word.is_jump or is_at_start { word_end } else { at + 1 }
+      // Inside a statement, a word may be a name's end and a real keyword's start, as PRINT is in
+      // IF X>PRIN THEN 20.
+      at = if is_at_start { word_end } else { at + 1 }
       continue
     }
 
@@ -147,6 +148,8 @@ fn begins_with(code: [Char], word: Str) -> Bool {
 
   true
 }
+
+fn ends_with(code: [Char], word: Str) -> Bool { begins_with(code.last_items(word.size), word) }
 
 fn number_end(code: [Char], start: Size) -> Size {
   start + (code[start..].find_where(char => not is_digit_or_smudge(char)) else (code.size - start))
