@@ -10,6 +10,11 @@ test "each kind of jump is found" {
   expect jumps_in("10 ON X GOTO 20, 30,,4▒,20,50:END") == "20 30 50"
 }
 
+test "TRAP and RETURN jump if they have a number" {
+  expect jumps_in("10 {each("TRAP", "RETURN")} 500") == "500"
+  expect jumps_in("10 TRAP1=5:PRINT TRAP2:RETURN:TRAP") == ""
+}
+
 test "a computed target doesn't hide the rest of ON's list" {
   expect jumps_in("33 ON X GOTO 132,A,133") == "132 133"
   expect jumps_in("10 ON X GOSUB A,20+B,30") == "30"
