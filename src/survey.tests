@@ -62,6 +62,8 @@ table Phrase | form: Str                  | jumps: Bool {
   otherwise  | "IF A THEN DATAX=1 ELSE #" | true
   restore    | "RESTORE #"                | true
   run        | "IF A THEN RUN #"          | true
+  trap       | "TRAP #"                   | true
+  go_back    | "RETURN #"                 | true
   string     | `PRINT "GOTO #:REM'"`      | false
   new_row    | "IF A PRINT A'#"           | false
   values     | "DATA IT'S,GOTO #"         | false
