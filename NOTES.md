@@ -34,12 +34,13 @@
   the line can then be verified, and its earlier form stays on record.
 - Changing the sum keeps every choice. One that no longer adds up shows as failing.
 - Deleting a line deletes its record, and asks first.
-- A jump is a plain number after GOTO, GOSUB, THEN, ELSE, RESTORE, RESUME or RUN, or in ON's list,
-  outside strings, DATA and comments. Computed and smudged targets are left out, as is the 0 of ON
-  ERROR GOTO and RESUME. A target counts as smudged even if spaces come between it and the smudge.
-- Other words aren't followed, such as TRAP, RETURN with a number, `G.` or a smudged keyword.
-- RESTORE, RESUME and RUN need a space after them unless they begin a statement, since `RUN2` may be
-  a variable. Only a colon, THEN or ELSE begins a new statement.
+- A jump is a plain number after GOTO, GOSUB, THEN, ELSE, RESTORE, RESUME, RETURN, RUN or TRAP, or
+  in ON's list, outside strings, DATA and comments. Computed and smudged targets are left out, as is
+  the 0 of ON ERROR GOTO and RESUME. A target counts as smudged even if spaces come between it and
+  the smudge. Atari's `TRAP 40000`, which turns trapping off, gets a needless warning.
+- Other words aren't followed, such as `G.` or a smudged keyword.
+- RESTORE, RESUME, RETURN, RUN and TRAP need a space after them unless they begin a statement, since
+  `RUN2` may be a variable. Only a colon, THEN or ELSE begins a new statement, even inside a name.
 - An apostrophe starts a comment, except in DATA and after PRINT or INPUT. It never starts a string.
 - A statement that begins with REM or DATA is a variable's assignment if the word runs on, with no
   space, into a name that's followed by `=` or `(`, as in `REMAIN=5`. Otherwise REM starts a comment,

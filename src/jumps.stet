@@ -13,6 +13,8 @@ table Keyword | text: Str | place: Place        | is_jump: Bool {
   restore     | "RESTORE" | :at_start_or_spaced | true
   resume      | "RESUME"  | :at_start_or_spaced | true
   run         | "RUN"     | :at_start_or_spaced | true
+  go_back     | "RETURN"  | :at_start_or_spaced | true
+  trap        | "TRAP"    | :at_start_or_spaced | true
   remark      | "REM"     | :at_start           | false
   values      | "DATA"    | :at_start           | false
   print       | "PRINT"   | :anywhere           | false
@@ -55,7 +57,7 @@ type Statement {
 fn Statement.note(edit self, word: Keyword, word_end: Size) {
   match word {
     :then | :otherwise => self = Statement { start: word_end }
-    :goto | :gosub | :restore | :resume | :run => @is_in_list = @has_on
+    :goto | :gosub | :restore | :resume | :run | :go_back | :trap => @is_in_list = @has_on
     :values => (@is_data, @allows_apostrophe) = (true, true)
     :print | :input => @allows_apostrophe = true
     :on => @has_on = true
