@@ -8,6 +8,7 @@ const readings_key = "\x12"
 const sum_key = "\x14"
 const next_key = "\x0e"
 const quit_key = "\x11"
+const save_key = "\x13"
 const escape = "\x1b"
 const up = "\x1b[A"
 const right = "\x1b[C"
@@ -92,6 +93,15 @@ test "a line is deleted only after a yes" {
 test "a draft isn't overwritten by another command" {
   screen = screen_after("10 A\r\r20 B{each(edit_key, delete_key, readings_key)}")
   expect screen.contains("20 B") and screen.contains("First enter the line")
+}
+
+test "Ctrl-S, pressed out of habit, doesn't swallow the rest of the line" {
+  var desk = Desk {}
+  expect desk.press("10 E{save_key}ND\r56\r").contains("1 line: 1 verified")
+}
+
+test "a Ctrl-E that's refused leaves the cursor in the check value" {
+  expect screen_after("10 END\r5{edit_key}6\r").contains("1 line: 1 verified")
 }
 
 fn Desk.entry(self) -> Entry { (@app.selected_line() else panic("there's no line")).entry }
