@@ -104,6 +104,23 @@ test "a Ctrl-E that's refused leaves the cursor in the check value" {
   expect screen_after("10 END\r5{edit_key}6\r").contains("1 line: 1 verified")
 }
 
+test "after any shortcut in the middle of a draft, typing carries on in the same field" {
+  var desk = Desk {}
+  is_in_check = each(false, true)
+  mods = each(tui.Mods.ctrl, tui.Mods.alt, tui.Mods.ctrl_alt)
+  letter = each("abcdefghijklmnopqrstuvwxyz".char_list())
+  if mods is :ctrl and letter == 'c' { return }  // It ends the program.
+
+  _ = desk.press("5 A\r\r10 END\r56{if is_in_check { "" } else { "\t" }}")
+  desk.session.send_event(:key(:char(letter), mods))
+  _ = desk.press("")
+  if desk.app.dialog is not none { _ = desk.press(escape) }
+
+  _ = desk.press("7")
+  field = if is_in_check { desk.app.draft.check } else { desk.app.draft.line }
+  expect field.text().contains("7")
+}
+
 fn Desk.entry(self) -> Entry { (@app.selected_line() else panic("there's no line")).entry }
 
 test "all the readings are shown, and none is chosen until the cursor is moved to it" {
