@@ -58,7 +58,7 @@ pub fn show(edit app: App) {
 fn take_shortcut(edit app: App, event: tui.Event) -> Bool {
   match event {
     :key(:char('x'), :ctrl) => type_smudge(edit app)
-    :key(:char('e'), :ctrl) => {
+    :key(:char('e'), :ctrl) => if app.is_between_lines() {
       app.start_correction()
       ui.focus("line")
     }
@@ -67,6 +67,9 @@ fn take_shortcut(edit app: App, event: tui.Event) -> Bool {
     :key(:char('n'), :ctrl) => app.select_next_doubt()
     :key(:char('d'), :ctrl) => app.ask_to_remove()
     :key(:char('q'), :ctrl) => if app.is_between_lines() { ui.quit() }
+    // An input would start to search its history, and swallow what's typed next.
+    :key(:char('s'), :ctrl) =>
+      app.notice = "There's no key to save. Each change is saved by itself."
     :key(:escape, :plain) => {
       app.draft = Draft {}
       ui.focus("line")

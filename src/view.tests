@@ -109,7 +109,9 @@ test "after any shortcut in the middle of a draft, typing carries on in the same
   is_in_check = each(false, true)
   mods = each(tui.Mods.ctrl, tui.Mods.alt, tui.Mods.ctrl_alt)
   letter = each("abcdefghijklmnopqrstuvwxyz".char_list())
-  if mods is :ctrl and letter == 'c' { return }  // It ends the program.
+
+  // These end the program and suspend it, and a Session can't be resumed.
+  if mods is :ctrl and letter is 'c' | 'z' { return }
 
   _ = desk.press("5 A\r\r10 END\r56{if is_in_check { "" } else { "\t" }}")
   desk.session.send_event(:key(:char(letter), mods))
