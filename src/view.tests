@@ -306,7 +306,7 @@ table Touch | keys: Str {
   letter    | "A"
   other     | "B"
   space     | " "
-  undo      | "\x1a"
+  undo      | "\x1f"
   submit    | "\r\r"
   cancel    | "\x1b"
   pick_next | "\x12\x1b[B\r"
