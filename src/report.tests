@@ -53,6 +53,33 @@ test "the record has every line that is or was uncertain" {
     """
 }
 
+test "a choice that was made under another sum is followed by what passes now" {
+  var listing = Listing.new()
+  for at, (line, check) in [("100 EN▒", "83"), ("110 END", "85")] {
+    _ = listing.choose(listing.add(Entry.parse(line, check), at), 0)
+  }
+
+  listing.scheme.sum = :weighted
+  expect record(Survey.of(listing)) == """
+    Checked by weighted sum modulo 256, ignoring spaces
+    2 lines: 0 verified, 2 failing
+
+    100 EN/
+      failing:    adds up to 213, not 83
+      typed:      100 EN▒   (check 83)
+      chosen:     100 EN/   (▒ → /)
+      search:     1 reading passes.
+      could be:   100 END   (▒ → letter D)
+
+    110 EN0
+      failing:    adds up to 221, not 85
+      typed:      110 END   (check 85)
+      chosen:     110 EN0   (letter D → digit 0)
+      search:     It passes as it was typed.
+
+    """
+}
+
 table Typing | line: Str      | check: Str {
   slip       | "20 X=O+O+O"   | "27"
   smudged    | "▒0 EN▒"       | "56"

@@ -284,6 +284,12 @@ test "a choice that another sum rules out can still be taken back" {
   expect desk.entry() == Entry.parse("1O END", "236")
 }
 
+test "a choice that was made under another sum doesn't hide what passes now" {
+  choose_and_change_sum = "{readings_key}{down}\r{sum_key}{right}\r"
+  expect screen_after("100 EN{smudge_key}\r83\r{choose_and_change_sum}").contains("100 END")
+  expect screen_after("110 END\r85\r{choose_and_change_sum}").contains("It passes as it was typed")
+}
+
 test "the reading that's stored is the one in the row that was picked, and the rest are its rivals" {
   var desk = Desk {}
   row = each(0..4)
