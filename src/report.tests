@@ -135,7 +135,12 @@ test "after any changes and a reload, the record has every reading and all that 
   expect labeled(printout, "not chosen")
     == choices.flat_map(choice => choice.rivals).map(rival => copy rival.trim()).sorted()
 
-  unsettled = listing.lines.filter(line => line.entry.choice is none)
-  found = unsettled.flat_map(line => readings.find(listing.scheme, line.entry))
+  // What passes now is listed for every line, unless its choice and rivals are that very list.
+  found = listing.lines.flat_map(line => {
+    passing = readings.find(listing.scheme, line.entry).sorted()
+    on_record = line.entry.choice.map(choice => (choice.rivals + [choice.reading]).sorted())
+    if on_record == passing { List<Text>() } else { passing }
+  })
+
   expect labeled(printout, "could be") == found.map(reading => copy reading.trim()).sorted()
 }

@@ -290,6 +290,28 @@ test "a choice that was made under another sum doesn't hide what passes now" {
   expect screen_after("110 END\r85\r{choose_and_change_sum}").contains("It passes as it was typed")
 }
 
+// Under a small modulus most lines have readings, and a choice often passes under the next sum too.
+type SmallModulus = Int where 2 <= it <= 40
+
+test "whichever sum a choice was made under, the screen counts the readings that pass now" (
+  first: SmallModulus,
+  second: SmallModulus,
+  is_smudged: Bool,
+) {
+  var desk = Desk {}
+  desk.app.set_scheme(Scheme { modulus: first })
+  _ = desk.press("{if is_smudged { "10 EN▒" } else { "20 X=O+O" }}\r1\r{readings_key}{down}\r")
+  desk.app.set_scheme(Scheme { modulus: second })
+
+  screen = desk.press("")
+  count = readings.find(Scheme { modulus: second }, desk.entry()).size
+  if count == 0 {
+    expect not screen.contains("You chose")
+  } else {
+    expect screen.contains(" {count.with_noun("reading", "readings")}")
+  }
+}
+
 test "the reading that's stored is the one in the row that was picked, and the rest are its rivals" {
   var desk = Desk {}
   row = each(0..4)
