@@ -32,7 +32,8 @@
 - No readings are offered unless the whole check value is legible.
 - Editing a deduced line brings its smudges back. Typing over them counts as reading the page, so
   the line can then be verified, and its earlier form stays on record.
-- Changing the sum keeps every choice. One that no longer adds up shows as failing.
+- Changing the sum keeps every choice. One that no longer adds up shows as failing, and Ctrl-R then
+  starts on "keep as typed". The screen and the record go on to give the readings that pass now.
 - Deleting a line deletes its record, and asks first.
 - A jump is a plain number after GOTO, GOSUB, THEN, ELSE, RESTORE, RESUME, RETURN, RUN or TRAP, or
   in ON's list, outside strings, DATA and comments. Computed and smudged targets are left out, as is

@@ -97,6 +97,14 @@ pub fn Entry.status(self, scheme: Scheme) -> Status {
   if has_smudge(@typed) { :deduced } else { :verified }
 }
 
+// Whether the readings that pass now, which are `found`, have nothing new to say of this line.
+pub fn Entry.is_settled(self, scheme: Scheme, found: [Text]) -> Bool {
+  choice = @choice else return @status(scheme) is :verified
+
+  // After a change of sum, these may not be the readings that the choice was made among.
+  found.has(choice.reading) and found.filter(reading => reading != choice.reading) == choice.rivals
+}
+
 // Says why the line has its status.
 pub fn Entry.verdict(self, scheme: Scheme) -> Text {
   chars = @text().char_list()

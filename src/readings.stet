@@ -223,10 +223,12 @@ fn spell(chars: [Char], positions: [Size]) -> Text {
 }
 
 // Sums up a search that found this many readings, or says why it could find none.
-pub fn outcome(entry: Entry, count: Size) -> Text {
+pub fn outcome(scheme: Scheme, entry: Entry, count: Size) -> Text {
   smudges = entry.typed.char_list().count(char => char == smudge)
   if count > 0 {
     count.with_noun("reading passes", "readings pass") + "."
+  } else if entry.without_choice().status(scheme) is :verified {
+    "It passes as it was typed."
   } else if entry.printed() is none {
     "Without a whole check value, no reading can be tested."
   } else if smudges > max_smudges {

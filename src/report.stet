@@ -33,9 +33,11 @@ fn notes(survey: Survey, at: Size) -> List<(Str, Text)> {
   if line.entry.choice is some(choice) {
     rows.push(("typed", as_typed(line.entry)))
     rows.extend(choice_notes(line.entry.typed, choice))
-  } else if status is not :verified {
-    found = readings.find(scheme, line.entry)
-    rows.push(("search", readings.outcome(line.entry, found.size)))
+  }
+
+  found = readings.find(scheme, line.entry)
+  if not line.entry.is_settled(scheme, found) {
+    rows.push(("search", readings.outcome(scheme, line.entry, found.size)))
     for reading in found {
       rows.push(("could be", with_change(line.entry.typed, reading)))
     }

@@ -2,7 +2,7 @@
 import extra/term_ui as ui
 import extra/tui { Run, Style }
 import ./app { App, Draft, SchemeForm }
-import ./checksum { Sum }
+import ./checksum { Scheme, Sum }
 import ./entry { Entry, LineNumber, Status, text_of }
 import ./readings
 import ./survey { Warning }
@@ -151,31 +151,31 @@ fn reading_row(typed: Str, reading: Str, wraps: Bool) {
 fn details(app: App) {
   ui.column(height: :fixed(2 + previewed_readings), padding: (1, 0), () => {
     line = app.selected_line() else return
+    scheme = app.survey.listing.scheme
     status = app.survey.statuses[app.selected]
-    ui.label(
-      "This line {line.entry.verdict(app.survey.listing.scheme)}.",
-      style: status_style(status),
-    )
-    if line.entry.choice is some(choice) {
+    ui.label("This line {line.entry.verdict(scheme)}.", style: status_style(status))
+    if not line.entry.is_settled(scheme, app.readings) {
+      preview_readings(scheme, line.entry, app.readings)
+    } else if line.entry.choice is some(choice) {
       among = (choice.rivals.size + 1).with_noun("reading", "readings")
       ui.label("You chose this from {among}. Ctrl-R changes it.", style: muted)
       reading_row(line.entry.typed, choice.reading, wraps: false)
-    } else if status is not :verified {
-      preview_readings(line.entry, app.readings)
     }
   })
 }
 
-fn preview_readings(entry: Entry, found: [Text]) {
+fn preview_readings(scheme: Scheme, entry: Entry, found: [Text]) {
   hint = if found.size > previewed_readings {
     " These are the first {previewed_readings}. Ctrl-R shows them all, to choose from."
   } else if found.size > 0 {
     " Ctrl-R lets you choose."
+  } else if entry.choice is not none {
+    " Ctrl-R takes your choice back."
   } else {
     ""
   }
 
-  ui.label(readings.outcome(entry, found.size) + hint)
+  ui.label(readings.outcome(scheme, entry, found.size) + hint)
   for reading in found.first_items(previewed_readings) {
     reading_row(entry.typed, reading, wraps: false)
   }
@@ -291,7 +291,7 @@ table sum_help(sum: Sum) -> Str {
 }
 
 // The right scheme is the one under which the lines pass.
-fn trial(app: App, scheme: checksum.Scheme) {
+fn trial(app: App, scheme: Scheme) {
   if app.line_count() == 0 {
     return ui.label("Not sure? Type a few lines, and then compare with Ctrl-T.")
   }
