@@ -71,6 +71,16 @@ test "Ctrl-C isn't a success, and prints the line that was being typed" with sce
   })
 }
 
+test "the line that Ctrl-C prints is just as it was typed" with scenarios {
+  on_machine(() => {
+    editor = start_new()
+    line = `20 PRINT "A\B";"£▒"` + ";X".repeat(each(0, 500))
+    editor.type_text("{line}\x03")
+    _ = editor.wait_for_exit(10s)
+    expect editor.terminal_output().contains("wasn't entered: {line}")
+  })
+}
+
 test "a full disk is reported until there's room" with scenarios {
   on_machine(() => {
     editor = start_new()
