@@ -4,6 +4,7 @@
 import cli
 import io
 import screen_io { ScreenIo }
+import system
 import terminal
 import extra/term_ui as ui
 import ./app { App }
@@ -89,7 +90,10 @@ fn run_editor(path: Path) -> u8 {
   }
 
   draft = state.app.draft.line.text()
-  if not draft.is_empty() { Log.line("typist: this line wasn't entered: {draft}") }
+  if not draft.is_empty() {
+    Log.line("typist: this line wasn't entered: {system.unquoted_line(draft)}")
+  }
+
   state.save(path) catch e {
     place = rescue(state.app.survey.listing)
     fail Failure { message: "can't save the listing, so {place}: {e}" }

@@ -67,7 +67,7 @@ test "Ctrl-C isn't a success, and prints the line that was being typed" with sce
     editor = start_new()
     editor.type_text("20 PRI\x03")
     expect editor.wait_for_exit(10s) == 130
-    expect editor.terminal_output().contains(`wasn't entered: "20 PRI"`)
+    expect editor.terminal_output().contains("wasn't entered: 20 PRI")
   })
 }
 
