@@ -2,7 +2,7 @@
 import extra/tui { Editor }
 import ./checksum { Modulus, Scheme, Sum }
 import ./entry { Entry, Refusal, has_smudge }
-import ./listing { Line, Listing, is_pick }
+import ./listing { Line, Listing, is_pick, without }
 import ./readings
 import ./survey { Survey }
 
@@ -93,9 +93,7 @@ pub fn App.line_count(self) -> Size { @survey.listing.lines.size }
 
 pub fn App.selected_line(self) -> read Line? { @survey.listing.lines.get(@selected) }
 
-spec fn App.keeps_all_but(self, before: App, changed: Int) -> Bool {
-  every at, was in before.survey.listing.lines { at == changed or @survey.listing.lines.has(was) }
-}
+spec fn App.unselected_lines(self) -> [Line] { without(@survey.listing.lines, @selected) }
 
 spec fn App.verifies_nothing_new(self, before: App) -> Bool {
   @survey.listing.scheme == before.survey.listing.scheme and every line in @survey.listing.lines {
@@ -129,18 +127,20 @@ fn App.change(edit self, apply: fn(edit Listing) -> Size) {
 
 // Puts the draft in the listing, whether or not it passes. Fails if it isn't a line at all.
 pub fn App.enter_draft(edit self) fails Refusal {
-  // A new line, or one that's refused, leaves every line as it was. A correction alters only its
-  // own.
-  claim every at, was in (old @survey).listing.lines {
-    succeeds and (old @draft).replaces == at or @survey.listing.lines.has(was)
-  }
-
-  // A draft that's accepted is in the listing, unless it's a correction that alters nothing.
+  // A draft that's accepted becomes the selected line, unless it's a correction that alters
+  // nothing. The other lines are just those that there were, apart from the one that it corrects.
+  spec before = (old @survey).listing.lines
   claim if (old @draft).entry() returns typed {
-    succeeds
-      and ((any line in @survey.listing.lines { line.entry == typed })
-        or (old @draft).replaces is some(at)
-          and typed == starting_point((old @survey).listing.lines[at].entry))
+    succeeds and match (old @draft).replaces {
+      none => @selected_line()?.entry == typed and @unselected_lines() == before
+      some(at) => if typed == starting_point(before[at].entry) {
+        @survey.listing.lines == before
+      } else {
+        @selected_line()?.entry == typed and @unselected_lines() == without(before, at)
+      }
+    }
+  } else {
+    @survey.listing.lines == before
   }
 
   // While the draft has a smudge, entering it makes no line verified.
@@ -223,7 +223,7 @@ pub fn App.pick(edit self, row: Size) {
       is_pick(line.entry, (old @readings).value, row - 1)
     }
 
-  claim @keeps_all_but(old self, old @selected)
+  claim @unselected_lines() == (old self).unselected_lines()
 
   // No choice makes a smudged line verified.
   claim if (old self).selected_line() is some(was) and has_smudge(was.entry.typed) {
@@ -240,7 +240,7 @@ pub fn App.ask_to_remove(edit self) {
 }
 
 pub fn App.remove_selected(edit self) {
-  claim @keeps_all_but(old self, old @selected)
+  claim @survey.listing.lines == (old self).unselected_lines()
 
   at = @selected
   @dialog = none

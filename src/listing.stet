@@ -98,7 +98,7 @@ pub fn Listing.remove(edit self, at: Size) {
   _ = @lines.remove(at)
 }
 
-spec fn without(lines: [Line], at: Size) -> [Line] {
+pub spec fn without(lines: [Line], at: Size) -> [Line] {
   if at < lines.size { lines[..at] + lines[at + 1..] } else { lines }
 }
 
