@@ -58,9 +58,13 @@ pub type App {
     @survey.listing == (old @survey).listing or @revision > old @revision
   }
 
-  // These three cover any command that's added later. `change` is private, and does as it's told.
+  // These four cover any command that's added later. `change` is private, and does as it's told.
   claim every method except [change, enter_draft, pick, remove_selected] {
     @survey.listing.lines == (old @survey).listing.lines
+  }
+
+  claim every method except [change, set_scheme] {
+    @survey.listing.scheme == (old @survey).listing.scheme
   }
 
   // Only `pick` chooses a reading.
@@ -261,6 +265,8 @@ pub fn App.ask_for_scheme(edit self) {
 
 // Tests every line again. None of them changes.
 pub fn App.set_scheme(edit self, scheme: Scheme) {
+  claim @survey.listing.scheme == scheme
+
   at = @selected
   @dialog = none
   @change((edit listing) => {

@@ -34,6 +34,9 @@ pub fn show(edit app: App) {
     last ui.is_pressed(key, _, _) returned true and key is :char('y' | 'Y')
   }
 
+  // No key goes around the app's commands by starting it afresh.
+  claim App.new never called
+
   ui.intercept_keys(event => {
     app.notice.clear()
     app.dialog is none and take_shortcut(edit app, event)
