@@ -74,10 +74,12 @@ pub type App {
     }
   }
 
-  // Only `remove_selected` loses what was first typed for a line.
+  // Only `remove_selected` loses what was first typed for a line, or a choice that was made for it.
   claim every method except [change, remove_selected] {
     every was in (old @survey).listing.lines {
-      any line in @survey.listing.lines { line.original() == was.original() }
+      any line in @survey.listing.lines {
+        line.original() == was.original() and line.keeps_choice_of(was)
+      }
     }
   }
 

@@ -10,6 +10,11 @@ pub data Line { entry: Entry, earlier: List<Entry> = [] }
 // What was first typed for this line.
 pub spec fn Line.original(self) -> Entry { (@earlier.first() else @entry).without_choice() }
 
+// If `was` had a chosen reading, this line still has it and its rivals, as they stand or on record.
+pub spec fn Line.keeps_choice_of(self, was: Line) -> Bool {
+  was.entry.choice is none or @entry == was.entry or @earlier.has(was.entry)
+}
+
 pub type Listing { pub scheme: Scheme = Scheme {}, pub readonly lines: List<Line> = [] }
 
 pub Listing is Json { is_saved = true }
@@ -36,6 +41,7 @@ pub fn Listing.revise(edit self, at: Size, entry: Entry) -> Size {
   claim without(@lines, result) == without(old @lines, at) and @scheme == old @scheme
   claim @lines[result].earlier == (old @lines)[at].history_before(entry)
   claim @lines[result].original() == (old @lines)[at].original()
+  claim @lines[result].keeps_choice_of((old @lines)[at])
 
   line = @lines.remove(at)
   to = @place_for(entry, at)
@@ -61,6 +67,7 @@ pub fn Listing.choose(edit self, at: Size, pick: Size?) -> Size {
   claim without(@lines, result) == without(old @lines, at) and @scheme == old @scheme
   claim @lines[result].earlier[..(old @lines)[at].earlier.size] == (old @lines)[at].earlier
   claim @lines[result].original() == (old @lines)[at].original()
+  claim @lines[result].keeps_choice_of((old @lines)[at])
   claim (@lines[result].entry.choice is none) == (pick is none)
   claim if @lines[result].entry.choice is some(choice) {
     @lines[result].entry.check.to_int()
