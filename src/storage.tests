@@ -1,6 +1,7 @@
 import system { FakeDisk }
 import ./checksum { Scheme }
-import ./entry { Entry }
+import ./entry { Choice, Entry }
+import ./listing { Line }
 
 with Fs, Disk, FileInfo, FileControl = FakeDisk.new()
 
@@ -20,6 +21,35 @@ test "a listing comes back with its scheme, its choices and its history" (scheme
   var storage = open("game.json").0
   storage.save("game.json", listing)
   expect open("game.json").1 == listing
+}
+
+// Volunteers already have files like this one, so it has to stay readable.
+test "a file that an earlier session saved is read" {
+  contents = """
+    \{
+      "scheme": \{ "sum": "weighted", "modulus": 1000, "counts_spaces": true },
+      "lines": [
+        \{
+          "entry": \{
+            "typed": "20 X=O+O",
+            "check": "161",
+            "choice": \{ "reading": "20 X=O+0", "rivals": ["20 X=0+O"] }
+          },
+          "earlier": [\{ "typed": "20 X=▒", "check": "1▒" }]
+        }
+      ]
+    }
+    """
+  Fs.files["game.json"] = copy contents.bytes
+  listing = open("game.json").1 else panic("the file is there")
+  expect listing.scheme == Scheme { sum: :weighted, modulus: 1000, counts_spaces: true }
+  choice = Choice { reading: "20 X=O+0", rivals: ["20 X=0+O"] }
+  expect listing.lines == [
+    Line {
+      entry: Entry { typed: "20 X=O+O", check: "161", choice },
+      earlier: [Entry { typed: "20 X=▒", check: "1▒" }],
+    },
+  ]
 }
 
 test "a file that isn't a listing is refused" {
