@@ -10,7 +10,11 @@
   repaired does count as verified, and the repair stays on record.
 - **Which dialect of BASIC is it?** The spec names none, and they disagree. `REMAIN=5:GOTO 112` is a
   comment to some and a jump to others. Here it's a jump, since a needless warning does less harm
-  than a missed one. The limits are under "Other rules".
+  than a missed one. Still missed, on lines that can be verified: abbreviations such as `G.100`,
+  `GOTO (100)`, `GOTO 1E3` (which is read as line 1), and jumps after `REMAIN+=1` or `?A'B`, which are
+  read as comments. A setting for the dialect would settle these.
+- **Should a jump next to a smudge be guessed at?** Here it isn't, so `GO▒O 100` and `GOSUB 100 ▒ END`
+  give no warning until the smudge is settled. The line stays in doubt until then.
 
 ## Rules that must always hold
 1. Every repair that I'm offered produces the printed check value.
@@ -48,6 +52,9 @@
   even in `REMOVE A`.
 - A file that isn't a listing is refused and left alone. One that something else has changed isn't
   overwritten.
+- A link in the working folder that leads out of it is refused, so give the file's real path.
 - A failed save is shown and retried. If it still fails at exit, the listing goes to
   typist-rescued-TIME.json in the working folder, or else to standard output, and the exit code is 1.
+- While a dialog is open, only its own keys, Ctrl-C and Ctrl-Z work. Ctrl-S never does more than say
+  that saving is automatic.
 - A half-typed line isn't saved. Ctrl-Q refuses to leave it. Ctrl-C prints it, and exits with 130.

@@ -59,32 +59,35 @@ The numbers are those of the rules in NOTES.md. A proof covers every input, for 
 - Proved: The check value is worked out as described above. Every reading that the search returns,
   and every one that's stored as your choice, produces it under the sum in use at the time. The
   search checks each guess as it runs. The readings on offer are always those of the selected line
-  and the present sum.
-- Only tested: drawing them on the screen.
+  and the present sum. Only the command that sets the sum changes it.
+- Only tested: drawing them on the screen, and reading the sum from its dialog.
 
 **2. All readings are shown, and you choose.**
-- Proved: If a line is smudged or doesn't add up, and its check value is legible, the search returns
-  every numbered line that passes and differs by one of the faults above. A reading is chosen only
-  by Enter, and no other command chooses one. What's stored is the reading in the cursor's row, with
-  all the others that were found as its rivals.
+- Proved: If what you typed is smudged or doesn't add up, and its check value is legible, the search
+  returns every numbered line that passes and differs by one of the faults above. A reading is chosen
+  only by Enter, and no other command chooses one. What's stored is the reading in the cursor's row,
+  with all the others that were found as its rivals.
 - Only tested: which characters count as lookalikes. That the search returns nothing else, and
-  nothing twice. That the screen and the record show all it finds, and that the cursor starts on the
-  line as it stands.
+  nothing twice. That the screen and the record show all it finds, even after a change of sum. That
+  the cursor starts on your choice if that still passes, and otherwise on what you typed.
 
 **3. A smudge is never verified.**
 - Proved: A line is verified exactly when it adds up and there's no `▒` in what you typed, in the
   reading that you chose or in its check value. The count of verified lines counts just those.
   Editing a line that was typed with smudges starts from them, even once it's deduced. No line becomes
   verified by entering a draft that still has a smudge, or by choosing a reading for one.
-- Only tested: that the keys which edit a draft keep its smudges until you erase them.
+- Only tested: that the keys which edit a draft keep its smudges until you erase them, and that the
+  marks and counts on the screen and in the record are the proved ones.
 
 **4. Your work isn't lost.**
-- Proved: A line that's accepted goes into the listing. Entering, correcting, deleting or choosing
-  for one line leaves the others as they were, and no other command changes a line. Only a deletion
-  loses what you first typed, and only Y deletes. Every change is marked for saving.
-- Only tested: that the line which is corrected or deleted is the one that you meant, and that
-  passing through one leaves it alone. Saving and loading, including through a kill, a power cut, a
-  full disk and two editors on one file.
+- Proved: A line that's accepted goes into the listing, once. A deletion removes the selected line.
+  Entering, correcting, deleting or choosing for one line leaves the others as they were, and no
+  other command changes a line. Only a deletion loses what you first typed or a line's chosen
+  reading, and only Y deletes. Every change is marked for saving.
+- Only tested: which lines are accepted, and that your keys reach the field that you're in. That the
+  line which is corrected or deleted is the one that you meant, and that passing through one leaves
+  it alone. Saving and loading, including through a kill, a power cut, a full disk and two editors
+  on one file.
 
 **5. Missing lines are reported.**
 - Proved: Of the jumps that were found in a line, you're warned of exactly those whose number no
