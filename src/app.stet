@@ -155,9 +155,6 @@ pub fn App.enter_draft(edit self) fails Refusal {
   }
 
   entry = @draft.entry()
-  prove if has_smudge(@draft.line.text()) or has_smudge(@draft.check.text()) {
-    entry.status(@survey.listing.scheme) is not :verified
-  }
 
   if @draft.replaces is some(at) {
     // Passing through a line without altering it keeps its chosen reading.
