@@ -1,29 +1,21 @@
 # Notes
 
 ## Open questions
-- **Which exact sum did the magazine use?** The spec names only "simple" and "position-weighted".
-  Here a sum covers the whole line with its number, uses ASCII codes (Unicode beyond them), weights
-  from 1, and is printed in decimal. The modulus (256 at first) and whether spaces count (at first
-  they don't) can be set. Sums over tokenized BASIC, and checks printed as letters, won't match.
-- **Is a line verified once a reading is chosen for its smudge?** Here it isn't. The check value was
-  used up in finding the character, so the line counts as "deduced". A line whose typing slip was
-  repaired does count as verified, and the repair stays on record.
-- **Which dialect of BASIC is it?** The spec names none, and they disagree. `REMAIN=5:GOTO 112` is a
-  comment to some and a jump to others. Here it's a jump, since a needless warning does less harm
-  than a missed one. Still missed, on lines that can be verified: abbreviations such as `G.100`,
-  `GOTO (100)`, `GOTO 1E3` (which is read as line 1), and jumps after `REMAIN+=1` or `?A'B`, which are
-  read as comments. A setting for the dialect would settle these.
-- **Should a jump next to a smudge be guessed at?** Here it isn't, so `GO▒O 100` and `GOSUB 100 ▒ END`
-  give no warning until the smudge is settled. The line stays in doubt until then.
+- **Should Ctrl-R list a choice that the search no longer finds?** Wider clues can end a search, by
+  going over 10,000 ways, or end the need for a slip. Here the choice stays, with no warning, since
+  it goes against no clue. But Ctrl-R lists only what's found now, and starts on "keep as typed".
 
 ## Rules that must always hold
 1. Every repair that I'm offered produces the printed check value.
-2. When several readings pass, I'm shown all that were found, and none is chosen for me.
+2. When several readings pass, I'm shown all that were found, and none is chosen for me, even if my
+   clues leave only one.
 3. A line with an unreadable character is never counted as verified, and nor is one that doesn't
-   add up to its printed check value.
+   add up to its printed check value. No clue ever makes a line verified.
 4. A line that I've entered is never lost or changed unless I ask, and what I first typed stays on
    record after a repair.
 5. I'm told of every jump to a plain line number that I haven't entered yet.
+6. No reading that I'm offered goes against a clue, and none is left out that passes, agrees with my
+   clues and is searched for.
 
 ## Other rules
 - A line has to start with a digit or a smudge, and can't hold control characters. Spaces at its
@@ -31,8 +23,26 @@
 - Entering a number that's already there doesn't replace that line. Both stay, with a warning.
 - A line whose number touches a smudge goes after the selected line, and isn't a jump's target
   until a reading settles its number.
-- The search assumes one kind of fault. It doesn't combine a smudge with a slip, or two separate
-  slips, and it gives up on three smudges, because chance matches would bury the right reading.
+- The search fills each smudge with what its clue allows. It tries all the ways if there are at most
+  10,000, and otherwise none, and says that clues would help.
+- If no filling passes, every smudge has a clue and there are at most 100 ways, each is tried with
+  one slip among the legible characters. A smudge ends a run, whatever fills it, and is never
+  swapped. Such readings are said to assume a slip as well, and show both changes.
+- If nothing passes, I'm told that a clue may be wrong, or with no clues that there's probably a slip.
+- A clue lists printable ASCII characters and ranges, and its spaces count, even at its ends. A
+  range's last character doesn't start another, so `a-c-e` is a, b, c, a hyphen and e. A backward
+  pair uses nothing up, so `9-0-2` is 9, a hyphen and 0 to 2. An empty clue is no clue.
+- Ctrl-G takes clues for the smudges that I typed in the selected line, and not in its check value.
+  While any clue is refused, Enter keeps none of them.
+- Changing a clue keeps my choice. One that goes against a clue is still deduced, but gets a warning,
+  and Ctrl-R then starts on "keep as typed".
+- Clues are saved, and survive a change of sum. A correction keeps them, in order, if it leaves as
+  many smudges. Otherwise it drops them and says so.
+- The record gives a line's clues, and those under which each choice was made. It says "no clues"
+  for a choice only if the line has clues, or had them for another choice. Clues that were replaced
+  or dropped, with no choice made under them, aren't on record.
+- Previews and the clue dialog leave out parts of a long line, to show the places that they're about.
+  If those don't all fit, the places that tell the previews apart come first.
 - No readings are offered unless the whole check value is legible.
 - Editing a deduced line brings its smudges back. Typing over them counts as reading the page, so
   the line can then be verified, and its earlier form stays on record.
@@ -58,3 +68,17 @@
 - While a dialog is open, only its own keys, Ctrl-C and Ctrl-Z work. Ctrl-S never does more than say
   that saving is automatic.
 - A half-typed line isn't saved. Ctrl-Q refuses to leave it. Ctrl-C prints it, and exits with 130.
+
+## Known limits
+The owner has settled these as they are.
+- A sum covers the whole line with its number, uses ASCII codes (Unicode beyond them), weights from
+  1, and is printed in decimal. Sums over tokenized BASIC, and checks printed as letters, won't match.
+- A line whose smudge was filled is only deduced, since the check value was used up in finding the
+  character. One with no smudge whose slip was repaired is verified, and the repair stays on record.
+- There's no setting for the dialect. `REMAIN=5:GOTO 112` counts as a jump, since a needless warning
+  does less harm than a missed one. These are missed, on lines that can be verified: abbreviations
+  such as `G.100`, `GOTO (100)`, `GOTO 1E3` (which is read as line 1), and jumps after `REMAIN+=1` or
+  `?A'B`, which are read as comments.
+- A jump beside a smudge isn't guessed at, so `GO▒O 100` and `GOSUB 100 ▒ END` give no warning until
+  the smudge is settled. The line stays in doubt until then.
+- The search never assumes two separate slips, because chance matches would bury the right reading.
