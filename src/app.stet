@@ -48,7 +48,7 @@ pub type App {
 }
   // The readings on offer are never those of another line or another sum.
   claim if @survey.listing.lines.get(@selected) is some(line) {
-    @readings.value == readings.find(@survey.listing.scheme, line.entry.without_choice())
+    @readings.value == readings.find(@survey.listing.scheme, line.entry.without_choice(), [])
   } else {
     @readings.is_empty()
   }
@@ -92,7 +92,7 @@ pub fn App.new(take listing: Listing) -> App {
 
 fn readings_at(listing: Listing, at: Size) -> Frozen<List<Text>> {
   line = listing.lines.get(at) else return Frozen.of(List<Text>())
-  Frozen.of(readings.find(listing.scheme, line.entry.without_choice()))
+  Frozen.of(readings.find(listing.scheme, line.entry.without_choice(), []))
 }
 
 pub fn App.line_count(self) -> Size { @survey.listing.lines.size }

@@ -12,6 +12,11 @@ pub fn stray_character(text: Str) -> Char? {
 // A clue is kept as it was typed. An empty one allows any character.
 pub type Clue = Text where stray_character(it) is none, "isn't printable ASCII"
 
+// A line has a clue for each of its smudges, in order, or else none at all.
+pub fn clue_at(clues: [Clue], index: Size) -> Str {
+  if index < clues.size { clues[index] } else { "" }
+}
+
 // What a clue means, as README.md defines it, for claims.
 pub spec fn allows(clue: Str, char: Char) -> Bool {
   char is ' '..='~' and (clue.is_empty() or lists(clue.char_list(), char))

@@ -7,6 +7,25 @@ pub const smudge: Char = '▒'
 
 pub fn has_smudge(text: Str) -> Bool { text.char_list().has(smudge) }
 
+// The positions of the smudges, in order.
+pub fn smudge_places(chars: [Char]) -> List<Size> {
+  claim every at in result { at < chars.size and chars[at] == smudge }
+  claim every at in 0..chars.size {
+    if chars[at] == smudge { result.has(at) }
+  }
+
+  claim every later in 0..result.size {
+    every first in 0..later { result[first] < result[later] }
+  }
+
+  var places = List<Size>()
+  for at, char in chars {
+    if char == smudge { places.push(at) }
+  }
+
+  places
+}
+
 proof fn trimming_keeps_smudges(text: Str) {
   claim has_smudge(text.trim()) == has_smudge(text)
 
@@ -61,6 +80,9 @@ pub fn Entry.parse(line: Str, check: Str) -> Entry {
 }
 
 pub fn Entry.without_choice(self) -> Entry { Entry { typed: @typed, check: @check } }
+
+// How many smudges were typed in the line, whether or not they've been filled since.
+pub fn Entry.smudge_count(self) -> Size { smudge_places(@typed.char_list()).size }
 
 // The check value, if all of it could be read.
 pub fn Entry.printed(self) -> Int? {

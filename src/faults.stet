@@ -1,7 +1,8 @@
 // The ways in which a typed line can differ from the page, of those that README.md promises a
 // search for. The spec functions say what each is, and know nothing of how the search goes about
 // it.
-import ./entry { smudge }
+import ./clue { Clue, allows, clue_at, printable }
+import ./entry { smudge, smudge_places }
 
 // Characters that are mistaken for each other in faded print. A character can be in several groups.
 const lookalike_table = """
@@ -31,19 +32,32 @@ pub fn lookalikes_of(char: Char) -> List<Char> {
   others
 }
 
-pub spec fn is_searched_for(typed: [Char], page: [Char]) -> Bool {
+pub spec fn is_searched_for(typed: [Char], clues: [Clue], page: [Char]) -> Bool {
   if typed.has(smudge) {
-    typed.count(char => char == smudge) <= 2 and is_filled_in(typed, page)
+    ways(clues, smudge_places(typed).size) <= 10_000 and is_filled_in(typed, clues, page)
   } else {
     is_swapped(typed, page) or has_lookalike(typed, page, 0, typed.size)
   }
 }
 
-// The page has a printable ASCII character for each smudge.
-pub spec fn is_filled_in(typed: [Char], page: [Char]) -> Bool {
-  page.size == typed.size and every at in 0..typed.size {
-    if typed[at] == smudge { page[at] is ' '..='~' } else { page[at] == typed[at] }
-  }
+// The numbers of characters that this many smudges allow, multiplied.
+pub spec fn ways(clues: [Clue], smudges: Size) -> Int {
+  claim result >= 0
+
+  if smudges == 0 { return 1 }
+  ways(clues, smudges - 1) * printable.count(char => allows(clue_at(clues, smudges - 1), char))
+}
+
+// The page has a character that its clue allows for each smudge, and is otherwise as typed.
+pub spec fn is_filled_in(typed: [Char], clues: [Clue], page: [Char]) -> Bool {
+  page.size == typed.size
+    and agrees(smudge_places(typed), clues, page)
+    and every at in 0..typed.size { typed[at] == smudge or page[at] == typed[at] }
+}
+
+// The page goes against none of the clues for the smudges that are at these places.
+pub spec fn agrees(places: [Size], clues: [Clue], page: [Char]) -> Bool {
+  every index, at in places { at < page.size and allows(clue_at(clues, index), page[at]) }
 }
 
 pub spec fn is_swapped(typed: [Char], page: [Char]) -> Bool {

@@ -75,12 +75,12 @@ pub fn Listing.choose(edit self, at: Size, pick: Size?) -> Size {
   }
 
   claim if pick is some(position) {
-    is_pick(@lines[result].entry, readings.find(@scheme, as_typed), position)
+    is_pick(@lines[result].entry, readings.find(@scheme, as_typed, []), position)
   }
 
   var entry = @lines[at].entry.without_choice()
   if pick is some(position) {
-    var rivals = readings.find(@scheme, entry)
+    var rivals = readings.find(@scheme, entry, [])
     reading = rivals.remove(position)
 
     // allow(slow-guard): it looks at one line's readings, once for each choice.

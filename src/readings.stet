@@ -2,9 +2,10 @@
 part proofs/readings
 
 import ./checksum { Scheme }
-import ./entry { Entry, has_smudge, smudge, text_of }
+import ./clue { Clue, allowed_by, allows, clue_at }
+import ./entry { Entry, has_smudge, smudge, smudge_places, text_of }
 import ./faults {
-  has_lookalike, is_filled_in, is_searched_for, is_swapped, is_whole_run, lookalikes_of,
+  agrees, has_lookalike, is_filled_in, is_searched_for, is_swapped, is_whole_run, lookalikes_of,
 }
 
 // Words that make a reading likelier. They only decide the order in which readings are shown.
@@ -14,8 +15,8 @@ const basic_words = """
   TAB THEN TO VAL
   """
 
-// Each further smudge multiplies the readings by 95. With three, thousands pass by chance.
-pub const max_smudges = 2
+// The most ways of filling a line's smudges that are tried. The more, the more pass by chance.
+const max_ways = 10_000
 
 // A guess at what's different on the page: these characters at these positions.
 type Guess = List<(Size, Char)>
@@ -30,20 +31,23 @@ spec fn is_passing(scheme: Scheme, chars: [Char], value: Int) -> Bool {
 
 // Returns every reading that was tried and that produces the printed check value, likeliest first.
 // A line that passes as it's typed has none, and nor does one whose check value isn't known.
-pub fn find(scheme: Scheme, entry: Entry) -> List<Text> {
+pub fn find(scheme: Scheme, entry: Entry, clues: [Clue]) -> List<Text> {
   claim every reading in result {
     entry.check.to_int() == checksum.defined_value(scheme, reading.char_list())
   }
 
   claim every reading in result { not reading.char_list().has(smudge) }
 
-  // No reading is left out: whatever the page says, it's offered if its fault is searched for.
+  // No reading goes against a clue.
   spec as_typed = entry.typed.char_list()
+  claim every reading in result { agrees(smudge_places(as_typed), clues, reading.char_list()) }
+
+  // No reading is left out: whatever the page says, it's offered if its fault is searched for.
   claim every page: List<Char> {
     if not entry.check.char_list().has(smudge)
         and entry.check.to_int() is some(value)
         and not is_passing(scheme, as_typed, value)
-        and is_searched_for(as_typed, page)
+        and is_searched_for(as_typed, clues, page)
         and is_passing(scheme, page, value) {
       any reading in result { reading.char_list() == page }
     }
@@ -53,7 +57,38 @@ pub fn find(scheme: Scheme, entry: Entry) -> List<Text> {
   typed = entry.typed.char_list()
   if passes(scheme, typed, printed) { return [] }
 
-  guesses = if typed.has(smudge) { fillings(typed) } else { lookalikes(typed) + swaps(typed) }
+  var found = if typed.has(smudge) {
+    with_smudges_filled(scheme, typed, clues, printed)
+  } else {
+    passing(scheme, lookalikes(typed) + swaps(typed), typed, printed)
+  }
+
+  found.sort_by(reading => -likelihood(reading))
+  found
+}
+
+fn with_smudges_filled(scheme: Scheme, typed: [Char], clues: [Clue], printed: Int) -> List<Text> {
+  places = smudge_places(typed)
+  if has_more_ways(clues, places.size, max_ways) { return [] }
+  passing(scheme, fillings(places, clues), typed, printed)
+}
+
+fn has_more_ways(clues: [Clue], smudges: Size, limit: Size) -> Bool {
+  claim result == (faults.ways(clues, smudges) > limit)
+
+  // The count stops just past the limit, since that of ten smudges wouldn't fit in an Int.
+  var ways = 1
+  for index in 0..smudges {
+    invariant ways == min(faults.ways(clues, index), limit + 1)
+
+    ways = min(ways * allowed_by(clue_at(clues, index)).size, limit + 1)
+  }
+
+  ways > limit
+}
+
+// The lines that these guesses give, of those that pass.
+fn passing(scheme: Scheme, guesses: [Guess], typed: [Char], printed: Int) -> List<Text> {
   var found = List<Text>()
   for done, guess in guesses {
     invariant every earlier in guesses[..done] {
@@ -67,7 +102,6 @@ pub fn find(scheme: Scheme, entry: Entry) -> List<Text> {
     if passes(scheme, chars, printed) { found.push(text_of(chars)) }
   }
 
-  found.sort_by(reading => -likelihood(reading))
   found
 }
 
@@ -95,45 +129,24 @@ fn applied(guess: Guess, typed: [Char]) -> List<Char> {
   chars
 }
 
-// Every way to put a printable ASCII character in place of each smudge.
-fn fillings(typed: [Char]) -> List<Guess> {
-  claim every page: List<Char> {
-    if typed.count(char => char == smudge) <= 2 and is_filled_in(typed, page) {
-      is_guessed(page, result, typed)
-    }
-  } by {
-    filling_gives_page(page, typed, typed.size)
-  }
-
-  if typed.count(char => char == smudge) > max_smudges { return [] }
+// Every way to put a character that its clue allows at each of these places.
+fn fillings(places: [Size], clues: [Clue]) -> List<Guess> {
   var guesses: List<Guess> = [[]]
-  for at, char in typed {
-    invariant every page: List<Char> {
-      if is_filled_in(typed, page) { guesses.has(filling_for(page, typed, at)) }
-    }
-
-    if char != smudge { continue }
-    longer = with_each_character(guesses, at)
-    prove every page: List<Char> {
-      if is_filled_in(typed, page) { longer.has(filling_for(page, typed, at + 1)) }
-    } by {
-      prove page[at] is ' '..='~'
-    }
-
-    guesses = longer
+  for index, at in places {
+    guesses = with_each_character(guesses, at, allowed_by(clue_at(clues, index)))
   }
 
   guesses
 }
 
-fn with_each_character(guesses: [Guess], at: Size) -> List<Guess> {
+fn with_each_character(guesses: [Guess], at: Size, chars: [Char]) -> List<Guess> {
   claim every guess in guesses {
-    every char in ' '..='~' { result.has(guess + [(at, char)]) }
+    every char in chars { result.has(guess + [(at, char)]) }
   }
 
   var longer = List<Guess>()
   for guess in guesses {
-    for code in u8(' ')..=u8('~') { longer.push(guess + [(at, Char(code))]) }
+    for char in chars { longer.push(guess + [(at, char)]) }
   }
 
   longer
@@ -223,16 +236,18 @@ fn spell(chars: [Char], positions: [Size]) -> Text {
 }
 
 // Sums up a search that found this many readings, or says why it could find none.
-pub fn outcome(scheme: Scheme, entry: Entry, count: Size) -> Text {
-  smudges = entry.typed.char_list().count(char => char == smudge)
+pub fn outcome(scheme: Scheme, entry: Entry, clues: [Clue], count: Size) -> Text {
+  smudges = entry.smudge_count()
   if count > 0 {
     count.with_noun("reading passes", "readings pass") + "."
   } else if entry.without_choice().status(scheme) is :verified {
     "It passes as it was typed."
   } else if entry.printed() is none {
     "Without a whole check value, no reading can be tested."
-  } else if smudges > max_smudges {
-    "One check value can't settle more than {max_smudges} unreadable characters."
+  } else if has_more_ways(clues, smudges, max_ways) {
+    "It isn't searched. There are over {max_ways.with_commas()} ways to fill it, so clues would help."
+  } else if clues.any(clue => not clue.is_empty()) {
+    "Nothing passes, so a clue may be wrong."
   } else if smudges > 0 {
     "No character fits, so there's probably a slip as well."
   } else {

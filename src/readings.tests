@@ -13,7 +13,7 @@ fn model_value(scheme: Scheme, line: Str) -> Int {
 
 // What's offered to someone who types `typed` from a page that says `page`.
 fn offered(scheme: Scheme, typed: Str, page: Str) -> List<Text> {
-  find(scheme, Entry.parse(typed, "{model_value(scheme, page)}"))
+  find(scheme, Entry.parse(typed, "{model_value(scheme, page)}"), [])
 }
 
 test "a lookalike is found, even in the line number" {
@@ -42,7 +42,7 @@ test "a smudge is filled, and may turn out to be a space" {
 
 test "nothing is offered for a line that passes, has no check value or has too many smudges" {
   expect offered(Scheme {}, "10 END", "10 END").is_empty()
-  expect find(Scheme {}, Entry.parse(each("1O END", "10 EN▒"), each("", "5▒"))).is_empty()
+  expect find(Scheme {}, Entry.parse(each("1O END", "10 EN▒"), each("", "5▒")), []).is_empty()
   expect offered(Scheme {}, "10 ▒▒▒", "10 END").is_empty()
 }
 
@@ -156,7 +156,7 @@ test "the readings are exactly the lines that are tried and pass, each once" (
   is_sound = not line.typed.contains("▒") and model_value(scheme, line.typed) == printed
   expected = model_candidates(line.typed.char_list())
     .filter(text => not is_sound and text[0].is_digit() and model_value(scheme, text) == printed)
-  expect find(scheme, line).sorted() == expected.keys().sorted()
+  expect find(scheme, line, []).sorted() == expected.keys().sorted()
 }
 
 test "what's on the page is offered, once, after any slip that's searched for" (
@@ -198,4 +198,50 @@ test "a reading that spells BASIC comes first" {
   scheme = each(Scheme {}, weighted)
   expect offered(scheme, "10 PR▒▒T X", "10 PRINT X")[0] == "10 PRINT X"
   expect offered(scheme, "10 G▒SU▒ 90", "10 GOSUB 90")[0] == "10 GOSUB 90"
+}
+
+fn clued(scheme: Scheme, line: Str, check: Str, clues: List<Clue>) -> List<Text> {
+  find(scheme, Entry.parse(line, check), clues).sorted()
+}
+
+fn told(scheme: Scheme, line: Str, check: Str, clues: List<Clue>) -> Text {
+  outcome(scheme, Entry.parse(line, check), clues, clued(scheme, line, check, clues).size)
+}
+
+test "clues narrow the readings" {
+  line = "900 DATA 1▒▒"
+  expect clued(Scheme {}, line, "79", []).size == 44
+  expect clued(Scheme {}, line, "79", ["0-9", "0-9"])
+    == [129, 138, 147, 156, 165, 174, 183, 192].map(number => "900 DATA {number}")
+  expect clued(Scheme {}, line, "79", ["38", "0-9"]) == ["900 DATA 138", "900 DATA 183"]
+  expect clued(Scheme {}, line, "79", ["3", "8"]) == ["900 DATA 138"]
+  expect told(Scheme {}, line, "79", ["X", "X"]) == "Nothing passes, so a clue may be wrong."
+}
+
+test "a hyphen in a clue isn't always a range" {
+  expect clued(Scheme {}, "40 A=B▒C", "147", [each("", ".,")]) == ["40 A=B,C"]
+  expect clued(Scheme {}, "40 A=B▒C", "147", ["+-/"]).is_empty()
+}
+
+test "three smudges are searched once their clues leave few enough ways" {
+  line = "910 DATA 1▒9,▒2,2▒8"
+  expect told(weighted, line, "199", [each("", "0-9"), "", ""]).contains("clues would help")
+  expect clued(weighted, line, "199", ["0-9", "0-9", "0-9"])
+    == ["910 DATA 129,22,238", "910 DATA 129,62,208", "910 DATA 169,32,208"]
+  expect clued(weighted, line, "199", ["0-9", "38", "0-9"]) == ["910 DATA 169,32,208"]
+}
+
+test "10,000 ways are all tried, and beyond that none is" {
+  line = "920 DATA ▒▒▒▒"
+  found = clued(weighted, line, "197", ["0-9", "0-9", "0-9", each("0-9", "0-90-9")])
+  expect found.size == 32 and found.has("920 DATA 1234")
+  expect told(weighted, line, "197", ["0-9", "0-9", "0-9", "0-9."]).contains("clues would help")
+}
+
+test "forty smudges are searched only with clues" {
+  line = "920 DATA {"▒".repeat(40)}"
+  page = "920 DATA {"7".repeat(40)}"
+  check = "{model_value(weighted, page)}"
+  expect told(weighted, line, check, []).contains("clues would help")
+  expect clued(weighted, line, check, List.filled(40, "7")) == [page]
 }

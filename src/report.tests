@@ -112,7 +112,7 @@ test "after any changes and a reload, the record has every reading and all that 
         ever_typed.add(typing.line)
       }
       :choose(at, pick) => if count > 0 {
-        offered = readings.find(listing.scheme, listing.lines[at % count].entry).size
+        offered = readings.find(listing.scheme, listing.lines[at % count].entry, []).size
         if offered > 0 { _ = listing.choose(at % count, pick % offered) }
       }
       :take_back(at) => if count > 0 { _ = listing.choose(at % count, none) }
@@ -137,7 +137,7 @@ test "after any changes and a reload, the record has every reading and all that 
 
   // What passes now is listed for every line, unless its choice and rivals are that very list.
   found = listing.lines.flat_map(line => {
-    passing = readings.find(listing.scheme, line.entry).sorted()
+    passing = readings.find(listing.scheme, line.entry, []).sorted()
     on_record = line.entry.choice.map(choice => (choice.rivals + [choice.reading]).sorted())
     if on_record == passing { List<Text>() } else { passing }
   })

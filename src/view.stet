@@ -178,7 +178,7 @@ fn preview_readings(scheme: Scheme, entry: Entry, found: [Text]) {
     ""
   }
 
-  ui.label(readings.outcome(scheme, entry, found.size) + hint)
+  ui.label(readings.outcome(scheme, entry, [], found.size) + hint)
   for reading in found.first_items(previewed_readings) {
     reading_row(entry.typed, reading, wraps: false)
   }

@@ -146,7 +146,7 @@ test "a long list of readings can be scrolled from end to end" {
   var desk = Desk {}, seen = ""
   expect desk.press("10 E{smudge_key}{smudge_key}\r56\r{readings_key}").contains("81 readings pass")
   for _ in 0..10 { seen += desk.press("") + desk.press("\x1b[6~") }
-  expect readings.find(Scheme {}, desk.entry()).all(reading => seen.contains(reading.trim()))
+  expect readings.find(Scheme {}, desk.entry(), []).all(reading => seen.contains(reading.trim()))
 }
 
 test "a deduced line doesn't become verified by being entered again" {
@@ -176,7 +176,7 @@ test "a choice can be taken back" {
 
 test "it says why there are no readings" {
   expect screen_after("10 EN\r56\r").contains("No lookalike or swap fits")
-  expect screen_after("10 ▒▒▒\r56\r").contains("can't settle more than 2")
+  expect screen_after("10 ▒▒▒\r56\r").contains("clues would help")
   expect screen_after("10 E▒\r56\r").contains("No character fits")
   expect screen_after("10 EN▒\r5▒\r").contains("Without a whole check value")
   expect screen_after("10 END\r56\r{readings_key}").contains("no readings to choose from")
@@ -270,7 +270,8 @@ test "whatever is pressed, nothing is chosen or deleted unasked, and no smudge i
     expect desk.app.survey.count(:verified)
       <= lines.count(line => not line.entry.typed.contains("▒"))
     if desk.app.selected_line() is some(line) {
-      expect desk.app.readings.value == readings.find(desk.app.survey.listing.scheme, line.entry)
+      expect desk.app.readings.value
+        == readings.find(desk.app.survey.listing.scheme, line.entry, [])
     }
   }
 }
@@ -304,7 +305,7 @@ test "whichever sum a choice was made under, the screen counts the readings that
   desk.app.set_scheme(Scheme { modulus: second })
 
   screen = desk.press("")
-  count = readings.find(Scheme { modulus: second }, desk.entry()).size
+  count = readings.find(Scheme { modulus: second }, desk.entry(), []).size
   if count == 0 {
     expect not screen.contains("You chose")
   } else {

@@ -13,22 +13,6 @@ spec fn is_guessed(page: [Char], guesses: [Guess], typed: [Char]) -> Bool {
   any guess in guesses { patched(guess, typed) == page }
 }
 
-// The guess that fills the smudges before `end` as the page has them.
-spec fn filling_for(page: [Char], typed: [Char], end: Int) -> [(Size, Char)] {
-  require 0 <= end <= typed.size, page.size == typed.size, typed.size <= 1 << 48
-
-  if end == 0 { return [] }
-  before = filling_for(page, typed, end - 1)
-  if typed[end - 1] == smudge { before + [(end - 1, page[end - 1])] } else { before }
-}
-
-proof fn filling_gives_page(page: [Char], typed: [Char], end: Int) {
-  require 0 <= end <= typed.size, is_filled_in(typed, page), typed.size <= 1 << 48
-  claim patched(filling_for(page, typed, end), typed) == page[..end] + typed[end..]
-
-  if end > 0 { filling_gives_page(page, typed, end - 1) }
-}
-
 // The guess that puts `char` all through `start..end`.
 spec fn replacing(start: Int, end: Int, char: Char) -> [(Size, Char)] {
   require 0 <= start <= end <= 1 << 48
