@@ -46,9 +46,10 @@ pub type App {
   pub notice: Text = "",
   pub save_failure: Text? = none,
 }
-  // The readings on offer are never those of another line or another sum.
+  // The readings on offer are never those of another line, another sum or other clues.
   claim if @survey.listing.lines.get(@selected) is some(line) {
-    @readings.value == readings.find(@survey.listing.scheme, line.entry.without_choice(), [])
+    @readings.value
+      == readings.find(@survey.listing.scheme, line.entry.without_choice(), line.clues)
   } else {
     @readings.is_empty()
   }
@@ -92,7 +93,7 @@ pub fn App.new(take listing: Listing) -> App {
 
 fn readings_at(listing: Listing, at: Size) -> Frozen<List<Text>> {
   line = listing.lines.get(at) else return Frozen.of(List<Text>())
-  Frozen.of(readings.find(listing.scheme, line.entry.without_choice(), []))
+  Frozen.of(line.readings(listing.scheme))
 }
 
 pub fn App.line_count(self) -> Size { @survey.listing.lines.size }
@@ -223,7 +224,7 @@ pub fn App.pick(edit self, row: Size) {
     and if row == 0 {
       line.entry.choice is none
     } else {
-      is_pick(line.entry, (old @readings).value, row - 1)
+      is_pick(line, (old @readings).value, row - 1)
     }
 
   claim @unselected_lines() == (old self).unselected_lines()

@@ -1,5 +1,6 @@
 // A line as it was read off the page, and whether its check value bears it out.
 import ./checksum { Scheme }
+import ./clue { Clue }
 
 // Stands for one character that can't be read. It's outside ASCII, since some dialect of BASIC has
 // a use for every character that's in it.
@@ -55,8 +56,8 @@ fn is_check(text: Str) -> Bool {
 pub type LineText = Text where line_refusal(it) is none, "isn't a numbered line"
 pub type CheckText = Text where is_check(it), "isn't a check value"
 
-// The reading that the typist picked, and the others that passed at the time.
-pub data Choice { reading: LineText, rivals: List<Text> }
+// The reading that the typist picked, with the others that passed and the clues at the time.
+pub data Choice { reading: LineText, rivals: List<Text>, clues: List<Clue> = [] }
   where rivals.all(rival => line_refusal(rival) is none), "has a rival that isn't a numbered line"
 
 // `check` is empty if the magazine prints none for this line. A choice leaves `typed` as it was.

@@ -1,11 +1,19 @@
 // The lines that have been entered, in the order of their numbers.
 import json { Json }
 import ./checksum { Scheme }
+import ./clue { Clue }
 import ./entry { Choice, Entry }
 import ./readings
 
-// `earlier` holds what the line said before each correction, oldest first.
-pub data Line { entry: Entry, earlier: List<Entry> = [] }
+// `earlier` holds what the line said before each correction, oldest first. `clues` are the present
+// ones, and each choice has its own.
+pub data Line { entry: Entry, earlier: List<Entry> = [], clues: List<Clue> = [] }
+  where clues.is_empty() or clues.size == entry.smudge_count(), "hasn't one clue for each smudge"
+
+// The readings that pass now, whatever was chosen.
+pub fn Line.readings(self, scheme: Scheme) -> List<Text> {
+  readings.find(scheme, @entry.without_choice(), @clues)
+}
 
 // What was first typed for this line.
 pub spec fn Line.original(self) -> Entry { (@earlier.first() else @entry).without_choice() }
@@ -42,11 +50,38 @@ pub fn Listing.revise(edit self, at: Size, entry: Entry) -> Size {
   claim @lines[result].earlier == (old @lines)[at].history_before(entry)
   claim @lines[result].original() == (old @lines)[at].original()
   claim @lines[result].keeps_choice_of((old @lines)[at])
+  claim @lines[result].clues == (old @lines)[at].clues_for(entry)
 
   line = @lines.remove(at)
   to = @place_for(entry, at)
-  @lines.insert(to, Line { entry, earlier: line.history_before(entry) })
+  @lines.insert(to, Line {
+    entry,
+    earlier: line.history_before(entry),
+    clues: line.clues_for(entry),
+  })
+
   to
+}
+
+// The clues that this line keeps when it becomes `next`.
+pub fn Line.clues_for(self, next: Entry) -> List<Clue> {
+  if next.smudge_count() == @entry.smudge_count() { @clues } else { [] }
+}
+
+// Takes a clue for each of a line's smudges. If they're all empty, the line has no clues.
+pub fn Listing.set_clues(edit self, at: Size, clues: [Clue]) {
+  require at < @lines.size
+  claim @lines.size == (old @lines).size and @scheme == old @scheme
+  claim without(@lines, at) == without(old @lines, at)
+  claim @lines[at].entry == (old @lines)[at].entry
+    and @lines[at].earlier == (old @lines)[at].earlier
+  claim @lines[at].clues == if clues.all(clue => clue.is_empty()) { [] } else { clues }
+
+  if clues.all(clue => clue.is_empty()) {
+    @lines[at].clues.clear()
+  } else {
+    @lines[at].clues = clues
+  }
 }
 
 // What stays on record when this line becomes `next`.
@@ -68,6 +103,7 @@ pub fn Listing.choose(edit self, at: Size, pick: Size?) -> Size {
   claim @lines[result].earlier[..(old @lines)[at].earlier.size] == (old @lines)[at].earlier
   claim @lines[result].original() == (old @lines)[at].original()
   claim @lines[result].keeps_choice_of((old @lines)[at])
+  claim @lines[result].clues == (old @lines)[at].clues
   claim (@lines[result].entry.choice is none) == (pick is none)
   claim if @lines[result].entry.choice is some(choice) {
     @lines[result].entry.check.to_int()
@@ -75,27 +111,29 @@ pub fn Listing.choose(edit self, at: Size, pick: Size?) -> Size {
   }
 
   claim if pick is some(position) {
-    is_pick(@lines[result].entry, readings.find(@scheme, as_typed, []), position)
+    is_pick(@lines[result], (old @lines)[at].readings(@scheme), position)
   }
 
   var entry = @lines[at].entry.without_choice()
   if pick is some(position) {
-    var rivals = readings.find(@scheme, entry, [])
+    var rivals = @lines[at].readings(@scheme)
     reading = rivals.remove(position)
 
     // allow(slow-guard): it looks at one line's readings, once for each choice.
-    entry.choice = Choice { reading, rivals }
+    entry.choice = Choice { reading, rivals, clues: @lines[at].clues }
   }
 
   @revise(at, entry)
 }
 
-// The entry holds the reading at this position, and has all the others as its rivals.
-pub spec fn is_pick(entry: Entry, offered: [Text], position: Int) -> Bool {
+// The line holds the reading at this position, with all the others as its rivals, and with the
+// line's present clues.
+pub spec fn is_pick(line: Line, offered: [Text], position: Int) -> Bool {
   0 <= position < offered.size
-    and entry.choice is some(choice)
+    and line.entry.choice is some(choice)
     and choice.reading == offered[position]
     and choice.rivals == offered.without(position)
+    and choice.clues == line.clues
 }
 
 pub fn Listing.remove(edit self, at: Size) {

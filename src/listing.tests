@@ -55,3 +55,33 @@ test "a line moves when a reading settles its number" {
   _ = listing.add(Entry.parse("▒0 END", "56"), 1)
   expect listing.choose(1, 0) == 0 and listing.lines[0].entry.text() == "10 END"
 }
+
+fn with_clues(clues: List<Clue>) -> Listing {
+  var listing = Listing.new()
+  listing.set_clues(listing.add(Entry.parse("900 DATA 1▒▒", "79"), 0), clues)
+  listing
+}
+
+test "clues that are all empty are no clues" {
+  expect with_clues(["", ""]).lines[0].clues.is_empty()
+  expect with_clues(["", " "]).lines[0].clues == ["", " "]
+}
+
+test "a choice keeps the clues under which it was made, and outlasts them" {
+  var listing = with_clues(["38", "0-9"])
+  _ = listing.choose(0, 0)
+  listing.set_clues(0, ["8", "0-9"])
+  choice = Choice { reading: "900 DATA 138", rivals: ["900 DATA 183"], clues: ["38", "0-9"] }
+  entry = Entry { typed: "900 DATA 1▒▒", check: "79", choice }
+  expect listing.lines == [Line { entry, clues: ["8", "0-9"] }]
+}
+
+test "a correction keeps the clues only if it leaves as many smudges" {
+  var listing = with_clues(["38", "0-9"])
+  _ = listing.revise(0, Entry.parse("900 DATA 2▒▒", "79"))
+  expect listing.lines[0].readings(Scheme {}) == ["900 DATA 237", "900 DATA 282"]
+  _ = listing.revise(0, Entry.parse("900 DATA ▒,2▒", "7▒"))
+  expect listing.lines[0].clues == ["38", "0-9"]
+  _ = listing.revise(0, Entry.parse(each("900 DATA 138", "900 DATA 13▒", "900 DATA ▒▒▒"), "7▒"))
+  expect listing.lines[0].clues.is_empty()
+}

@@ -35,9 +35,9 @@ fn notes(survey: Survey, at: Size) -> List<(Str, Text)> {
     rows.extend(choice_notes(line.entry.typed, choice))
   }
 
-  found = readings.find(scheme, line.entry, [])
+  found = line.readings(scheme)
   if not line.entry.is_settled(scheme, found) {
-    rows.push(("search", readings.outcome(scheme, line.entry, [], found.size)))
+    rows.push(("search", readings.outcome(scheme, line.entry, line.clues, found.size)))
     for reading in found {
       rows.push(("could be", with_change(line.entry.typed, reading)))
     }

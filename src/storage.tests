@@ -23,6 +23,16 @@ test "a listing comes back with its scheme, its choices and its history" (scheme
   expect open("game.json").1 == listing
 }
 
+test "clues come back just as they were typed, and so do those of a choice" {
+  var listing = Listing.new()
+  listing.set_clues(listing.add(Entry.parse("900 DATA 1▒▒", "79"), 0), ["38", "0-9"])
+  _ = listing.choose(0, 0)
+  listing.set_clues(0, [` "\ `, ""])
+  var storage = open("game.json").0
+  storage.save("game.json", listing)
+  expect open("game.json").1 == listing
+}
+
 // Volunteers already have files like this one, so it has to stay readable.
 test "a file that an earlier session saved is read" {
   contents = """
@@ -59,6 +69,8 @@ test "a file that isn't a listing is refused" {
     `{"name":"x"}`,
     `{"scheme":{"modulus":0}}`,
     `{"lines":[{"entry":{"typed":"END","check":""}}]}`,
+    `{"lines":[{"entry":{"typed":"1 ▒","check":""},"clues":["£"]}]}`,
+    `{"lines":[{"entry":{"typed":"1 ▒","check":""},"clues":["3","8"]}]}`,
   )
   Fs.files["game.json"] = copy contents.bytes
   expect open("game.json") fails json.Error { .. }

@@ -4,6 +4,7 @@ import extra/tui { Run, Style }
 import ./app { App, Draft, SchemeForm }
 import ./checksum { Scheme, Sum }
 import ./entry { Entry, LineNumber, Status, text_of }
+import ./listing { Line }
 import ./readings
 import ./survey { Warning }
 
@@ -158,7 +159,7 @@ fn details(app: App) {
     status = app.survey.statuses[app.selected]
     ui.label("This line {line.entry.verdict(scheme)}.", style: status_style(status))
     if not line.entry.is_settled(scheme, app.readings) {
-      preview_readings(scheme, line.entry, app.readings)
+      preview_readings(scheme, line, app.readings)
     } else if line.entry.choice is some(choice) {
       among = (choice.rivals.size + 1).with_noun("reading", "readings")
       ui.label("You chose this from {among}. Ctrl-R changes it.", style: muted)
@@ -167,20 +168,20 @@ fn details(app: App) {
   })
 }
 
-fn preview_readings(scheme: Scheme, entry: Entry, found: [Text]) {
+fn preview_readings(scheme: Scheme, line: Line, found: [Text]) {
   hint = if found.size > previewed_readings {
     " These are the first {previewed_readings}. Ctrl-R shows them all, to choose from."
   } else if found.size > 0 {
     " Ctrl-R lets you choose."
-  } else if entry.choice is not none {
+  } else if line.entry.choice is not none {
     " Ctrl-R takes your choice back."
   } else {
     ""
   }
 
-  ui.label(readings.outcome(scheme, entry, [], found.size) + hint)
+  ui.label(readings.outcome(scheme, line.entry, line.clues, found.size) + hint)
   for reading in found.first_items(previewed_readings) {
-    reading_row(entry.typed, reading, wraps: false)
+    reading_row(line.entry.typed, reading, wraps: false)
   }
 }
 
