@@ -217,6 +217,14 @@ pub fn differences(typed: Str, reading: Str) -> List<Size> {
   positions
 }
 
+// Where these few readings differ from each other, and then from what was typed. The start of each
+// difference comes before all the rest, so that a long run can't crowd out another.
+pub fn telling_places(typed: Str, shown: [Text]) -> List<Size> {
+  contrasts = shown.flat_map(first => shown.map(second => differences(first, second)))
+  groups = contrasts + shown.map(reading => differences(typed, reading))
+  groups.filter_map(group => group.first()) + groups.flat_map(group => copy group)
+}
+
 // Says what a reading changes. Single characters are named, since they look alike on a screen too.
 pub fn describe(typed: Str, reading: Str) -> Text {
   positions = differences(typed, reading)

@@ -4,6 +4,7 @@ import extra/tui { Run, Style }
 import ./app { App, Draft, SchemeForm }
 import ./checksum { Scheme, Sum }
 import ./entry { Entry, LineNumber, Status, text_of }
+import ./excerpt
 import ./listing { Line }
 import ./readings
 import ./survey { Warning }
@@ -143,10 +144,35 @@ fn marked_up(typed: Str, reading: Str) -> List<Run> {
   runs + [Run { text: text_of(chars[start..]) }]
 }
 
-fn reading_row(typed: Str, reading: Str, wraps: Bool) {
+// A line in one row, with `marked` picked out. If it's too long, it's cut down to `places`.
+fn excerpt_label(line: Str, places: [Size], marked: [Size]) {
+  chars = line.char_list()
+  ui.with_size(height: :fixed(1), (columns, _) => {
+    runs = excerpt.around(chars, places, columns).map(piece => match piece {
+      :character(at) if marked.has(at) => Run { text: "{chars[at]}", style: changed_style }
+      :character(at) => Run { text: "{chars[at]}" }
+      :gap => Run { text: "…", style: muted }
+    })
+
+    ui.styled_text(runs, wraps: false)
+  })
+}
+
+// They all show the same parts of the line, so that they can be compared.
+fn previews(typed: Str, shown: [Text]) {
+  places = readings.telling_places(typed, shown)
+  for reading in shown {
+    ui.row(gap: 1, () => {
+      ui.label(readings.describe(typed, reading), width: :fixed(description_width))
+      excerpt_label(reading, places, readings.differences(typed, reading))
+    })
+  }
+}
+
+fn reading_row(typed: Str, reading: Str) {
   ui.row(gap: 1, () => {
     ui.label(readings.describe(typed, reading), width: :fixed(description_width))
-    ui.styled_text(marked_up(typed, reading), wraps: wraps, width: :fill)
+    ui.styled_text(marked_up(typed, reading), width: :fill)
   })
 }
 
@@ -163,7 +189,7 @@ fn details(app: App) {
     } else if line.entry.choice is some(choice) {
       among = (choice.rivals.size + 1).with_noun("reading", "readings")
       ui.label("You chose this from {among}. Ctrl-R changes it.", style: muted)
-      reading_row(line.entry.typed, choice.reading, wraps: false)
+      previews(line.entry.typed, [choice.reading])
     }
   })
 }
@@ -180,9 +206,7 @@ fn preview_readings(scheme: Scheme, line: Line, found: [Text]) {
   }
 
   ui.label(readings.outcome(scheme, line.entry, line.clues, found.size) + hint)
-  for reading in found.first_items(previewed_readings) {
-    reading_row(line.entry.typed, reading, wraps: false)
-  }
+  previews(line.entry.typed, found.first_items(previewed_readings))
 }
 
 fn picker_dialog(edit app: App, row: Size) {
@@ -190,9 +214,7 @@ fn picker_dialog(edit app: App, row: Size) {
   title = app.readings.size.with_noun("reading passes", "readings pass")
   ui.dialog("picker", title, width: :fill, height: :percent(80), () => {
     cursor = ui.list("readings", app.readings.size + 1, row, at => {
-      if at > 0 {
-        return reading_row(line.entry.typed, app.readings[at - 1], wraps: true)
-      }
+      if at > 0 { return reading_row(line.entry.typed, app.readings[at - 1]) }
 
       ui.row(gap: 1, () => {
         ui.label("keep as typed", width: :fixed(description_width))

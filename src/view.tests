@@ -365,3 +365,28 @@ test "typing over its smudge verifies a deduced line, and its earlier form stays
   expect desk.press("{edit_key}\x7fD\r\r").contains("1 line: 1 verified")
   expect desk.app.survey.listing.lines[0].earlier == [deduced]
 }
+
+// The rows between the listing and the draft.
+fn details_of(screen: Str) -> Text {
+  below = screen.cut_text("This line").1 else panic("no line is selected")
+  below.cut_text("New line").0
+}
+
+fn check_of(page: Str) -> Int { Scheme {}.value(page.char_list()) }
+
+test "previews show each place that they change, however long the line" {
+  var desk = Desk {}
+  filler = ":A=A".repeat(each(20, 200))
+  check = check_of("10 X=0{filler}:Y=O{filler}")
+  shown = details_of(desk.press("10 X=O{filler}:Y=O{filler}\r{check}\r")).lines()
+  expect shown[2].contains("X=0") and shown[2].contains("Y=O")
+  expect shown[3].contains("X=O") and shown[3].contains("Y=0")
+  expect details_of(desk.press("{readings_key}{down}{down}\r")).contains("Y=0")
+}
+
+test "previews of a line that repeats itself don't look alike" {
+  filler = "+A".repeat(40)
+  line = "10 X=A{"{filler}+O".repeat(3)}{filler}"
+  shown = details_of(screen_after("{line}\r{(check_of(line) + 225) % 256}\r")).lines()[2..5]
+  expect shown.all(row => row.contains("A+0+A")) and Set.of(shown).size == 3
+}
