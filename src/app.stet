@@ -1,6 +1,7 @@
 // The editor's state, and what each command does to it.
 import extra/tui { Editor }
 import ./checksum { Modulus, Scheme, Sum }
+import ./clue { Clue, clue_at }
 import ./entry { Entry, Refusal, has_smudge }
 import ./listing { Line, Listing, is_pick, without }
 import ./readings
@@ -28,8 +29,20 @@ pub fn SchemeForm.scheme(self) -> Scheme? {
   Scheme { sum: Sum.all[@sum], modulus, counts_spaces: @counts_spaces }
 }
 
+// A line's clues as they're being typed, with a field for each smudge. `found` has the readings
+// that they would leave, so that the search runs only when a field changes.
+pub data ClueForm { fields: List<Text>, found: Frozen<List<Text>> }
+
+// Returns none if any field is refused.
+pub fn ClueForm.clues(self) -> List<Clue>? {
+  var clues = List<Clue>()
+  for field in @fields { clues.push(try Clue.of(field)) }
+
+  clues
+}
+
 // In `picker`, row 0 keeps the line as it was typed, and the readings follow.
-pub type Dialog = removal | picker(row: Size) | scheme(SchemeForm)
+pub type Dialog = removal | picker(row: Size) | scheme(SchemeForm) | clues(ClueForm)
 
 pub type App {
   // It's frozen because the event loop copies the state for every key.
@@ -60,7 +73,7 @@ pub type App {
   }
 
   // These four cover any command that's added later. `change` is private, and does as it's told.
-  claim every method except [change, enter_draft, pick, remove_selected] {
+  claim every method except [change, enter_draft, pick, remove_selected, set_clues] {
     @survey.listing.lines == (old @survey).listing.lines
   }
 
@@ -68,8 +81,8 @@ pub type App {
     @survey.listing.scheme == (old @survey).listing.scheme
   }
 
-  // Only `pick` chooses a reading.
-  claim every method except [change, pick] {
+  // Only `pick` chooses a reading. `set_clues` claims that it changes no line's entry.
+  claim every method except [change, pick, set_clues] {
     every line in @survey.listing.lines {
       line.entry.choice is none or (old @survey).listing.lines.has(line)
     }
@@ -237,6 +250,55 @@ pub fn App.pick(edit self, row: Size) {
   at = @selected
   @dialog = none
   @change((edit listing) => listing.choose(at, if row == 0 { none } else { row - 1 }))
+}
+
+pub fn App.ask_for_clues(edit self) {
+  if not @is_between_lines() { return }
+  line = @selected_line() else {
+    @notice = "There's no line to give clues for."
+    return
+  }
+
+  smudges = line.entry.smudge_count()
+  if smudges == 0 {
+    @notice = "This line has no smudge to give a clue for. Those in a check value take none."
+    return
+  }
+
+  fields = List.filled_by(smudges, index => copy clue_at(line.clues, index))
+  @dialog = :clues(ClueForm { fields, found: @readings })
+}
+
+// Works out what these clues would leave, without keeping them.
+pub fn App.try_clues(edit self, take fields: List<Text>) {
+  line = @selected_line() else panic("the dialog opens only for a line")
+  var form = ClueForm { fields, found: Frozen.of(List<Text>()) }
+  if form.clues() is some(clues) {
+    form.found = Frozen.of(readings.find(@survey.listing.scheme, line.entry, clues))
+  }
+
+  @dialog = :clues(form)
+}
+
+pub fn App.set_clues(edit self, clues: [Clue]) {
+  // The selected line gets these clues. Nothing else about it changes, so nothing is chosen.
+  claim @selected == old @selected and @line_count() == (old self).line_count()
+  claim @unselected_lines() == (old self).unselected_lines()
+  claim @selected_line() is some(line)
+    and (old self).selected_line() is some(was)
+    and line.entry == was.entry
+    and line.earlier == was.earlier
+    and every index in 0..clues.size { clue_at(line.clues, index) == clues[index] }
+
+  // No clue makes a line verified.
+  claim @survey.statuses == (old @survey).statuses
+
+  at = @selected
+  @dialog = none
+  @change((edit listing) => {
+    listing.set_clues(at, clues)
+    at
+  })
 }
 
 pub fn App.ask_to_remove(edit self) {

@@ -17,6 +17,11 @@ pub fn clue_at(clues: [Clue], index: Size) -> Str {
   if index < clues.size { clues[index] } else { "" }
 }
 
+// Such as “38”, any, “0-9”. A clue can't hold these quotes, so its own commas and spaces are plain.
+pub fn describe(clues: [Clue]) -> Text {
+  clues.map(clue => if clue.is_empty() { "any" } else { "“{clue}”" }).join(", ")
+}
+
 // What a clue means, as README.md defines it, for claims.
 pub spec fn allows(clue: Str, char: Char) -> Bool {
   char is ' '..='~' and (clue.is_empty() or lists(clue.char_list(), char))

@@ -253,7 +253,7 @@ pub fn outcome(scheme: Scheme, entry: Entry, clues: [Clue], count: Size) -> Text
   } else if entry.printed() is none {
     "Without a whole check value, no reading can be tested."
   } else if has_more_ways(clues, smudges, max_ways) {
-    "It isn't searched. There are over {max_ways.with_commas()} ways to fill it, so clues would help."
+    "Over {max_ways.with_commas()} ways to fill it are too many to try, so clues would help."
   } else if clues.any(clue => not clue.is_empty()) {
     "Nothing passes, so a clue may be wrong."
   } else if smudges > 0 {

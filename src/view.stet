@@ -1,9 +1,10 @@
 // What the screen shows, and what each key does.
 import extra/term_ui as ui
 import extra/tui { Run, Style }
-import ./app { App, Draft, SchemeForm }
+import ./app { App, ClueForm, Draft, SchemeForm }
 import ./checksum { Scheme, Sum }
-import ./entry { Entry, LineNumber, Status, text_of }
+import ./clue
+import ./entry { Entry, LineNumber, Status, smudge_places, text_of }
 import ./excerpt
 import ./listing { Line }
 import ./readings
@@ -15,6 +16,8 @@ const warning_style = Style { color: :magenta }
 const changed_style = Style { color: :cyan, bold: true, underline: true }
 const description_width = 19
 const previewed_readings = 3
+const max_clue_rows = 3
+const max_visible_fields = 6
 
 table status_style(status: Status) -> Style {
   :verified   => Style { color: :green }
@@ -54,6 +57,7 @@ pub fn show(edit app: App) {
     match dialog {
       :scheme(form) => scheme_dialog(edit app, form)
       :removal => removal_dialog(edit app)
+      :clues(form) => clue_dialog(edit app, form)
       :picker(row) => picker_dialog(edit app, row)
     }
   }
@@ -68,6 +72,7 @@ fn take_shortcut(edit app: App, event: tui.Event) -> Bool {
       ui.focus("line")
     }
     :key(:char('r'), :ctrl) => app.open_picker()
+    :key(:char('g'), :ctrl) => app.ask_for_clues()
     :key(:char('t'), :ctrl) => app.ask_for_scheme()
     :key(:char('n'), :ctrl) => app.select_next_doubt()
     :key(:char('d'), :ctrl) => app.ask_to_remove()
@@ -144,17 +149,12 @@ fn marked_up(typed: Str, reading: Str) -> List<Run> {
   runs + [Run { text: text_of(chars[start..]) }]
 }
 
-// A line in one row, with `marked` picked out. If it's too long, it's cut down to `places`.
-fn excerpt_label(line: Str, places: [Size], marked: [Size]) {
-  chars = line.char_list()
-  ui.with_size(height: :fixed(1), (columns, _) => {
-    runs = excerpt.around(chars, places, columns).map(piece => match piece {
-      :character(at) if marked.has(at) => Run { text: "{chars[at]}", style: changed_style }
-      :character(at) => Run { text: "{chars[at]}" }
-      :gap => Run { text: "…", style: muted }
-    })
-
-    ui.styled_text(runs, wraps: false)
+// A run for each piece, with the characters at `marked` picked out.
+fn excerpt_runs(chars: [Char], pieces: [excerpt.Piece], marked: [Size]) -> List<Run> {
+  pieces.map(piece => match piece {
+    :character(at) if marked.has(at) => Run { text: "{chars[at]}", style: changed_style }
+    :character(at) => Run { text: "{chars[at]}" }
+    :gap => Run { text: "…", style: muted }
   })
 }
 
@@ -164,7 +164,14 @@ fn previews(typed: Str, shown: [Text]) {
   for reading in shown {
     ui.row(gap: 1, () => {
       ui.label(readings.describe(typed, reading), width: :fixed(description_width))
-      excerpt_label(reading, places, readings.differences(typed, reading))
+      ui.with_size(height: :fixed(1), (columns, _) => {
+        chars = reading.char_list()
+        pieces = excerpt.around(chars, places, columns)
+        ui.styled_text(
+          excerpt_runs(chars, pieces, readings.differences(typed, reading)),
+          wraps: false,
+        )
+      })
     })
   }
 }
@@ -179,18 +186,27 @@ fn reading_row(typed: Str, reading: Str) {
 // The selected line's verdict and its first few readings. They don't open in a dialog by
 // themselves, since that would swallow the next line from a typist who's looking at the page.
 fn details(app: App) {
-  ui.column(height: :fixed(2 + previewed_readings), padding: (1, 0), () => {
-    line = app.selected_line() else return
-    scheme = app.survey.listing.scheme
-    status = app.survey.statuses[app.selected]
+  line = app.selected_line() else return ui.column(height: :fixed(2 + previewed_readings), () => {})
+  scheme = app.survey.listing.scheme
+  status = app.survey.statuses[app.selected]
+  ui.column(padding: (1, 0), () => {
     ui.label("This line {line.entry.verdict(scheme)}.", style: status_style(status))
-    if not line.entry.is_settled(scheme, app.readings) {
-      preview_readings(scheme, line, app.readings)
-    } else if line.entry.choice is some(choice) {
-      among = (choice.rivals.size + 1).with_noun("reading", "readings")
-      ui.label("You chose this from {among}. Ctrl-R changes it.", style: muted)
-      previews(line.entry.typed, [choice.reading])
+    if not line.clues.is_empty() {
+      ui.column(
+        height: :at_most(max_clue_rows),
+        () => ui.text("Clues: {clue.describe(line.clues)}"),
+      )
     }
+
+    ui.column(height: :fixed(1 + previewed_readings), () => {
+      if not line.entry.is_settled(scheme, app.readings) {
+        preview_readings(scheme, line, app.readings)
+      } else if line.entry.choice is some(choice) {
+        among = (choice.rivals.size + 1).with_noun("reading", "readings")
+        ui.label("You chose this from {among}. Ctrl-R changes it.", style: muted)
+        previews(line.entry.typed, [choice.reading])
+      }
+    })
   })
 }
 
@@ -205,7 +221,9 @@ fn preview_readings(scheme: Scheme, line: Line, found: [Text]) {
     ""
   }
 
-  ui.label(readings.outcome(scheme, line.entry, line.clues, found.size) + hint)
+  outcome = readings.outcome(scheme, line.entry, line.clues, found.size) + hint
+  if found.is_empty() { return ui.text(outcome) }
+  ui.label(outcome)
   previews(line.entry.typed, found.first_items(previewed_readings))
 }
 
@@ -230,6 +248,73 @@ fn picker_dialog(edit app: App, row: Size) {
     if ui.is_pressed(:enter) { app.pick(cursor) }
     if ui.is_pressed(:escape) { app.dialog = none }
   })
+}
+
+fn clue_dialog(edit app: App, form: ClueForm) {
+  line = copy app.selected_line() else panic("the dialog opens only for a line")
+  ui.dialog("clues", "What can you still see of each smudge?", width: :fill, gap: 1, () => {
+    var fields = copy form.fields, is_submitted = false
+    for index, at in smudge_places(line.entry.typed.char_list()) {
+      if ui.has_focus("clue {index}") {
+        point_at(line.entry.typed, at, "Smudge {index + 1} of {fields.size}")
+      }
+    }
+
+    ui.scroll(
+      "fields",
+      takes_focus: false,
+      height: :fixed(min(fields.size, max_visible_fields)),
+      () => {
+        for index, edit field in fields {
+          ui.row(() => {
+            ui.label("Smudge {index + 1}", width: :fixed(12))
+            if ui.text_input("clue {index}", edit field, placeholder: "any") { is_submitted = true }
+          })
+        }
+      },
+    )
+
+    if fields != form.fields { app.try_clues(fields) }
+
+    if form.clues() is some(clues) {
+      ui.text(readings.outcome(app.survey.listing.scheme, line.entry, clues, form.found.size))
+      if is_submitted { app.set_clues(clues) }
+    } else {
+      refusal(form.fields)
+    }
+
+    ui.text(
+      "List the characters that it could be, such as 38, or ranges, such as 0-9A-F.",
+      style: muted,
+    )
+    key_help([("Tab ↑↓", "move"), ("Enter", "keep these"), ("Esc", "back")])
+    if ui.is_pressed(:escape) { app.dialog = none }
+  })
+}
+
+// The line, with a caret below one of its characters.
+fn point_at(line: Str, at: Size, title: Str) {
+  chars = line.char_list()
+  ui.with_size(height: :fixed(3), (columns, _) => {
+    pieces = excerpt.around(chars, [at], columns)
+    runs = excerpt_runs(chars, pieces, [at])
+    ui.label(title)
+    ui.styled_text(runs, wraps: false)
+    if pieces.find(:character(at)) is some(position) {
+      ui.label(" ".repeat(tui.row_width(runs[..position])) + "^")
+    }
+  })
+}
+
+fn refusal(fields: [Text]) {
+  for index, field in fields {
+    if clue.stray_character(field) is some(char) {
+      return ui.text(
+        "Clue {index + 1} is refused, since {char} isn't printable ASCII.",
+        style: alarm,
+      )
+    }
+  }
 }
 
 fn draft_panel(edit app: App) {
@@ -333,11 +418,12 @@ fn footer(app: App) {
 
   if not app.notice.is_empty() { ui.text(app.notice, style: alarm) }
   key_help([
-    ("^X", "unreadable"),
+    ("^X", "smudge"),
+    ("^G", "clues"),
     ("^R", "readings"),
     ("^E", "edit"),
     ("^D", "delete"),
-    ("^N", "next doubt"),
+    ("^N", "doubt"),
     ("^T", "sum"),
     ("^Q", "quit"),
   ])

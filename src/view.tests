@@ -5,6 +5,8 @@ const smudge_key = "\x18"
 const edit_key = "\x05"
 const delete_key = "\x04"
 const readings_key = "\x12"
+const clue_key = "\x07"
+const clear_key = "\x15"
 const sum_key = "\x14"
 const next_key = "\x0e"
 const quit_key = "\x11"
@@ -91,7 +93,7 @@ test "a line is deleted only after a yes" {
 }
 
 test "a draft isn't overwritten by another command" {
-  screen = screen_after("10 A\r\r20 B{each(edit_key, delete_key, readings_key)}")
+  screen = screen_after("10 A\r\r20 B{each(edit_key, delete_key, readings_key, clue_key)}")
   expect screen.contains("20 B") and screen.contains("First enter the line")
 }
 
@@ -244,6 +246,8 @@ table Step   | keys: Str {
   picker     | "\x12"
   pick_next  | "\x12\x1b[B\r"
   doubt      | "\x0e"
+  clues      | "\x07"
+  give_clues | "\x070-9\tD\r"
   paste      | "\x1b[200~30 A\n40 B\x1b[201~"
 }
 
@@ -262,7 +266,11 @@ test "whatever is pressed, nothing is chosen or deleted unasked, and no smudge i
 
     may_choose = before.dialog is some(:picker(_)) or step is :pick_next
     for line in lines {
-      expect may_choose or line.entry.choice is none or before.survey.listing.lines.has(line)
+      is_unchanged = before.survey.listing.lines.any(was => {
+        was.entry == line.entry and was.earlier == line.earlier
+      })
+
+      expect may_choose or line.entry.choice is none or is_unchanged
     }
 
     may_delete = before.dialog is some(:removal) and step is :yes
@@ -271,7 +279,7 @@ test "whatever is pressed, nothing is chosen or deleted unasked, and no smudge i
       <= lines.count(line => not line.entry.typed.contains("▒"))
     if desk.app.selected_line() is some(line) {
       expect desk.app.readings.value
-        == readings.find(desk.app.survey.listing.scheme, line.entry, [])
+        == readings.find(desk.app.survey.listing.scheme, line.entry, line.clues)
     }
   }
 }
@@ -340,6 +348,7 @@ table Touch | keys: Str {
   cancel    | "\x1b"
   pick_next | "\x12\x1b[B\r"
   take_back | "\x12\x1b[H\r"
+  clue      | "\x07D\r"
   other_sum | "\x14\x1b[C\r"
 }
 
@@ -389,4 +398,98 @@ test "previews of a line that repeats itself don't look alike" {
   line = "10 X=A{"{filler}+O".repeat(3)}{filler}"
   shown = details_of(screen_after("{line}\r{(check_of(line) + 225) % 256}\r")).lines()[2..5]
   expect shown.all(row => row.contains("A+0+A")) and Set.of(shown).size == 3
+}
+
+const faded_line = "900 DATA 1▒▒\r79\r"
+
+fn Desk.clues(self) -> List<Text> {
+  (@app.selected_line() else panic("there's no line")).clues.map(clue => "{clue}")
+}
+
+test "the key help has Ctrl-G, and still takes one row" {
+  help = screen_after("").lines()[23]
+  expect help.contains("^X") and help.contains("^G clues") and help.contains("^Q quit")
+}
+
+test "the dialog counts the readings as clues are typed, and Enter keeps them" {
+  var desk = Desk {}
+  expect desk.press("{faded_line}{clue_key}").contains("│ 44 readings pass.")
+  expect desk.press("0-9\t0-9").contains("│ 8 readings pass.") and desk.clues().is_empty()
+  expect desk.press("{up}{clear_key}38").contains("│ 2 readings pass.")
+  shown = details_of(desk.press("\r"))
+  expect shown.contains("Clues: “38”, “0-9”") and shown.contains("2 readings pass.")
+  expect desk.press("10 END\r56\r").contains("2 lines: 1 verified")
+}
+
+test "a clue chooses nothing, and a line that it helps to settle is only deduced" {
+  var desk = Desk {}
+  screen = desk.press("{faded_line}{clue_key}3\t8\r")
+  expect screen.contains("1 reading passes") and screen.contains("0 verified, 1 unreadable")
+  expect desk.press("{readings_key}\r").contains("0 verified, 1 unreadable")
+  expect desk.press("{readings_key}{down}\r").contains("0 verified, 1 deduced")
+  expect desk.press(clue_key).contains("Smudge 2    8")
+}
+
+test "it says when a clue may be wrong" {
+  expect screen_after("{faded_line}{clue_key}X\tX{each("", "\r")}").contains("a clue may be wrong")
+}
+
+test "a clue that isn't printable ASCII is refused, and Esc changes nothing" {
+  var desk = Desk {}
+  _ = desk.press("40 A=B▒C\r147\r{clue_key}.,\r")
+  before = copy desk.app
+  expect desk.press("{clue_key}{clear_key}£\r").contains("refused, since £ isn't printable ASCII")
+  _ = desk.press(each("", "\x7f+"))
+  expect desk.press(escape).contains("40 A=B,C")
+  expect desk.clues() == [".,"] and desk.app.revision == before.revision
+}
+
+test "a space is a clue" {
+  expect screen_after("10▒E▒D\r56\r{clue_key} \r").contains("Clues: “ ”, any")
+}
+
+test "Ctrl-G says why it can't open" {
+  var desk = Desk {}
+  (keys, reason) = each(
+    ("", "There's no line"),
+    ("10 END\r56\r", "has no smudge"),
+    ("10 END\r5▒\r", "has no smudge"),
+    ("{faded_line}9", "First enter the line"),
+    ("{faded_line}{edit_key}", "First enter the line"),
+  )
+  expect desk.press("{keys}{clue_key}").contains(reason) and desk.app.dialog is none
+}
+
+test "clues survive a change of sum" {
+  var desk = Desk {}
+  _ = desk.press("910 DATA 1▒9,▒2,2▒8\r199\r{clue_key}0-9\t38\t0-9\r")
+  expect desk.press("{sum_key}{right}\r").contains("910 DATA 169,32,208")
+  expect desk.clues() == ["0-9", "38", "0-9"]
+}
+
+test "the dialog points at the smudge that the cursor's field is for, however long the line" {
+  var desk = Desk {}
+  line = "10 DATA {List.filled_by(40, index => "{index + 1}=▒").join(",")}"
+  _ = desk.press("{line}\r1\r{clue_key}")
+  for number in 1..=40 {
+    dialog = desk.press("?").cut_text("Smudge {number} of 40").1 else panic("it isn't named")
+    rows = dialog.lines()
+    caret = rows[2].char_list().find('^') else panic("there's no caret")
+    expect text_of(rows[1].char_list()[..caret + 1]).ends_with("{number}=▒")
+    expect dialog.contains("{"Smudge {number}".pad_end(12)}?")
+    _ = desk.press("\t")
+  }
+}
+
+test "previews of a long line's smudges show what differs" {
+  line = "50 FOR I=0 TO 62:READ D:POKE 832+I,D:NEXT I:POKE 53280,0:POKE 53281,0:X=1▒▒"
+  shown = details_of(screen_after("{line}\r77\r{clue_key}38\t0-9\r")).lines()
+  expect shown[3].contains("X=138") and shown[4].contains("X=183")
+}
+
+test "previews show the smudges that tell them apart, even if there's no room for the rest" {
+  line = "10 DATA {"1▒1,".repeat(40)}X=1▒▒"
+  check = check_of("10 DATA {"171,".repeat(40)}X=138")
+  screen = screen_after("{line}\r{check}\r{clue_key}{"7\t".repeat(40)}38\t0-9\r")
+  expect details_of(screen).contains("38\n") and details_of(screen).contains("83\n")
 }
