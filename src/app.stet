@@ -172,8 +172,15 @@ pub fn App.enter_draft(edit self) fails Refusal {
 
   if @draft.replaces is some(at) {
     // Passing through a line without altering it keeps its chosen reading.
-    is_altered = entry != starting_point(@survey.listing.lines[at].entry)
-    if is_altered { @change((edit listing) => listing.revise(at, entry)) }
+    line = @survey.listing.lines[at]
+    is_altered = entry != starting_point(line.entry)
+    if is_altered {
+      if line.clues_for(entry) != line.clues {
+        @notice = "The clues were dropped, since the number of smudges has changed."
+      }
+
+      @change((edit listing) => listing.revise(at, entry))
+    }
   } else {
     near = min(@selected + 1, @line_count())
     @change((edit listing) => listing.add(entry, near))

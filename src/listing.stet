@@ -1,9 +1,10 @@
 // The lines that have been entered, in the order of their numbers.
 import json { Json }
 import ./checksum { Scheme }
-import ./clue { Clue }
-import ./entry { Choice, Entry }
+import ./clue { Clue, allowed_by }
+import ./entry { Choice, Entry, smudge_places }
 import ./readings
+import ./faults
 
 // `earlier` holds what the line said before each correction, oldest first. `clues` are the present
 // ones, and each choice has its own.
@@ -13,6 +14,27 @@ pub data Line { entry: Entry, earlier: List<Entry> = [], clues: List<Clue> = [] 
 // The readings that pass now, whatever was chosen.
 pub fn Line.readings(self, scheme: Scheme) -> List<Text> {
   readings.find(scheme, @entry.without_choice(), @clues)
+}
+
+pub fn Line.goes_against_clue(self) -> Bool {
+  claim result
+    == (@entry.choice is some(choice)
+      and not @clues.is_empty()
+      and not faults.agrees(
+        smudge_places(@entry.typed.char_list()),
+        @clues,
+        choice.reading.char_list(),
+      ))
+
+  choice = @entry.choice else return false
+  if @clues.is_empty() { return false }
+  reading = choice.reading.char_list()
+  for index, at in smudge_places(@entry.typed.char_list()) {
+    is_allowed = reading.get(at) is some(char) and allowed_by(@clues[index]).has(char)
+    if not is_allowed { return true }
+  }
+
+  false
 }
 
 // What was first typed for this line.

@@ -1,16 +1,17 @@
 // A listing, with all that's worked out from the whole of it. It's made afresh after each change,
 // so that drawing the screen doesn't have to add up every line.
-import ./entry { Entry, LineNumber, Status }
+import ./entry { LineNumber, Status }
 import ./jumps
 import ./listing { Line, Listing }
 
 // Something that's amiss with a line, and that its check value can't show.
-pub type Warning = missing_target(LineNumber) | repeated_number
+pub type Warning = missing_target(LineNumber) | repeated_number | against_clue
 
 pub fn Warning.message(self) -> Text {
   match self {
     :missing_target(number) => "line {number.digits} isn't entered yet"
     :repeated_number => "another line has this number"
+    :against_clue => "the chosen reading goes against a clue"
   }
 }
 
@@ -33,6 +34,9 @@ pub type Survey {
     }
   }
   claim every number: LineNumber { @missing.has(number) == is_warned_of(@warnings, number) }
+  claim every at, line in @listing.lines {
+    @warnings[at].has(:against_clue) == line.goes_against_clue()
+  }
 
 spec fn is_entered(lines: [Line], number: LineNumber) -> Bool {
   any line in lines { line.entry.number() == number }
@@ -47,7 +51,7 @@ pub fn Survey.of(take listing: Listing) -> Survey {
 
   statuses = listing.lines.map(line => line.entry.status(listing.scheme))
   uses = count_numbers(listing.lines)
-  warnings = listing.lines.map(line => warnings_for(line.entry, uses))
+  warnings = listing.lines.map(line => warnings_for(line, uses))
   missing = missing_in_order(warnings)
   Survey { listing, statuses, warnings, missing }
 }
@@ -84,13 +88,17 @@ fn count_numbers(lines: [Line]) -> Map<LineNumber, Int> {
 }
 
 // `uses` counts the lines that have each number.
-fn warnings_for(entry: Entry, uses: Map<LineNumber, Int>) -> List<Warning> {
+fn warnings_for(line: Line, uses: Map<LineNumber, Int>) -> List<Warning> {
   claim every number: LineNumber {
     result.has(:missing_target(number))
-      == (jumps.targets(entry.text()).has(number) and not uses.has(number))
+      == (jumps.targets(line.entry.text()).has(number) and not uses.has(number))
   }
 
+  claim result.has(:against_clue) == line.goes_against_clue()
+
+  entry = line.entry
   var warnings = List<Warning>()
+  if line.goes_against_clue() { warnings.push(:against_clue) }
   if entry.number() is some(number) and uses.get(number) != 1 { warnings.push(:repeated_number) }
   targets = jumps.targets(entry.text())
   for done, target in targets {

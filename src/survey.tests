@@ -1,3 +1,5 @@
+import ./entry { Entry }
+
 fn survey_of(lines: [(Str, Str)]) -> Survey {
   var listing = Listing.new()
   for (line, check) in lines {

@@ -493,3 +493,34 @@ test "previews show the smudges that tell them apart, even if there's no room fo
   screen = screen_after("{line}\r{check}\r{clue_key}{"7\t".repeat(40)}38\t0-9\r")
   expect details_of(screen).contains("38\n") and details_of(screen).contains("83\n")
 }
+
+test "a choice that goes against a changed clue stays, with a warning" {
+  var desk = Desk {}
+  warning = "! the chosen reading goes against a clue"
+  screen = desk.press("{faded_line}{clue_key}38\t0-9\r{readings_key}{down}\r")
+  expect screen.contains("~ deduced       79 900 DATA 138") and not screen.contains(warning)
+
+  changed = desk.press("{clue_key}{each("{clear_key}8", "{clear_key}8\t{clear_key}")}\r")
+  expect changed.contains("~ deduced       79 900 DATA 138") and changed.contains(warning)
+  expect desk.press(readings_key).contains("╭ 1 reading passes")
+  expect desk.app.readings.value == ["900 DATA 183"] and desk.app.dialog is some(:picker(0))
+
+  expect desk.press(escape).contains(warning)
+  expect not desk.press("{clue_key}3\r").contains(warning)
+  _ = desk.press(readings_key)
+  expect desk.app.dialog is some(:picker(1))
+}
+
+test "a correction says so if it drops clues" {
+  var desk = Desk {}
+  _ = desk.press("{faded_line}{clue_key}38\t0-9\r")
+  expect not desk.press("{edit_key}\r\r").contains("dropped")
+
+  kept = desk.press("{edit_key}\x7f\x7f\x7f2▒▒\r\r")
+  expect kept.contains("900 DATA 237") and kept.contains("900 DATA 282")
+  expect desk.clues() == ["38", "0-9"] and not kept.contains("dropped")
+
+  expect desk.press("{edit_key}\x7f\x7f\x7f13▒\r\r").contains("The clues were dropped")
+  expect desk.clues().is_empty() and desk.app.readings.value == ["900 DATA 138"]
+  expect not desk.press("{edit_key}▒\r\r").contains("dropped")
+}
