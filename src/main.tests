@@ -53,6 +53,19 @@ test "work carries on in the next session" with scenarios {
   })
 }
 
+test "clues, and a choice that goes against them, carry on in the next session" with scenarios {
+  on_machine(() => {
+    editor = start_new()
+    press(editor, "900 DATA 1\x18\x18\r79\r\x0738\t0-9\r\x12\x1b[B\r", "1 deduced")
+    press(editor, "\x07\x158\r", "goes against a clue")
+    before = screen(editor)
+    expect quit(editor) == 0
+    expect screen(start_editor("game.json", "Clues: “8”, “0-9”")) == before
+    expect run_command("game.json --print listing").stdout == "10 END\n900 DATA 138\n"
+    expect run_command("game.json --print record").stdout.contains("under:      clues “38”, “0-9”")
+  })
+}
+
 test "a line that's on the screen survives a kill or a signal" with scenarios {
   on_machine(() => {
     editor = start_new()

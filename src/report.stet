@@ -1,6 +1,7 @@
 // A listing as plain text, for an emulator or for a reader.
-import ./entry { Choice, Entry }
-import ./listing { Listing }
+import ./clue
+import ./entry { Entry }
+import ./listing { Line, Listing }
 import ./readings
 import ./survey { Survey }
 
@@ -30,9 +31,11 @@ fn notes(survey: Survey, at: Size) -> List<(Str, Text)> {
   var rows: List<(Str, Text)> = [(status.title, line.entry.verdict(scheme))]
   for warning in survey.warnings[at] { rows.push(("warning", warning.message())) }
 
-  if line.entry.choice is some(choice) {
+  if not line.clues.is_empty() { rows.push(("clues", clue.describe(line.clues))) }
+  names_clues = has_had_clues(line)
+  if line.entry.choice is not none {
     rows.push(("typed", as_typed(line.entry)))
-    rows.extend(choice_notes(line.entry.typed, choice))
+    rows.extend(choice_notes(line.entry, names_clues))
   }
 
   found = line.readings(scheme)
@@ -45,15 +48,31 @@ fn notes(survey: Survey, at: Size) -> List<(Str, Text)> {
 
   for earlier in reverse line.earlier {
     rows.push(("earlier", as_typed(earlier)))
-    if earlier.choice is some(choice) { rows.extend(choice_notes(earlier.typed, choice)) }
+    rows.extend(choice_notes(earlier, names_clues))
   }
 
   rows
 }
 
-fn choice_notes(typed: Str, choice: Choice) -> List<(Str, Text)> {
-  var rows: List<(Str, Text)> = [("chosen", with_change(typed, choice.reading))]
-  for rival in choice.rivals { rows.push(("not chosen", with_change(typed, rival))) }
+// Only for such a line is it worth saying that a choice was made with no clues.
+fn has_had_clues(line: Line) -> Bool {
+  choices = (line.earlier + [line.entry]).filter_map(entry => entry.choice)
+  not line.clues.is_empty() or choices.any(choice => not choice.clues.is_empty())
+}
+
+fn choice_notes(entry: Entry, names_clues: Bool) -> List<(Str, Text)> {
+  choice = entry.choice else return []
+  var rows: List<(Str, Text)> = [("chosen", with_change(entry.typed, choice.reading))]
+  if names_clues {
+    rows.push(
+      (
+        "under",
+        if choice.clues.is_empty() { "no clues" } else { "clues {clue.describe(choice.clues)}" },
+      )
+    )
+  }
+
+  for rival in choice.rivals { rows.push(("not chosen", with_change(entry.typed, rival))) }
   rows
 }
 

@@ -80,6 +80,44 @@ test "a choice that was made under another sum is followed by what passes now" {
     """
 }
 
+test "the record has a line's clues and those of each choice, and the program has none" {
+  var listing = Listing.new()
+  _ = listing.choose(listing.add(Entry.parse("40 A=B▒C", "147"), 0), 0)
+  listing.set_clues(0, [`., "`])
+  listing.set_clues(listing.add(Entry.parse("900 DATA 1▒▒", "79"), 1), ["3", ""])
+  _ = listing.choose(1, 0)
+  listing.set_clues(1, ["38", "0-9"])
+  _ = listing.choose(1, 0)
+  listing.set_clues(1, ["8", "0-9"])
+  expect program(listing) == "40 A=B,C\n900 DATA 138\n"
+  expect record(Survey.of(listing)) == """
+    Checked by simple sum modulo 256, ignoring spaces
+    2 lines: 0 verified, 2 deduced
+
+    40 A=B,C
+      deduced:    adds up to 147, but only by a guess at what's unreadable
+      clues:      “., "”
+      typed:      40 A=B▒C   (check 147)
+      chosen:     40 A=B,C   (▒ → ,)
+      under:      no clues
+
+    900 DATA 138
+      deduced:    adds up to 79, but only by a guess at what's unreadable
+      warning:    the chosen reading goes against a clue
+      clues:      “8”, “0-9”
+      typed:      900 DATA 1▒▒   (check 79)
+      chosen:     900 DATA 138   ([▒▒] → [38])
+      under:      clues “38”, “0-9”
+      not chosen: 900 DATA 183   ([▒▒] → [83])
+      search:     1 reading passes.
+      could be:   900 DATA 183   ([▒▒] → [83])
+      earlier:    900 DATA 1▒▒   (check 79)
+      chosen:     900 DATA 138   ([▒▒] → [38])
+      under:      clues “3”, any
+
+    """
+}
+
 table Typing | line: Str      | check: Str {
   slip       | "20 X=O+O+O"   | "27"
   smudged    | "▒0 EN▒"       | "56"
@@ -87,7 +125,20 @@ table Typing | line: Str      | check: Str {
   faded      | "40 END"       | "5▒"
 }
 
-type Change = add(Typing) | revise(u8, Typing) | choose(u8, u8) | take_back(u8) | other_sum
+table Hint | clue: Str {
+  nothing  | ""
+  digit    | "0-9"
+  few      | "1D"
+}
+
+type Change =
+  | add(Typing)
+  | revise(u8, Typing)
+  | choose(u8, u8)
+  | take_back(u8)
+  | hint(u8, Hint)
+  | other_sum
+
 type Changes = List<Change> where it.size <= 12
 
 // The lines in the record that have this label, without what's said of them in brackets.
@@ -112,10 +163,14 @@ test "after any changes and a reload, the record has every reading and all that 
         ever_typed.add(typing.line)
       }
       :choose(at, pick) => if count > 0 {
-        offered = readings.find(listing.scheme, listing.lines[at % count].entry, []).size
+        offered = listing.lines[at % count].readings(listing.scheme).size
         if offered > 0 { _ = listing.choose(at % count, pick % offered) }
       }
       :take_back(at) => if count > 0 { _ = listing.choose(at % count, none) }
+      :hint(at, hint) => if count > 0 {
+        smudges = listing.lines[at % count].entry.smudge_count()
+        listing.set_clues(at % count, List.filled(smudges, clue.Clue(hint.clue)))
+      }
       :other_sum => listing.scheme.sum = if listing.scheme.sum is :simple {
         :weighted
       } else {
@@ -135,9 +190,14 @@ test "after any changes and a reload, the record has every reading and all that 
   expect labeled(printout, "not chosen")
     == choices.flat_map(choice => choice.rivals).map(rival => copy rival.trim()).sorted()
 
+  clued = choices.filter(choice => not choice.clues.is_empty())
+  expect labeled(printout, "under").filter(row => row != "no clues")
+    == clued.map(choice => "clues {clue.describe(choice.clues)}").sorted()
+  expect labeled(printout, "clues").size == listing.lines.count(line => not line.clues.is_empty())
+
   // What passes now is listed for every line, unless its choice and rivals are that very list.
   found = listing.lines.flat_map(line => {
-    passing = readings.find(listing.scheme, line.entry, []).sorted()
+    passing = readings.find(listing.scheme, line.entry, line.clues).sorted()
     on_record = line.entry.choice.map(choice => (choice.rivals + [choice.reading]).sorted())
     if on_record == passing { List<Text>() } else { passing }
   })
