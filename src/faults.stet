@@ -36,7 +36,25 @@ pub spec fn is_searched_for(typed: [Char], clues: [Clue], page: [Char]) -> Bool 
   if typed.has(smudge) {
     ways(clues, smudge_places(typed).size) <= 10_000 and is_filled_in(typed, clues, page)
   } else {
-    is_swapped(typed, page) or has_lookalike(typed, page, 0, typed.size)
+    is_slip(typed, page)
+  }
+}
+
+pub spec fn is_slip(typed: [Char], page: [Char]) -> Bool {
+  is_swapped(typed, page) or has_lookalike(typed, page, 0, typed.size)
+}
+
+// With clues like these, a slip is searched for as well, if no filling passes by itself.
+pub spec fn are_narrow(clues: [Clue], smudges: Size) -> Bool {
+  ways(clues, smudges) <= 100 and every index in 0..smudges { not clue_at(clues, index).is_empty() }
+}
+
+// The page has one slip that leaves the smudges where they are, and has those filled in.
+pub spec fn is_filled_in_after_slip(typed: [Char], clues: [Clue], page: [Char]) -> Bool {
+  any mended: List<Char> {
+    is_slip(typed, mended)
+      and smudge_places(mended) == smudge_places(typed)
+      and is_filled_in(mended, clues, page)
   }
 }
 

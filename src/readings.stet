@@ -17,6 +17,7 @@ const basic_words = """
 
 // The most ways of filling a line's smudges that are tried. The more, the more pass by chance.
 const max_ways = 10_000
+const max_ways_with_slip = 100
 
 // A guess at what's different on the page: these characters at these positions.
 type Guess = List<(Size, Char)>
@@ -60,7 +61,7 @@ pub fn find(scheme: Scheme, entry: Entry, clues: [Clue]) -> List<Text> {
   var found = if typed.has(smudge) {
     with_smudges_filled(scheme, typed, clues, printed)
   } else {
-    passing(scheme, lookalikes(typed) + swaps(typed), typed, printed)
+    passing(scheme, slips(typed), typed, printed)
   }
 
   found.sort_by(reading => -likelihood(reading))
@@ -70,7 +71,25 @@ pub fn find(scheme: Scheme, entry: Entry, clues: [Clue]) -> List<Text> {
 fn with_smudges_filled(scheme: Scheme, typed: [Char], clues: [Clue], printed: Int) -> List<Text> {
   places = smudge_places(typed)
   if has_more_ways(clues, places.size, max_ways) { return [] }
-  passing(scheme, fillings(places, clues), typed, printed)
+  guesses = fillings(places, clues)
+  var found = passing(scheme, guesses, typed, printed)
+  if not found.is_empty() or not can_assume_slip(clues, places.size) { return found }
+
+  for slip in slips(typed) {
+    mended = applied(slip, typed)
+
+    // A swap that moves a smudge isn't one of two legible neighbors.
+    if smudge_places(mended) == places { found.append(passing(scheme, guesses, mended, printed)) }
+  }
+
+  found
+}
+
+fn can_assume_slip(clues: [Clue], smudges: Size) -> Bool {
+  claim result == faults.are_narrow(clues, smudges)
+
+  has_every_clue = clues.size >= smudges and clues[..smudges].all(clue => not clue.is_empty())
+  has_every_clue and not has_more_ways(clues, smudges, max_ways_with_slip)
 }
 
 fn has_more_ways(clues: [Clue], smudges: Size, limit: Size) -> Bool {
@@ -151,6 +170,8 @@ fn with_each_character(guesses: [Guess], at: Size, chars: [Char]) -> List<Guess>
 
   longer
 }
+
+fn slips(typed: [Char]) -> List<Guess> { lookalikes(typed) + swaps(typed) }
 
 // One character mistaken for another, or a whole run of it, as in 1OO for 100.
 fn lookalikes(typed: [Char]) -> List<Guess> {

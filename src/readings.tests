@@ -245,3 +245,101 @@ test "forty smudges are searched only with clues" {
   expect told(weighted, line, check, []).contains("clues would help")
   expect clued(weighted, line, check, List.filled(40, "7")) == [page]
 }
+
+test "a slip is tried as well if no filling passes, and every smudge has a clue" {
+  expect clued(Scheme {}, "60 GOSUB ▒O0", "123", []).is_empty()
+  expect clued(Scheme {}, "60 GOSUB ▒O0", "123", ["56"]) == ["60 G0SUB 5O0", "60 GOSUB 500"]
+}
+
+fn finds(scheme: Scheme, typed: Str, clues: List<Clue>, page: Str) -> Bool {
+  clued(scheme, typed, "{model_value(scheme, page)}", clues).has(page)
+}
+
+// Under this modulus, a filling seldom passes by chance.
+const exact = Scheme { sum: :weighted, modulus: 65_536 }
+
+test "that slip is a lookalike, a run of one or a swap, among the legible characters" {
+  expect finds(exact, "10 GOTO ▒OO", ["5"], "10 GOTO 500")
+  expect finds(exact, "10 GOOT ▒", ["5"], "10 GOTO 5")
+  expect not finds(exact, "10 GOTO ▒0", ["5"], "10 GOTO 05")
+  expect not finds(exact, "10 GOTO ▒0", ["5"], "10 GOTO 60")
+  expect not finds(exact, "10 GOTO O▒O", ["O"], each("10 GOTO 000", "10 GOTO 0O0"))
+}
+
+test "no slip is tried beyond 100 ways, or while a smudge has no clue" {
+  (typed, page) = ("10 PR1NT ▒▒", "10 PRINT 12")
+  expect finds(exact, typed, ["0-9", "0-9"], page)
+  expect not finds(exact, typed, each(["0-9", "0-9."], ["1", ""]), page)
+  expect finds(exact, typed, ["1", text_of(printable)], page)
+}
+
+// A clue, and what it allows, written out by hand. An empty one allows anything.
+table Hint | clue: Str | allowed: Str {
+  nothing  | ""        | ""
+  zero     | "0"       | "0"
+  pair     | "O5O"     | "5O"
+  blank    | " ;"      | " ;"
+  backward | "5-0"     | "-05"
+  digits   | "0-9"     | "0123456789"
+  eleven   | "0-9B"    | "0123456789B"
+}
+
+fn Hint.choices(self) -> List<Char> {
+  if self is :nothing { printable } else { @allowed.char_list() }
+}
+
+fn model_fillings(line: Str, hints: [Hint]) -> List<Text> {
+  (before, some(after)) = line.cut_text("▒") else return [copy line]
+  endings = model_fillings(after, hints[1..])
+  hints[0].choices().flat_map(char => endings.map(ending => "{before}{char}{ending}"))
+}
+
+// The readings of a smudged line, from the words of README.md. A slip lies in one legible stretch.
+fn model_readings(scheme: Scheme, line: Str, hints: [Hint], printed: Int) -> List<Text> {
+  var ways = 1
+  for hint in hints { ways *= hint.choices().size }
+
+  if ways > 10_000 { return [] }
+  filled = model_passing(scheme, model_fillings(line, hints), printed)
+  if not filled.is_empty() or ways > 100 or hints.has(:nothing) { return filled }
+
+  stretches = line.split_text("▒").map(stretch => copy stretch)
+  var tried = List<Text>()
+  for at, stretch in stretches {
+    for slipped in model_candidates(stretch.char_list()) {
+      parts = stretches[..at] + [slipped] + stretches[at + 1..]
+      tried.append(model_fillings(parts.join("▒"), hints))
+    }
+  }
+
+  model_passing(scheme, tried, printed)
+}
+
+fn model_passing(scheme: Scheme, lines: [Text], printed: Int) -> List<Text> {
+  Set.of(lines.filter(line => line[0].is_digit() and model_value(scheme, line) == printed)).keys()
+}
+
+// Each smudge, with the legible characters that follow it.
+type Stretch = List<Glyph> where it.size <= 3
+type Smudges = List<(Hint, Stretch)> where 1 <= it.size <= 4
+
+test "with clues, the readings are exactly the lines that are tried and pass, each once" (
+  sum: checksum.Sum,
+  modulus: u8,
+  counts_spaces: Bool,
+  has_number: Bool,
+  smudges: Smudges,
+  check: u8,
+) {
+  set_time_limit(120s)
+  scheme = Scheme { sum, modulus: 2 + modulus % 40, counts_spaces }
+  printed = Int(check) % scheme.modulus
+  stretches = smudges.map(((_, glyphs)) => {
+    "▒" + text_of(glyphs.map(glyph => if glyph is :smudged { 'O' } else { glyph.char }))
+  })
+
+  line = Entry.parse((if has_number { "10" } else { "" }) + stretches.join(""), "{printed}")
+  hints = smudges.map(((hint, _)) => hint)
+  expect find(scheme, line, hints.map(hint => Clue(hint.clue))).sorted()
+    == model_readings(scheme, line.typed, hints, printed).sorted()
+}
