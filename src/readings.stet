@@ -238,18 +238,40 @@ pub fn differences(typed: Str, reading: Str) -> List<Size> {
   positions
 }
 
+// The positions of each change that a reading makes: of its filling, and then of its slip.
+fn changes(typed: Str, reading: Str) -> List<List<Size>> {
+  chars = typed.char_list()
+  positions = differences(typed, reading)
+  filled = positions.filter(at => chars.get(at) == smudge)
+  slipped = positions.filter(at => chars.get(at) != smudge)
+  if filled.is_empty() or slipped.is_empty() { [positions] } else { [filled, slipped] }
+}
+
+// What to say of readings from one search, if they fill smudges and assume a slip too. Either all
+// of them do or none does.
+pub fn slip_note(typed: Str, found: [Text]) -> Str? {
+  if changes(typed, try found.first()).size < 2 { return none }
+  if found.size == 1 {
+    "This reading assumes a slip as well."
+  } else {
+    "These readings assume a slip as well."
+  }
+}
+
 // Where these few readings differ from each other, and then from what was typed. The start of each
 // difference comes before all the rest, so that a long run can't crowd out another.
 pub fn telling_places(typed: Str, shown: [Text]) -> List<Size> {
   contrasts = shown.flat_map(first => shown.map(second => differences(first, second)))
-  groups = contrasts + shown.map(reading => differences(typed, reading))
+  groups = contrasts + shown.flat_map(reading => changes(typed, reading))
   groups.filter_map(group => group.first()) + groups.flat_map(group => copy group)
 }
 
-// Says what a reading changes. Single characters are named, since they look alike on a screen too.
-pub fn describe(typed: Str, reading: Str) -> Text {
-  positions = differences(typed, reading)
-  "{spell(typed.char_list(), positions)} → {spell(reading.char_list(), positions)}"
+// Puts each of a reading's changes in words. Single characters are named, since they look alike on
+// a screen too.
+pub fn describe(typed: Str, reading: Str) -> List<Text> {
+  changes(typed, reading).map(positions => {
+    "{spell(typed.char_list(), positions)} → {spell(reading.char_list(), positions)}"
+  })
 }
 
 fn spell(chars: [Char], positions: [Size]) -> Text {

@@ -44,6 +44,8 @@ fn notes(survey: Survey, at: Size) -> List<(Str, Text)> {
     for reading in found {
       rows.push(("could be", with_change(line.entry.typed, reading)))
     }
+
+    if readings.slip_note(line.entry.typed, found) is some(note) { rows.push(("note", note)) }
   }
 
   for earlier in reverse line.earlier {
@@ -73,6 +75,9 @@ fn choice_notes(entry: Entry, names_clues: Bool) -> List<(Str, Text)> {
   }
 
   for rival in choice.rivals { rows.push(("not chosen", with_change(entry.typed, rival))) }
+
+  offered = choice.rivals + [choice.reading]
+  if readings.slip_note(entry.typed, offered) is some(note) { rows.push(("note", note)) }
   rows
 }
 
@@ -81,5 +86,5 @@ fn as_typed(entry: Entry) -> Text {
 }
 
 fn with_change(typed: Str, reading: Str) -> Text {
-  "{reading}   ({readings.describe(typed, reading)})"
+  "{reading}   ({readings.describe(typed, reading).join(", ")})"
 }

@@ -118,6 +118,27 @@ test "the record has a line's clues and those of each choice, and the program ha
     """
 }
 
+test "the record says which readings assume a slip as well, and gives both changes" {
+  var listing = Listing.new()
+  for at in 0..2 {
+    listing.set_clues(listing.add(Entry.parse("60 GOSUB ▒O0", "123"), at), ["56"])
+  }
+
+  _ = listing.choose(1, 0)
+  printout = record(Survey.of(listing))
+  expect printout.contains("""
+      could be:   60 GOSUB 500   (▒ → digit 5, letter O → digit 0)
+      could be:   60 G0SUB 5O0   (▒ → digit 5, letter O → digit 0)
+      note:       These readings assume a slip as well.
+    """)
+  expect printout.contains("""
+      chosen:     60 GOSUB 500   (▒ → digit 5, letter O → digit 0)
+      under:      clues “56”
+      not chosen: 60 G0SUB 5O0   (▒ → digit 5, letter O → digit 0)
+      note:       These readings assume a slip as well.
+    """)
+}
+
 table Typing | line: Str      | check: Str {
   slip       | "20 X=O+O+O"   | "27"
   smudged    | "▒0 EN▒"       | "56"

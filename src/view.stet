@@ -163,7 +163,10 @@ fn previews(typed: Str, shown: [Text]) {
   places = readings.telling_places(typed, shown)
   for reading in shown {
     ui.row(gap: 1, () => {
-      ui.label(readings.describe(typed, reading), width: :fixed(description_width))
+      for change in readings.describe(typed, reading) {
+        ui.label(change, width: :fixed(description_width))
+      }
+
       ui.with_size(height: :fixed(1), (columns, _) => {
         chars = reading.char_list()
         pieces = excerpt.around(chars, places, columns)
@@ -178,9 +181,13 @@ fn previews(typed: Str, shown: [Text]) {
 
 fn reading_row(typed: Str, reading: Str) {
   ui.row(gap: 1, () => {
-    ui.label(readings.describe(typed, reading), width: :fixed(description_width))
+    ui.text(readings.describe(typed, reading).join("\n"), width: :fixed(description_width))
     ui.styled_text(marked_up(typed, reading), width: :fill)
   })
+}
+
+fn slip_note(typed: Str, found: [Text]) {
+  if readings.slip_note(typed, found) is some(note) { ui.text(note, style: warning_style) }
 }
 
 // The selected line's verdict and its first few readings. They don't open in a dialog by
@@ -198,12 +205,14 @@ fn details(app: App) {
       )
     }
 
-    ui.column(height: :fixed(1 + previewed_readings), () => {
+    note = readings.slip_note(line.entry.typed, app.readings)
+    ui.column(height: :fixed(previewed_readings + if note is none { 1 } else { 2 }), () => {
       if not line.entry.is_settled(scheme, app.readings) {
         preview_readings(scheme, line, app.readings)
       } else if line.entry.choice is some(choice) {
         among = (choice.rivals.size + 1).with_noun("reading", "readings")
         ui.label("You chose this from {among}. Ctrl-R changes it.", style: muted)
+        slip_note(line.entry.typed, [choice.reading])
         previews(line.entry.typed, [choice.reading])
       }
     })
@@ -224,6 +233,7 @@ fn preview_readings(scheme: Scheme, line: Line, found: [Text]) {
   outcome = readings.outcome(scheme, line.entry, line.clues, found.size) + hint
   if found.is_empty() { return ui.text(outcome) }
   ui.label(outcome)
+  slip_note(line.entry.typed, found)
   previews(line.entry.typed, found.first_items(previewed_readings))
 }
 
@@ -243,6 +253,7 @@ fn picker_dialog(edit app: App, row: Size) {
     app.dialog = :picker(cursor)
 
     ui.separator()
+    slip_note(line.entry.typed, app.readings)
     ui.text("A reading can pass by chance, so choose one only if the page bears it out.")
     key_help([("↑↓ PgUp PgDn", "move"), ("Enter", "choose"), ("Esc", "back")])
     if ui.is_pressed(:enter) { app.pick(cursor) }
@@ -278,6 +289,7 @@ fn clue_dialog(edit app: App, form: ClueForm) {
 
     if form.clues() is some(clues) {
       ui.text(readings.outcome(app.survey.listing.scheme, line.entry, clues, form.found.size))
+      slip_note(line.entry.typed, form.found)
       if is_submitted { app.set_clues(clues) }
     } else {
       refusal(form.fields)

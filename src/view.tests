@@ -524,3 +524,30 @@ test "a correction says so if it drops clues" {
   expect desk.clues().is_empty() and desk.app.readings.value == ["900 DATA 138"]
   expect not desk.press("{edit_key}▒\r\r").contains("dropped")
 }
+
+test "readings that assume a slip say so, and show both changes" {
+  var desk = Desk {}
+  note = "These readings assume a slip as well."
+  expect desk.press("60 GOSUB ▒O0\r123\r").contains("No character fits")
+  expect desk.press("{clue_key}56").contains("│ {note}")
+
+  shown = details_of(desk.press("\r"))
+  expect shown.contains(note) and shown.contains("60 G0SUB 5O0")
+  expect shown.contains("▒ → digit 5         letter O → digit 0  60 GOSUB 500")
+
+  picker = desk.press("{readings_key}{down}")
+  expect picker.contains("│ {note}") and picker.contains("│ letter O → digit 0")
+  expect picker.contains("│ ▒ → digit 5         60 GOSUB 500")
+
+  chosen = desk.press("\r")
+  expect chosen.contains("0 verified, 1 deduced") and chosen.contains("not yet entered: 500")
+  expect chosen.contains("This reading assumes a slip as well.")
+  expect desk.press(edit_key).contains("Line   60 GOSUB ▒O0")
+}
+
+test "a preview shows both a smudge and a slip, however far apart" {
+  filler = ":A=A".repeat(50)
+  check = check_of("10 X=5{filler}:Y=0")
+  shown = details_of(screen_after("10 X=▒{filler}:Y=O\r{check}\r{clue_key}5\r"))
+  expect shown.lines().any(row => row.contains("X=5") and row.contains("Y=0"))
+}
