@@ -344,3 +344,21 @@ test "with clues, the readings are exactly the lines that are tried and pass, ea
   expect find(scheme, line, hints.map(hint => Clue(hint.clue))).sorted()
     == model_readings(scheme, line.typed, hints, printed).sorted()
 }
+
+test "what's on the page is offered after a smudge and a slip, unless a filling passes by itself" (
+  scheme: Scheme,
+  body: Body,
+  place: u8,
+  pick: u8,
+  hint: Hint,
+) {
+  legible = text_of(page_of(body))
+  slipped = model_candidates(legible.char_list()).keys().filter(text => text[0].is_digit())
+  page = "{slipped[pick % slipped.size]}{hint.choices()[place % hint.choices().size]};"
+  printed = model_value(scheme, page)
+  found = clued(scheme, "{legible}▒;", "{printed}", [Clue(hint.clue)])
+  expect found == model_readings(scheme, "{legible}▒;", [hint], printed).sorted()
+
+  filled = model_passing(scheme, model_fillings("{legible}▒;", [hint]), printed)
+  if filled.is_empty() and hint is not :nothing { expect found.has(page) }
+}
