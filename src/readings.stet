@@ -5,7 +5,8 @@ import ./checksum { Scheme }
 import ./clue { Clue, allowed_by, allows, clue_at }
 import ./entry { Entry, has_smudge, smudge, smudge_places, text_of }
 import ./faults {
-  agrees, has_lookalike, is_filled_in, is_searched_for, is_swapped, is_whole_run, lookalikes_of,
+  agrees, are_narrow, has_lookalike, is_filled_in, is_filled_in_after_slip, is_searched_for,
+  is_slip, is_swapped, is_whole_run, lookalikes_of,
 }
 
 // Words that make a reading likelier. They only decide the order in which readings are shown.
@@ -28,6 +29,17 @@ spec fn is_passing(scheme: Scheme, chars: [Char], value: Int) -> Bool {
     and chars[0] is '0'..='9'
     and not chars.has(smudge)
     and checksum.defined_value(scheme, chars) == value
+}
+
+spec fn is_among(page: [Char], found: [Text]) -> Bool {
+  any reading in found { reading.char_list() == page }
+}
+
+// Whether a slip is searched for as well as the smudges.
+spec fn needs_slip(scheme: Scheme, typed: [Char], clues: [Clue], value: Int) -> Bool {
+  are_narrow(clues, smudge_places(typed).size) and every page: List<Char> {
+    not (is_filled_in(typed, clues, page) and is_passing(scheme, page, value))
+  }
 }
 
 // Returns every reading that was tried and that produces the printed check value, likeliest first.
@@ -54,6 +66,24 @@ pub fn find(scheme: Scheme, entry: Entry, clues: [Clue]) -> List<Text> {
     }
   }
 
+  // Nor is one that needs a slip as well, when that's searched for.
+  claim every page: List<Char> {
+    if not entry.check.char_list().has(smudge)
+        and entry.check.to_int() is some(value)
+        and as_typed.has(smudge)
+        and needs_slip(scheme, as_typed, clues, value)
+        and is_filled_in_after_slip(as_typed, clues, page)
+        and is_passing(scheme, page, value) {
+      any reading in result { reading.char_list() == page }
+    }
+  }
+
+  // Otherwise a smudged line's readings only fill it in, and beyond 10,000 ways there are none.
+  claim if as_typed.has(smudge) and entry.check.to_int() is some(value) {
+    needs_slip(scheme, as_typed, clues, value)
+      or every reading in result { is_searched_for(as_typed, clues, reading.char_list()) }
+  }
+
   printed = entry.printed() else return []
   typed = entry.typed.char_list()
   if passes(scheme, typed, printed) { return [] }
@@ -69,24 +99,123 @@ pub fn find(scheme: Scheme, entry: Entry, clues: [Clue]) -> List<Text> {
 }
 
 fn with_smudges_filled(scheme: Scheme, typed: [Char], clues: [Clue], printed: Int) -> List<Text> {
+  spec is_searched = faults.ways(clues, smudge_places(typed).size) <= 10_000
+  claim every reading in result {
+    is_passing(scheme, reading.char_list(), printed)
+      and agrees(smudge_places(typed), clues, reading.char_list())
+  }
+
+  claim every page: List<Char> {
+    if is_searched and is_filled_in(typed, clues, page) and is_passing(scheme, page, printed) {
+      is_among(page, result)
+    }
+  }
+
+  claim if needs_slip(scheme, typed, clues, printed) {
+    every page: List<Char> {
+      if is_filled_in_after_slip(typed, clues, page) and is_passing(scheme, page, printed) {
+        is_among(page, result)
+      }
+    }
+  } else {
+    every reading in result {
+      is_searched and is_filled_in(typed, clues, reading.char_list())
+    }
+  }
+
   places = smudge_places(typed)
   if has_more_ways(clues, places.size, max_ways) { return [] }
   guesses = fillings(places, clues)
-  var found = passing(scheme, guesses, typed, printed)
-  if not found.is_empty() or not can_assume_slip(clues, places.size) { return found }
+  found = filled_in(scheme, guesses, typed, clues, printed)
+  prove if found.first() is some(first) {
+    is_filled_in(typed, clues, first.char_list()) and is_passing(scheme, first.char_list(), printed)
+  }
 
-  for slip in slips(typed) {
+  if found.is_empty() and can_assume_slip(clues, places.size) {
+    filled_in_after_slips(scheme, guesses, typed, clues, printed)
+  } else {
+    found
+  }
+}
+
+fn filled_in(
+  scheme: Scheme,
+  guesses: [Guess],
+  typed: [Char],
+  clues: [Clue],
+  printed: Int,
+) -> List<Text> {
+  proved require are_fillings(guesses, smudge_places(typed), clues)
+  claim every reading in result {
+    is_passing(scheme, reading.char_list(), printed)
+      and is_filled_in(typed, clues, reading.char_list())
+  } by {
+    fillings_give_only_pages(guesses, typed, clues, reading.char_list())
+  }
+
+  claim every page: List<Char> {
+    if is_filled_in(typed, clues, page) and is_passing(scheme, page, printed) {
+      is_among(page, result)
+    }
+  } by {
+    fillings_give_page(guesses, typed, clues, page)
+  }
+
+  passing(scheme, guesses, typed, printed)
+}
+
+fn filled_in_after_slips(
+  scheme: Scheme,
+  guesses: [Guess],
+  typed: [Char],
+  clues: [Clue],
+  printed: Int,
+) -> List<Text> {
+  proved require are_fillings(guesses, smudge_places(typed), clues)
+  claim every reading in result {
+    is_passing(scheme, reading.char_list(), printed)
+      and agrees(smudge_places(typed), clues, reading.char_list())
+  }
+
+  claim every page: List<Char> {
+    if is_filled_in_after_slip(typed, clues, page) and is_passing(scheme, page, printed) {
+      is_among(page, result)
+    }
+  }
+
+  places = smudge_places(typed)
+  tried = slips(typed)
+  var found = List<Text>()
+  for done, slip in tried {
+    invariant every reading in found {
+      is_passing(scheme, reading.char_list(), printed)
+        and agrees(places, clues, reading.char_list())
+    }
+
+    invariant every mended: List<Char> {
+      every page: List<Char> {
+        if is_guessed(mended, tried[..done], typed)
+            and smudge_places(mended) == places
+            and is_filled_in(mended, clues, page)
+            and is_passing(scheme, page, printed) {
+          is_among(page, found)
+        }
+      }
+    }
+
     mended = applied(slip, typed)
 
     // A swap that moves a smudge isn't one of two legible neighbors.
-    if smudge_places(mended) == places { found.append(passing(scheme, guesses, mended, printed)) }
+    if smudge_places(mended) == places {
+      found.append(filled_in(scheme, guesses, mended, clues, printed))
+    }
   }
 
   found
 }
 
 fn can_assume_slip(clues: [Clue], smudges: Size) -> Bool {
-  claim result == faults.are_narrow(clues, smudges)
+  claim result == are_narrow(clues, smudges)
 
   has_every_clue = clues.size >= smudges and clues[..smudges].all(clue => not clue.is_empty())
   has_every_clue and not has_more_ways(clues, smudges, max_ways_with_slip)
@@ -108,6 +237,17 @@ fn has_more_ways(clues: [Clue], smudges: Size, limit: Size) -> Bool {
 
 // The lines that these guesses give, of those that pass.
 fn passing(scheme: Scheme, guesses: [Guess], typed: [Char], printed: Int) -> List<Text> {
+  claim every reading in result {
+    is_passing(scheme, reading.char_list(), printed)
+      and is_guessed(reading.char_list(), guesses, typed)
+  }
+
+  claim every page: List<Char> {
+    if is_guessed(page, guesses, typed) and is_passing(scheme, page, printed) {
+      is_among(page, result)
+    }
+  }
+
   var found = List<Text>()
   for done, guess in guesses {
     invariant every earlier in guesses[..done] {
@@ -150,9 +290,21 @@ fn applied(guess: Guess, typed: [Char]) -> List<Char> {
 
 // Every way to put a character that its clue allows at each of these places.
 fn fillings(places: [Size], clues: [Clue]) -> List<Guess> {
+  claim are_fillings(result, places, clues)
+
   var guesses: List<Guess> = [[]]
   for index, at in places {
-    guesses = with_each_character(guesses, at, allowed_by(clue_at(clues, index)))
+    invariant are_fillings(guesses, places[..index], clues)
+
+    longer = with_each_character(guesses, at, allowed_by(clue_at(clues, index)))
+    prove every guess: Guess {
+      if is_filling(guess, places[..index + 1], clues) { longer.has(guess) }
+    } by {
+      prove is_filling(guess[..index], places[..index], clues)
+      prove guess == guess[..index] + [(at, guess[index].1)]
+    }
+
+    guesses = longer
   }
 
   guesses
@@ -163,6 +315,12 @@ fn with_each_character(guesses: [Guess], at: Size, chars: [Char]) -> List<Guess>
     every char in chars { result.has(guess + [(at, char)]) }
   }
 
+  claim every longer in result {
+    any guess in guesses {
+      any char in chars { longer == guess + [(at, char)] }
+    }
+  }
+
   var longer = List<Guess>()
   for guess in guesses {
     for char in chars { longer.push(guess + [(at, char)]) }
@@ -171,7 +329,13 @@ fn with_each_character(guesses: [Guess], at: Size, chars: [Char]) -> List<Guess>
   longer
 }
 
-fn slips(typed: [Char]) -> List<Guess> { lookalikes(typed) + swaps(typed) }
+fn slips(typed: [Char]) -> List<Guess> {
+  claim every page: List<Char> {
+    if is_slip(typed, page) { is_guessed(page, result, typed) }
+  }
+
+  lookalikes(typed) + swaps(typed)
+}
 
 // One character mistaken for another, or a whole run of it, as in 1OO for 100.
 fn lookalikes(typed: [Char]) -> List<Guess> {

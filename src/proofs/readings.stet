@@ -13,6 +13,54 @@ spec fn is_guessed(page: [Char], guesses: [Guess], typed: [Char]) -> Bool {
   any guess in guesses { patched(guess, typed) == page }
 }
 
+// The guess puts a character that its clue allows at each of these places.
+spec fn is_filling(guess: [(Size, Char)], places: [Size], clues: [Clue]) -> Bool {
+  guess.size == places.size and every index, at in places {
+    guess[index].0 == at and allows(clue_at(clues, index), guess[index].1)
+  }
+}
+
+spec fn are_fillings(guesses: [Guess], places: [Size], clues: [Clue]) -> Bool {
+  (every guess in guesses { is_filling(guess, places, clues) }) and every guess: Guess {
+    if is_filling(guess, places, clues) { guesses.has(guess) }
+  }
+}
+
+proof fn patches_in_order(guess: [(Size, Char)], typed: [Char]) {
+  require every (at, _) in guess { at < typed.size }
+  require every later in 0..guess.size {
+    every first in 0..later { guess[first].0 < guess[later].0 }
+  }
+
+  claim every (at, char) in guess { patched(guess, typed)[at] == char }
+  claim every at in 0..typed.size {
+    patched(guess, typed)[at] == typed[at] or any (place, _) in guess { place == at }
+  }
+
+  if guess.size > 0 { patches_in_order(guess[..guess.size - 1], typed) }
+}
+
+proof fn fillings_give_only_pages(guesses: [Guess], typed: [Char], clues: [Clue], page: [Char]) {
+  require typed.size <= 1 << 48, are_fillings(guesses, smudge_places(typed), clues)
+  claim if is_guessed(page, guesses, typed) { is_filled_in(typed, clues, page) }
+
+  prove every guess in guesses { is_filled_in(typed, clues, patched(guess, typed)) } by {
+    patches_in_order(guess, typed)
+  }
+}
+
+proof fn fillings_give_page(guesses: [Guess], typed: [Char], clues: [Clue], page: [Char]) {
+  require typed.size <= 1 << 48, are_fillings(guesses, smudge_places(typed), clues)
+  claim if is_filled_in(typed, clues, page) { is_guessed(page, guesses, typed) }
+
+  if is_filled_in(typed, clues, page) {
+    guess = smudge_places(typed).map(at => (at, page[at]))
+    prove is_filling(guess, smudge_places(typed), clues)
+    patches_in_order(guess, typed)
+    prove patched(guess, typed) == page
+  }
+}
+
 // The guess that puts `char` all through `start..end`.
 spec fn replacing(start: Int, end: Int, char: Char) -> [(Size, Char)] {
   require 0 <= start <= end <= 1 << 48
