@@ -320,12 +320,9 @@ fn point_at(line: Str, at: Size, title: Str) {
 
 fn refusal(fields: [Text]) {
   for index, field in fields {
-    if clue.stray_character(field) is some(char) {
-      return ui.text(
-        "Clue {index + 1} is refused, since {char} isn't printable ASCII.",
-        style: alarm,
-      )
-    }
+    char = clue.stray_character(field) else continue
+    name = if char.is_unsafe_to_print() { "a control character" } else { "{char}" }
+    return ui.text("Clue {index + 1} is refused, since {name} isn't printable ASCII.", style: alarm)
   }
 }
 

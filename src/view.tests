@@ -444,6 +444,11 @@ test "a clue that isn't printable ASCII is refused, and Esc changes nothing" {
   expect desk.clues() == [".,"] and desk.app.revision == before.revision
 }
 
+test "a tab that's pasted into a clue is refused by name, since it can't be seen" {
+  expect screen_after("{faded_line}{clue_key}\t\x1b[200~3\t8\x1b[201~\r")
+    .contains("Clue 2 is refused, since a control character isn't")
+}
+
 test "a space is a clue" {
   expect screen_after("10▒E▒D\r56\r{clue_key} \r").contains("Clues: “ ”, any")
 }
