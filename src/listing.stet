@@ -102,6 +102,7 @@ pub fn Listing.set_clues(edit self, at: Size, clues: [Clue]) {
   if clues.all(clue => clue.is_empty()) {
     @lines[at].clues.clear()
   } else {
+    // allow(slow-guard): it counts one line's smudges, once for each change of clues.
     @lines[at].clues = clues
   }
 }

@@ -38,12 +38,18 @@ editor = subprocess.Popen(
     [PROGRAM, "big.json"], stdin=child_end, stdout=child_end, stderr=child_end, start_new_session=True
 )
 try:
-    # Two smudges in a long line make for the largest search.
     page = f"{LINES + 1} PRINT " + "X;" * 120
     press("", "19,800 verified")
     press(page.replace("IN", "\x18\x18") + f"\r{check(page)}\r", "[IN]")
     press("\x12", "keep as typed")
     press("\x1b[B\r", "deduced")
+
+    # The largest searches in a long line are of 10,000 ways, and of 100 ways with a slip.
+    digits = f"{LINES + 2} PRINT " + "X;" * 120 + "1234"
+    press(digits[:-4] + "\x18" * 4 + f"\r{check(digits)}\r", "clues would help")
+    press("\x07" + "\t".join(["0-9"] * 4) + "\r", "Clues:")
+    slipped = f"{LINES + 3} PRINT " + "X;" * 120 + "012"
+    press(slipped[:-3] + f"O\x18\x18\r{check(slipped)}\r\x070-9\t0-9\r", "assume a slip")
     os.write(terminal, b"\x11")
     while editor.poll() is None and select.select([terminal], [], [], 1)[0]:
         os.read(terminal, 65536)
@@ -52,8 +58,9 @@ finally:
     editor.kill()
 
 listing = printed("listing").splitlines()
-assert len(listing) == LINES + 1 and listing[-1] == page
+assert len(listing) == LINES + 3 and listing[LINES] == page
 record = printed("record")
-assert "20,001 lines: 19,800 verified, 1 deduced, 200 failing" in record
+assert "20,003 lines: 19,800 verified, 1 deduced, 200 failing, 2 unreadable" in record
+assert f"could be:   {digits} " in record and f"could be:   {slipped} " in record
 for number in range(100, LINES + 1, 100):
     assert f'could be:   {number} IF SCORE>{number} THEN PRINT "WELL DONE, PILOT"' in record
