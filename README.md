@@ -19,6 +19,7 @@ To try it, press Enter for the simple sum, and type these. Ctrl-X types the `▒
 | `10 END` | 56 | It's verified. |
 | `20 X=O+O` | 161 | It fails, and both `20 X=0+O` and `20 X=O+0` would pass. |
 | `30 GOTO 5▒` | 1 | `30 GOTO 50` passes. Choose it with Ctrl-R, and line 50 is reported missing. |
+| `900 DATA 1▒▒` | 79 | 44 readings pass. Give the clues `38` and `0-9` with Ctrl-G, and two are left. |
 
 | Key | What it does |
 |-|-|
@@ -26,6 +27,7 @@ To try it, press Enter for the simple sum, and type these. Ctrl-X types the `▒
 | Tab, Esc | Switches between the two fields, or drops what you're typing |
 | ↑ ↓ PgUp PgDn | Selects a line |
 | Ctrl-N | Selects the next line that isn't verified or has a warning |
+| Ctrl-G | Takes a clue for each smudge in the selected line |
 | Ctrl-R | Lists all the selected line's readings, to choose one or take a choice back |
 | Ctrl-E, Ctrl-D | Edits or deletes the selected line |
 | Ctrl-T | Changes the sum, and shows how many lines it would verify |
@@ -46,11 +48,26 @@ the modulus, which is 256 unless you change it. Spaces have no code or position 
 they count.
 
 For a failing line, the editor tries each lookalike (O and 0, l and 1, `:` and `;` …) in one place
-or in one run such as `OO`, and each swap of two neighbors. For one or two smudges, it tries every
-printable ASCII character. Readings that spell BASIC are listed first.
+or in one run such as `OO`, and each swap of two neighbors. For a smudge, it tries each character
+that its clue allows. Readings that spell BASIC are listed first.
 
 A check value is small, so a wrong line or reading can pass by chance, and a simple sum can't
 notice a swap at all. Compare a reading with the page before you choose it.
+
+## Clues
+A clue lists the printable ASCII characters that a smudge could be, and a space counts as one. Read
+from the left, two digits, two capitals or two small letters with a hyphen between them are a range,
+unless the second comes before the first. Any other hyphen stands for itself. So `38` is a 3 or an 8,
+`0-9.` is a digit or a point, and `+-/` is three characters. An empty clue allows all 95.
+
+Multiply the numbers of characters that a line's smudges allow. Up to 10,000 ways, all are tried, and
+beyond that none is. So two smudges need no clues, and three do. If no filling passes, every smudge
+has a clue and there are at most 100 ways, each is also tried with one lookalike, run or swap among
+the legible characters. Those readings are said to assume a slip as well.
+
+A clue never chooses a reading or changes your choice, but you're warned of a choice that goes against
+one. Clues are saved, and the record has them. A correction drops them if it changes the number of
+smudges.
 
 ## What's proved, and what's tested
 The numbers are those of the rules in NOTES.md. A proof covers every input, for calls that return.
@@ -58,32 +75,35 @@ The numbers are those of the rules in NOTES.md. A proof covers every input, for 
 **1. Repairs produce the check value.**
 - Proved: The check value is worked out as described above. Every reading that the search returns,
   and every one that's stored as your choice, produces it under the sum in use at the time. The
-  search checks each guess as it runs. The readings on offer are always those of the selected line
-  and the present sum. Only the command that sets the sum changes it.
+  search checks each guess as it runs. The readings on offer are always those of the selected line,
+  its clues and the present sum. Only the command that sets the sum changes it.
 - Only tested: drawing them on the screen, and reading the sum from its dialog.
 
 **2. All readings are shown, and you choose.**
 - Proved: If what you typed is smudged or doesn't add up, and its check value is legible, the search
-  returns every numbered line that passes and differs by one of the faults above. A reading is chosen
-  only by Enter, and no other command chooses one. What's stored is the reading in the cursor's row,
-  with all the others that were found as its rivals.
+  returns every numbered line that passes and is searched for as above. A reading is chosen only by
+  Enter, and no other command chooses one. What's stored is the reading in the cursor's row, with all
+  the others that were found as its rivals, and with the line's clues.
 - Only tested: which characters count as lookalikes. That the search returns nothing else, and
   nothing twice. That the screen and the record show all it finds, even after a change of sum. That
-  the cursor starts on your choice if that still passes, and otherwise on what you typed.
+  the cursor starts on your choice if that's still offered, and otherwise on what you typed. That
+  previews show the places that they change.
 
 **3. A smudge is never verified.**
 - Proved: A line is verified exactly when it adds up and there's no `▒` in what you typed, in the
   reading that you chose or in its check value. The count of verified lines counts just those.
   Editing a line that was typed with smudges starts from them, even once it's deduced. No line becomes
-  verified by entering a draft that still has a smudge, or by choosing a reading for one.
+  verified by entering a draft that still has a smudge, or by choosing a reading for one. Giving
+  clues changes no line's status.
 - Only tested: that the keys which edit a draft keep its smudges until you erase them, and that the
   marks and counts on the screen and in the record are the proved ones.
 
 **4. Your work isn't lost.**
 - Proved: A line that's accepted goes into the listing, once. A deletion removes the selected line.
-  Entering, correcting, deleting or choosing for one line leaves the others as they were, and no
-  other command changes a line. Only a deletion loses what you first typed or a line's chosen
-  reading, and only Y deletes. Every change is marked for saving.
+  Entering, correcting, deleting or choosing for one line leaves the others as they were.
+  Giving clues changes only the selected line's clues, and no other command changes a line.
+  Only a deletion loses what you first typed or a line's chosen reading, and only Y deletes. Every
+  change is marked for saving.
 - Only tested: which lines are accepted, and that your keys reach the field that you're in. That the
   line which is corrected or deleted is the one that you meant, and that passing through one leaves
   it alone. Saving and loading, including through a kill, a power cut, a full disk and two editors
@@ -95,9 +115,18 @@ The numbers are those of the rules in NOTES.md. A proof covers every input, for 
 - Only tested: finding the jumps in BASIC, reading a line's own number, and showing the warnings.
   NOTES.md gives the limits.
 
+**6. Readings agree with your clues.**
+- Proved: A clue allows just the characters described above. Every reading has, for each smudge, a
+  character that its clue allows. None that passes and is searched for is left out, with or without a
+  slip. Beyond 10,000 ways there are none, and a reading assumes a slip only under the conditions
+  above. A line has the warning exactly when its choice goes against a clue.
+- Only tested: that a slip beside a smudge is just one, of the kinds above. The dialog, with its count
+  and its refusals. Which corrections keep the clues. What the screen and the record say of clues,
+  slips and searches that find nothing.
+
 The search is also compared with a plain model that has its own list of lookalikes, and the missing
 lines with those of programs that are generated with known jumps.
 
 The order of lines and of readings, the warning of a repeated number, and the built program on a
-listing of 20,000 lines are only tested too. That a line, a check value and a modulus are well formed
-is checked at run time, whether they're typed or read from the file.
+listing of 20,000 lines are only tested too. That a line, a check value, a clue and a modulus are
+well formed is checked at run time, whether they're typed or read from the file.

@@ -224,8 +224,8 @@ fn starting_point(entry: Entry) -> Entry {
   Entry { typed: typed.trim(), check: entry.check }
 }
 
-// The cursor starts on the chosen reading if that still passes, and otherwise on what was typed. So
-// Enter alone never picks a new reading.
+// The cursor starts on the chosen reading if that's still offered, and otherwise on what was typed.
+// So Enter alone never picks a new reading.
 pub fn App.open_picker(edit self) {
   if not @is_between_lines() { return }
   line = @selected_line() else return
