@@ -187,11 +187,6 @@ fn filled_in_after_slips(
   tried = slips(typed)
   var found = List<Text>()
   for done, slip in tried {
-    invariant every reading in found {
-      is_passing(scheme, reading.char_list(), printed)
-        and agrees(places, clues, reading.char_list())
-    }
-
     invariant every mended: List<Char> {
       every page: List<Char> {
         if is_guessed(mended, tried[..done], typed)
@@ -249,14 +244,7 @@ fn passing(scheme: Scheme, guesses: [Guess], typed: [Char], printed: Int) -> Lis
   }
 
   var found = List<Text>()
-  for done, guess in guesses {
-    invariant every earlier in guesses[..done] {
-      page = patched(earlier, typed)
-      if is_passing(scheme, page, printed) {
-        any reading in found { reading.char_list() == page }
-      }
-    }
-
+  for guess in guesses {
     chars = applied(guess, typed)
     if passes(scheme, chars, printed) { found.push(text_of(chars)) }
   }

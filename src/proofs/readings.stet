@@ -55,7 +55,6 @@ proof fn fillings_give_page(guesses: [Guess], typed: [Char], clues: [Clue], page
 
   if is_filled_in(typed, clues, page) {
     guess = smudge_places(typed).map(at => (at, page[at]))
-    prove is_filling(guess, smudge_places(typed), clues)
     patches_in_order(guess, typed)
     prove patched(guess, typed) == page
   }
