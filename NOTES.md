@@ -1,9 +1,12 @@
 # Notes
 
 ## Open questions
-- **Should Ctrl-R list a choice that the search no longer finds?** Wider clues can end a search, by
-  going over 10,000 ways, or end the need for a slip. Here the choice stays, with no warning, since
-  it goes against no clue. But Ctrl-R lists only what's found now, and starts on "keep as typed".
+- **With "Capitals only", what becomes of a reading that's wrong in capitals?** The ticket puts every
+  reading in capitals, but a capital has another code. `10 EN▒` with check 88 passes as `10 ENd`, and
+  `10 END` doesn't. A capital can also go against an older clue, such as `t-v`. Rules 1 and 6 come
+  first, so those capitals are never offered. Here `10 ENd` isn't either, since the machine couldn't
+  have printed it. But if the line or its clues already have a small letter, such a reading is offered
+  with its small letters, or `30 PRINT "Hi▒` could never be repaired.
 
 ## Rules that must always hold
 1. Every repair that I'm offered produces the printed check value.
@@ -16,6 +19,9 @@
 5. I'm told of every jump to a plain line number that I haven't entered yet.
 6. No reading that I'm offered goes against a clue, and none is left out that passes, agrees with my
    clues and is searched for.
+7. While "Capitals only" is ticked, typing a line in small letters gives just what typing it in
+   capitals gives.
+8. Ticking or clearing "Capitals only" changes no line, and no line's status.
 
 ## Other rules
 - A line has to start with a digit or a smudge, and can't hold control characters. Spaces at its
@@ -48,6 +54,17 @@
   the line can then be verified, and its earlier form stays on record.
 - Changing the sum keeps every choice. One that no longer adds up shows as failing, and Ctrl-R then
   starts on "keep as typed". The screen and the record go on to give the readings that pass now.
+- "Capitals only" follows "Spaces count" in the sum's dialog, and is saved. It's clear in a new
+  listing and in an older one. While it's ticked, the listing's heading and the record's first line
+  end with ", capitals only".
+- While it's ticked, a to z become capitals as I type or paste them in a line or a clue. What's
+  already there keeps its small letters, even in a half-typed line, or when undo or Ctrl-Y brings it
+  back.
+- While it's ticked, each reading is put in capitals, and offered once if it then passes and agrees
+  with my clues. Otherwise it's offered as it was found if the line or its clues have a small letter,
+  and not at all if they have none. An empty clue still counts as 95 ways.
+- A reading that fills a smudge, and turns the line's own small letters to capitals, is said to
+  assume a slip as well.
 - Deleting a line deletes its record, and asks first.
 - A jump is a plain number after GOTO, GOSUB, THEN, ELSE, RESTORE, RESUME, RETURN, RUN or TRAP, or
   in ON's list, outside strings, DATA and comments. Computed and smudged targets are left out, as is
@@ -81,4 +98,6 @@ The owner has settled these as they are.
   `?A'B`, which are read as comments.
 - A jump beside a smudge isn't guessed at, so `GO▒O 100` and `GOSUB 100 ▒ END` give no warning until
   the smudge is settled. The line stays in doubt until then.
+- Ctrl-R lists only what the search finds now. A choice that it no longer finds stays until I change
+  it, and Ctrl-R then starts on "keep as typed".
 - The search never assumes two separate slips, because chance matches would bury the right reading.
