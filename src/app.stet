@@ -22,11 +22,16 @@ pub fn Draft.is_empty(self) -> Bool {
 }
 
 // A scheme as it's being filled in. `sum` is a position in `Sum.all`.
-pub data SchemeForm { sum: Size, modulus: Text, counts_spaces: Bool }
+pub data SchemeForm { sum: Size, modulus: Text, counts_spaces: Bool, is_capitals_only: Bool }
 
 pub fn SchemeForm.scheme(self) -> Scheme? {
   modulus = try Modulus.of(try @modulus.trim().to_int())
-  Scheme { sum: Sum.all[@sum], modulus, counts_spaces: @counts_spaces }
+  Scheme {
+    sum: Sum.all[@sum],
+    modulus,
+    counts_spaces: @counts_spaces,
+    is_capitals_only: @is_capitals_only,
+  }
 }
 
 // A line's clues as they're being typed, with a field for each smudge. `found` has the readings
@@ -329,6 +334,7 @@ pub fn App.ask_for_scheme(edit self) {
     sum: Int(scheme.sum),
     modulus: "{scheme.modulus}",
     counts_spaces: scheme.counts_spaces,
+    is_capitals_only: scheme.is_capitals_only,
   })
 }
 

@@ -9,10 +9,18 @@ pub table Sum | title: Str {
 pub const max_modulus = 65_536
 pub type Modulus = Int where 2 <= it <= max_modulus
 
-pub data Scheme { sum: Sum = :simple, modulus: Modulus = 256, counts_spaces: Bool = false }
+// `is_capitals_only` says that the machine had no small letters. It has no effect on a check value.
+pub data Scheme {
+  sum: Sum = :simple,
+  modulus: Modulus = 256,
+  counts_spaces: Bool = false,
+  is_capitals_only: Bool = false,
+}
 
 pub fn Scheme.describe(self) -> Text {
-  "{@sum.title} modulo {@modulus}, {if @counts_spaces { "counting" } else { "ignoring" }} spaces"
+  spaces = if @counts_spaces { "counting" } else { "ignoring" }
+  capitals = if @is_capitals_only { ", capitals only" } else { "" }
+  "{@sum.title} modulo {@modulus}, {spaces} spaces{capitals}"
 }
 
 // The check value as README.md defines it, for claims.

@@ -66,6 +66,17 @@ test "clues, and a choice that goes against them, carry on in the next session" 
   })
 }
 
+test "Capitals only is still ticked in the next session, and the record says so" with scenarios {
+  on_machine(() => {
+    editor = start_new()
+    press(editor, "\x14\t\t\t \r", "capitals only")
+    expect quit(editor) == 0
+    press(start_editor("game.json", "capitals only"), "\x14", "[x] Capitals only")
+    expect run_command("game.json --print record").stdout
+      .starts_with("Checked by simple sum modulo 256, ignoring spaces, capitals only\n")
+  })
+}
+
 test "a line that's on the screen survives a kill or a signal" with scenarios {
   on_machine(() => {
     editor = start_new()

@@ -53,6 +53,7 @@ test "a file that an earlier session saved is read" {
   Fs.files["game.json"] = copy contents.bytes
   listing = open("game.json").1 else panic("the file is there")
   expect listing.scheme == Scheme { sum: :weighted, modulus: 1000, counts_spaces: true }
+  expect not listing.scheme.is_capitals_only
   choice = Choice { reading: "20 X=O+0", rivals: ["20 X=0+O"] }
   expect listing.lines == [
     Line {

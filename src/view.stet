@@ -383,6 +383,7 @@ fn scheme_dialog(edit app: App, opened: SchemeForm) {
       ui.label("Modulus")
       is_submitted = ui.text_input("modulus", edit form.modulus, width: :fixed(8))
       ui.checkbox("spaces", "Spaces count", edit form.counts_spaces)
+      ui.checkbox("capitals", "Capitals only", edit form.is_capitals_only)
     })
 
     app.dialog = :scheme(form)

@@ -556,3 +556,32 @@ test "a preview shows both a smudge and a slip, however far apart" {
   shown = details_of(screen_after("10 X=▒{filler}:Y=O\r{check}\r{clue_key}5\r"))
   expect shown.lines().any(row => row.contains("X=5") and row.contains("Y=0"))
 }
+
+// Ticks "Capitals only", or clears it if it's ticked.
+const toggle_capitals = "{sum_key}\t\t\t \r"
+
+test "Capitals only starts clear, and the heading says when it's ticked" {
+  var desk = Desk {}
+  expect desk.press(sum_key).contains("[ ] Spaces count [ ] Capitals only")
+  expect desk.press("\t\t\t ").contains("[ ] Spaces count [x] Capitals only")
+  expect not desk.press(escape).contains("capitals only")
+  expect desk.press(sum_key).contains("[ ] Capitals only")
+  expect desk.press("\t\t\t \r")
+    .contains("by simple sum modulo 256, ignoring spaces, capitals only")
+  expect desk.press("{sum_key}{right}\r")
+    .contains("weighted sum modulo 256, ignoring spaces, capitals")
+  expect not desk.press(toggle_capitals).contains("capitals only")
+}
+
+test "ticking or clearing Capitals only changes no line, clue, choice or status" {
+  var desk = Desk {}
+  _ = desk.press("10 end\r56\r30 PRINT \"Hi\"\r229\r60 GOS▒B 500\r155\r{clue_key}t-v\r")
+  expect desk.press("{readings_key}{down}\r").contains("1 verified, 1 deduced, 1 failing")
+  before = copy desk.app.survey
+  for is_ticked in [true, false] {
+    expect desk.press(toggle_capitals).contains("capitals only") == is_ticked
+    expect desk.app.survey.listing.lines == before.listing.lines
+    expect desk.app.survey.statuses == before.statuses
+    expect desk.app.survey.warnings == before.warnings
+  }
+}
