@@ -2,6 +2,7 @@
 import extra/term_ui as ui
 import extra/tui { Run, Style }
 import ./app { App, ClueForm, Draft, SchemeForm }
+import ./capitals
 import ./checksum { Scheme, Sum }
 import ./clue
 import ./entry { Entry, LineNumber, Status, smudge_places, text_of }
@@ -44,7 +45,7 @@ pub fn show(edit app: App) {
 
   ui.intercept_keys(event => {
     app.notice.clear()
-    app.dialog is none and take_shortcut(edit app, event)
+    app.dialog is none and (take_shortcut(edit app, event) or type_capitals(edit app, event))
   })
 
   ui.label(" {app.survey.tally()}", style: Style { bold: true })
@@ -93,6 +94,12 @@ fn take_shortcut(edit app: App, event: tui.Event) -> Bool {
 fn type_smudge(edit app: App) {
   edit editor = if ui.has_focus("check") { app.draft.check } else { app.draft.line }
   _ = editor.handle_event(:key(:char(entry.smudge), :plain))
+}
+
+fn type_capitals(edit app: App, event: tui.Event) -> Bool {
+  app.survey.listing.scheme.is_capitals_only
+    and ui.has_focus("line")
+    and capitals.type_into(edit app.draft.line, event)
 }
 
 fn listing_panel(edit app: App) {

@@ -13,6 +13,7 @@ const quit_key = "\x11"
 const save_key = "\x13"
 const escape = "\x1b"
 const up = "\x1b[A"
+const left = "\x1b[D"
 const right = "\x1b[C"
 const down = "\x1b[B"
 
@@ -240,6 +241,7 @@ table Step   | keys: Str {
   following  | "\x1b[B"
   other_sum  | "\x14\x1b[C\r"
   sum        | "\x14"
+  capitals   | "\x14\t\t\t \r"
   correct    | "\x05"
   delete     | "\x04"
   yes        | "y"
@@ -584,4 +586,98 @@ test "ticking or clearing Capitals only changes no line, clue, choice or status"
     expect desk.app.survey.statuses == before.statuses
     expect desk.app.survey.warnings == before.warnings
   }
+}
+
+fn pasted(text: Str) -> Text { "\x1b[200~{text}\x1b[201~" }
+
+test "with Capitals only, small letters become capitals as they're typed" {
+  var desk = Desk {}
+  expect desk.press("{toggle_capitals}10 end").contains("Line   10 END")
+  expect desk.press("\r56\r").contains("✓ verified      56 10 END")
+
+  screen = desk.press("{toggle_capitals}10 end\r56\r")
+  expect screen.contains("✗ failing       56 10 end") and screen.contains("adds up to 152, not 56")
+}
+
+test "so do those that are pasted or in quotes, and no other character changes" {
+  var desk = Desk {}
+  expect desk.press("{toggle_capitals}{pasted(`70 print "height";h`)}\r116\r")
+    .contains(`✓ verified     116 70 PRINT "HEIGHT";H`)
+  expect desk.press("80 print \"café £5\"\r196\r").contains(`✓ verified     196 80 PRINT "CAFé £5"`)
+  expect desk.press("90 rem @az[`\{ßÿı{smudge_key}").contains("Line   90 REM @AZ[`\{ßÿı▒")
+}
+
+test "a slip that's typed in small letters has the readings of its capitals" {
+  var desk = Desk {}
+  expect desk.press("{toggle_capitals}20 x=o+o\r161\r").contains("✗ failing      161 20 X=O+O")
+  expect desk.app.readings.value == ["20 X=0+O", "20 X=O+0"]
+}
+
+test "in a correction, only what's then typed becomes capitals" {
+  var desk = Desk {}
+  row = `✓ verified     229 30 PRINT "Hi"`
+  expect desk.press("30 PRINT \"Hi\"\r229\r{toggle_capitals}").contains(row)
+  before = copy desk.app.survey.listing
+  expect desk.press("{edit_key}\r\r").contains(row) and desk.app.survey.listing == before
+  expect desk.press("{edit_key};a\r{clear_key}97\r").contains(`✓ verified      97 30 PRINT "Hi";A`)
+  expect desk.press("{edit_key}{left.repeat(3)}y{pasted("a")}").contains(`Line   30 PRINT "HiYA";A`)
+}
+
+test "a half-typed line keeps its small letters when the box is ticked" {
+  expect screen_after("10 en{toggle_capitals}d").contains("Line   10 enD")
+}
+
+test "the box doesn't send the keys of a check value or a dialog to the line" {
+  var desk = Desk {}
+  expect desk.press("{toggle_capitals}10 end\r{pasted("5")}6\r").contains("1 line: 1 verified")
+  expect desk.press("{delete_key}y").contains("0 lines") and desk.app.draft.is_empty()
+}
+
+// What's pressed with Caps Lock off, and with it on.
+table Stroke  | small: Str                        | capital: Str {
+  letter      | "a"                               | "A"
+  words       | "go to z"                         | "GO TO Z"
+  others      | "5-é\x18"                         | "5-é\x18"
+  paste       | "\x1b[200~if é\x1b[201~"          | "\x1b[200~IF é\x1b[201~"
+  paste_line  | "\x1b[200~end\r\n\n\x1b[201~"     | "\x1b[200~END\r\n\n\x1b[201~"
+  paste_lines | "\x1b[200~b\r\n\rc\nd\n\x1b[201~" | "\x1b[200~B\r\n\rC\nD\n\x1b[201~"
+  paste_break | "\x1b[200~\r\x1b[201~"            | "\x1b[200~\r\x1b[201~"
+  left        | "\x1b[D"                          | "\x1b[D"
+  word_left   | "\x1bb"                           | "\x1bb"
+  backspace   | "\x7f"                            | "\x7f"
+  cut_word    | "\x17"                            | "\x17"
+  put_back    | "\x19"                            | "\x19"
+  undo        | "\x1f"                            | "\x1f"
+  new_line    | "\n\x1b\r"                        | "\n\x1b\r"
+  search      | "\x13"                            | "\x13"
+}
+
+type Strokes = List<Stroke> where it.size <= 20
+
+test "with the box ticked, a line in small letters gives just what its capitals give" (
+  strokes: Strokes,
+  is_other_ticked: Bool,
+) {
+  set_time_limit(120s)
+  var small = Desk {}, capital = Desk {}
+  _ = small.press("{toggle_capitals}10 ")
+  _ = capital.press("{if is_other_ticked { toggle_capitals } else { "" }}10 ")
+  for stroke in strokes {
+    _ = small.press(stroke.small)
+    _ = capital.press(stroke.capital)
+    expect small.app.draft.line.before_cursor == capital.app.draft.line.before_cursor
+    expect small.app.draft.line.after_cursor == capital.app.draft.line.after_cursor
+  }
+
+  _ = small.press("\r56\r")
+  _ = capital.press("\r56\r")
+  expect small.app.survey.listing.lines == capital.app.survey.listing.lines
+  expect small.app.notice == capital.app.notice
+}
+
+test "the very first key in a listing that opens with the box ticked gives a capital" {
+  var listing = Listing.new()
+  listing.scheme.is_capitals_only = true
+  var desk = Desk { app: App.new(listing) }
+  expect desk.press(each("a", pasted("a"))).contains("Line   A")
 }
