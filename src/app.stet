@@ -36,12 +36,14 @@ pub fn SchemeForm.scheme(self) -> Scheme? {
 
 // A line's clues as they're being typed, with a field for each smudge. `found` has the readings
 // that they would leave, so that the search runs only when a field changes.
-pub data ClueForm { fields: List<Text>, found: Frozen<List<Text>> }
+pub data ClueForm { fields: List<Editor>, found: Frozen<List<Text>> }
+
+pub fn ClueForm.texts(self) -> List<Text> { @fields.map(field => field.text()) }
 
 // Returns none if any field is refused.
 pub fn ClueForm.clues(self) -> List<Clue>? {
   var clues = List<Clue>()
-  for field in @fields { clues.push(try Clue.of(field)) }
+  for field in @fields { clues.push(try Clue.of(field.text())) }
 
   clues
 }
@@ -277,12 +279,12 @@ pub fn App.ask_for_clues(edit self) {
     return
   }
 
-  fields = List.filled_by(smudges, index => copy clue_at(line.clues, index))
+  fields = List.filled_by(smudges, index => Editor.with_text(clue_at(line.clues, index), []))
   @dialog = :clues(ClueForm { fields, found: @readings })
 }
 
 // Works out what these clues would leave, without keeping them.
-pub fn App.try_clues(edit self, take fields: List<Text>) {
+pub fn App.try_clues(edit self, take fields: List<Editor>) {
   line = @selected_line() else panic("the dialog opens only for a line")
   var form = ClueForm { fields, found: Frozen.of(List<Text>()) }
   if form.clues() is some(clues) {

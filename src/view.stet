@@ -1,6 +1,6 @@
 // What the screen shows, and what each key does.
 import extra/term_ui as ui
-import extra/tui { Run, Style }
+import extra/tui { Editor, Run, Style }
 import ./app { App, ClueForm, Draft, SchemeForm }
 import ./capitals
 import ./checksum { Scheme, Sum }
@@ -270,6 +270,7 @@ fn picker_dialog(edit app: App, row: Size) {
 
 fn clue_dialog(edit app: App, form: ClueForm) {
   line = copy app.selected_line() else panic("the dialog opens only for a line")
+  scheme = copy app.survey.listing.scheme
   ui.dialog("clues", "What can you still see of each smudge?", width: :fill, gap: 1, () => {
     var fields = copy form.fields, is_submitted = false
     for index, at in smudge_places(line.entry.typed.char_list()) {
@@ -286,20 +287,25 @@ fn clue_dialog(edit app: App, form: ClueForm) {
         for index, edit field in fields {
           ui.row(() => {
             ui.label("Smudge {index + 1}", width: :fixed(12))
-            if ui.text_input("clue {index}", edit field, placeholder: "any") { is_submitted = true }
+            if clue_input("clue {index}", edit field, scheme) { is_submitted = true }
           })
         }
       },
     )
 
-    if fields != form.fields { app.try_clues(fields) }
+    edited = ClueForm { fields, found: form.found }
+    if edited.texts() == form.texts() {
+      app.dialog = :clues(edited)
+    } else {
+      app.try_clues(edited.fields)
+    }
 
     if form.clues() is some(clues) {
-      ui.text(readings.outcome(app.survey.listing.scheme, line.entry, clues, form.found.size))
+      ui.text(readings.outcome(scheme, line.entry, clues, form.found.size))
       slip_note(line.entry.typed, form.found)
       if is_submitted { app.set_clues(clues) }
     } else {
-      refusal(form.fields)
+      refusal(form.texts())
     }
 
     ui.text(
@@ -309,6 +315,16 @@ fn clue_dialog(edit app: App, form: ClueForm) {
     key_help([("Tab ↑↓", "move"), ("Enter", "keep these"), ("Esc", "back")])
     if ui.is_pressed(:escape) { app.dialog = none }
   })
+}
+
+// Returns true at Enter.
+fn clue_input(name: Str, edit field: Editor, scheme: Scheme) -> Bool {
+  if scheme.is_capitals_only { return capitals.text_input(name, edit field, "any") }
+
+  var text = field.text()
+  is_submitted = ui.text_input(name, edit text, placeholder: "any")
+  if text != field.text() { field = Editor.with_text(text, []) }
+  is_submitted
 }
 
 // The line, with a caret below one of its characters.

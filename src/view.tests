@@ -650,6 +650,8 @@ table Stroke  | small: Str                        | capital: Str {
   undo        | "\x1f"                            | "\x1f"
   new_line    | "\n\x1b\r"                        | "\n\x1b\r"
   search      | "\x13"                            | "\x13"
+  search_back | "\x12"                            | "\x12"
+  shift_enter | "\x1b[13;2u"                      | "\x1b[13;2u"
 }
 
 type Strokes = List<Stroke> where it.size <= 20
@@ -680,4 +682,54 @@ test "the very first key in a listing that opens with the box ticked gives a cap
   listing.scheme.is_capitals_only = true
   var desk = Desk { app: App.new(listing) }
   expect desk.press(each("a", pasted("a"))).contains("Line   A")
+}
+
+test "with Capitals only, a clue is typed or pasted in capitals" {
+  var desk = Desk {}
+  _ = desk.press("{toggle_capitals}60 gos{smudge_key}b 500\r123\r{clue_key}")
+  expect desk.press(each("t-v", pasted("t-v"))).contains("Smudge 1    T-V")
+  expect desk.press("\r").contains("Clues: “T-V”") and desk.app.readings.value == ["60 GOSUB 500"]
+  expect desk.press("{readings_key}{down}\r").contains("~ deduced      123 60 GOSUB 500")
+}
+
+test "in an older clue, only what's then typed becomes capitals, and the cursor stays with it" {
+  var desk = Desk {}
+  _ = desk.press("{faded_line}{clue_key}t-v\tx\r{toggle_capitals}{clue_key}\r")
+  expect desk.clues() == ["t-v", "x"]
+  _ = desk.press("{clue_key}\x01ab{down}{left}c{pasted("d")}e\r")
+  expect desk.clues() == ["ABt-v", "CDEx"]
+}
+
+test "with the box ticked, the clue dialog still counts readings, refuses and goes back" {
+  var desk = Desk {}
+  _ = desk.press("{toggle_capitals}{faded_line}{clue_key}")
+  expect desk.press("38\t0-9").contains("│ 2 readings pass.")
+  expect desk.press("é\r").contains("Clue 2 is refused, since é isn't")
+  _ = desk.press(escape)
+  expect desk.app.dialog is none and desk.clues().is_empty()
+}
+
+fn Desk.clue_fields(self) -> List<Text> {
+  some(:clues(form)) = @app.dialog else panic("the dialog isn't open")
+  form.texts()
+}
+
+test "with the box ticked, a clue in small letters gives just what its capitals give without it" (
+  first: Strokes,
+  second: Strokes,
+) {
+  set_time_limit(120s)
+  var small = Desk {}, capital = Desk {}
+  _ = small.press("{toggle_capitals}{faded_line}{clue_key}")
+  _ = capital.press("{faded_line}{clue_key}")
+  for strokes in [first, second, first] {
+    for stroke in strokes {
+      _ = small.press(stroke.small)
+      _ = capital.press(stroke.capital)
+      expect small.clue_fields() == capital.clue_fields()
+    }
+
+    _ = small.press("\t")
+    _ = capital.press("\t")
+  }
 }
