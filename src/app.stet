@@ -344,6 +344,12 @@ pub fn App.ask_for_scheme(edit self) {
 pub fn App.set_scheme(edit self, scheme: Scheme) {
   claim @survey.listing.scheme == scheme
 
+  // Ticking or clearing "Capitals only" changes no line's status.
+  spec was = (old @survey).listing.scheme
+  claim if scheme == Scheme { ..was, is_capitals_only: scheme.is_capitals_only } {
+    @survey.statuses == (old @survey).statuses
+  }
+
   at = @selected
   @dialog = none
   @change((edit listing) => {

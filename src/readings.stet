@@ -35,6 +35,46 @@ spec fn is_among(page: [Char], found: [Text]) -> Bool {
   any reading in found { reading.char_list() == page }
 }
 
+spec fn capitals_of(chars: [Char]) -> [Char] { chars.map(char => char.upper_ascii()) }
+
+// Whether the page is offered in capitals, which it can be only if it's still a reading in them.
+spec fn is_capitalized(
+  scheme: Scheme,
+  typed: [Char],
+  clues: [Clue],
+  value: Int,
+  page: [Char],
+) -> Bool {
+  scheme.is_capitals_only
+    and is_passing(scheme, capitals_of(page), value)
+    and agrees(smudge_places(typed), clues, capitals_of(page))
+}
+
+// Whether a reading may have small letters. The typist's own show that this line can have them.
+spec fn admits_small_letters(scheme: Scheme, typed: [Char], clues: [Clue]) -> Bool {
+  not scheme.is_capitals_only or (any char in typed { char is 'a'..='z' }) or any clue in clues {
+    any char in clue.char_list() { char is 'a'..='z' }
+  }
+}
+
+// The page is among these, in capitals or as it stands, unless it needs small letters that its
+// line can't have.
+spec fn is_offered(
+  scheme: Scheme,
+  typed: [Char],
+  clues: [Clue],
+  value: Int,
+  page: [Char],
+  found: [Text],
+) -> Bool {
+  if is_capitalized(scheme, typed, clues, value, page) {
+    is_among(capitals_of(page), found)
+  } else {
+    is_among(page, found)
+      or not admits_small_letters(scheme, typed, clues) and page != capitals_of(page)
+  }
+}
+
 // Whether a slip is searched for as well as the smudges.
 spec fn needs_slip(scheme: Scheme, typed: [Char], clues: [Clue], value: Int) -> Bool {
   are_narrow(clues, smudge_places(typed).size) and every page: List<Char> {
@@ -62,7 +102,7 @@ pub fn find(scheme: Scheme, entry: Entry, clues: [Clue]) -> List<Text> {
         and not is_passing(scheme, as_typed, value)
         and is_searched_for(as_typed, clues, page)
         and is_passing(scheme, page, value) {
-      any reading in result { reading.char_list() == page }
+      is_offered(scheme, as_typed, clues, value, page, result)
     }
   }
 
@@ -74,14 +114,28 @@ pub fn find(scheme: Scheme, entry: Entry, clues: [Clue]) -> List<Text> {
         and needs_slip(scheme, as_typed, clues, value)
         and is_filled_in_after_slip(as_typed, clues, page)
         and is_passing(scheme, page, value) {
-      any reading in result { reading.char_list() == page }
+      is_offered(scheme, as_typed, clues, value, page, result)
     }
   }
 
   // Otherwise a smudged line's readings only fill it in, and beyond 10,000 ways there are none.
   claim if as_typed.has(smudge) and entry.check.to_int() is some(value) {
-    needs_slip(scheme, as_typed, clues, value)
-      or every reading in result { is_searched_for(as_typed, clues, reading.char_list()) }
+    needs_slip(scheme, as_typed, clues, value) or every reading in result {
+      is_searched_for(as_typed, clues, reading.char_list())
+        or scheme.is_capitals_only and any page: List<Char> {
+          is_searched_for(as_typed, clues, page) and reading.char_list() == capitals_of(page)
+        }
+    }
+  }
+
+  // With capitals only, a reading has small letters only if its line or a clue does, and if it
+  // wouldn't be a reading without them.
+  claim if scheme.is_capitals_only and entry.check.to_int() is some(value) {
+    every reading in result {
+      (every char in reading.char_list() { char is not 'a'..='z' })
+        or admits_small_letters(scheme, as_typed, clues)
+          and not is_capitalized(scheme, as_typed, clues, value, reading.char_list())
+    }
   }
 
   printed = entry.printed() else return []
@@ -94,8 +148,97 @@ pub fn find(scheme: Scheme, entry: Entry, clues: [Clue]) -> List<Text> {
     passing(scheme, slips(typed), typed, printed)
   }
 
+  if scheme.is_capitals_only { found = in_capitals(scheme, found, typed, clues, printed) }
   found.sort_by(reading => -likelihood(reading))
   found
+}
+
+// A capital has another code than its small letter, so each reading is tested again in capitals.
+// One that then fails, or goes against a clue, is kept as it is if the line or a clue has small
+// letters.
+fn in_capitals(
+  scheme: Scheme,
+  found: [Text],
+  typed: [Char],
+  clues: [Clue],
+  printed: Int,
+) -> List<Text> {
+  proved require scheme.is_capitals_only
+  proved require every reading in found {
+    is_passing(scheme, reading.char_list(), printed)
+      and agrees(smudge_places(typed), clues, reading.char_list())
+  }
+
+  claim every reading in result {
+    is_passing(scheme, reading.char_list(), printed)
+      and agrees(smudge_places(typed), clues, reading.char_list())
+  }
+
+  claim every reading in found {
+    is_offered(scheme, typed, clues, printed, reading.char_list(), result)
+  }
+
+  claim every reading in result {
+    (any was in found { reading.char_list() == capitals_of(was.char_list()) })
+      or found.has(reading)
+        and admits_small_letters(scheme, typed, clues)
+        and not is_capitalized(scheme, typed, clues, printed, reading.char_list())
+  }
+
+  places = smudge_places(typed)
+  keeps_small = has_small_letter(typed) or clues.any(clue => has_small_letter(clue.char_list()))
+  prove keeps_small == admits_small_letters(scheme, typed, clues)
+  var offered = List<Text>()
+  for done, reading in found {
+    invariant every offer in offered {
+      is_passing(scheme, offer.char_list(), printed) and agrees(places, clues, offer.char_list())
+    }
+
+    invariant every was in found[..done] {
+      is_offered(scheme, typed, clues, printed, was.char_list(), offered)
+    }
+
+    invariant every offer in offered {
+      (any was in found { offer.char_list() == capitals_of(was.char_list()) })
+        or found.has(offer)
+          and keeps_small
+          and not is_capitalized(scheme, typed, clues, printed, offer.char_list())
+    }
+
+    chars = reading.char_list()
+    capitals = chars.map(char => char.upper_ascii())
+    prove capitals == capitals_of(chars)
+    if passes(scheme, capitals, printed) and still_agrees(places, clues, chars, capitals) {
+      offered.push(text_of(capitals))
+    } else if keeps_small {
+      offered.push(reading)
+    }
+  }
+
+  without_repeats(offered)
+}
+
+fn without_repeats(lines: [Text]) -> List<Text> {
+  claim every line in lines { result.has(line) }
+  claim every line in result { lines.has(line) }
+
+  Set.of(lines).keys()
+}
+
+fn has_small_letter(chars: [Char]) -> Bool { chars.any(char => char is 'a'..='z') }
+
+// Whether `after` agrees with the clues, given that `before` does.
+fn still_agrees(places: [Size], clues: [Clue], before: [Char], after: [Char]) -> Bool {
+  proved require agrees(places, clues, before) and after.size == before.size
+  claim result == agrees(places, clues, after)
+
+  for index, at in places {
+    if after[at] != before[at] and not allowed_by(clue_at(clues, index)).has(after[at]) {
+      return false
+    }
+  }
+
+  true
 }
 
 fn with_smudges_filled(scheme: Scheme, typed: [Char], clues: [Clue], printed: Int) -> List<Text> {
@@ -399,11 +542,16 @@ fn changes(typed: Str, reading: Str) -> List<List<Size>> {
   if filled.is_empty() or slipped.is_empty() { [positions] } else { [filled, slipped] }
 }
 
-// What to say of readings from one search, if they fill smudges and assume a slip too. Either all
-// of them do or none does.
+// What to say of readings from one search, if they fill smudges and assume a slip too.
 pub fn slip_note(typed: Str, found: [Text]) -> Str? {
-  if changes(typed, try found.first()).size < 2 { return none }
-  if found.size == 1 {
+  // One speaks for them all, unless some may have turned the line's own small letters to capitals.
+  can_differ = has_smudge(typed) and has_small_letter(typed.char_list())
+  sample = found.first_items(if can_differ { found.size } else { 1 })
+  slipped = sample.count(reading => changes(typed, reading).size > 1)
+  if slipped == 0 { return none }
+  if slipped < sample.size {
+    "Some of these readings assume a slip as well."
+  } else if found.size == 1 {
     "This reading assumes a slip as well."
   } else {
     "These readings assume a slip as well."

@@ -11,6 +11,32 @@ fn model_value(scheme: Scheme, line: Str) -> Int {
   sum % scheme.modulus
 }
 
+fn model_capitals(line: Str) -> Text {
+  var capitals = copy line
+  for at, small in "abcdefghijklmnopqrstuvwxyz".char_list() {
+    capitals = capitals.replace("{small}", "{"ABCDEFGHIJKLMNOPQRSTUVWXYZ".char_list()[at]}")
+  }
+
+  capitals
+}
+
+// What's offered for a line that passes, from the words of NOTES.md. `own` is all that was typed,
+// in the line and its clues. `allowed` has what each smudge can be, or nothing if there are no
+// clues.
+fn model_offer(scheme: Scheme, line: Str, own: Str, allowed: [List<Char>] = []) -> Text? {
+  if not scheme.is_capitals_only { return line }
+  capitals = model_capitals(line)
+  filled = smudge_places(own.char_list()).map(at => capitals.char_list()[at])
+  fits_clues =
+    List.filled_by(allowed.size, index => allowed[index].has(filled[index])).all(fits => fits)
+  if fits_clues and model_value(scheme, capitals) == model_value(scheme, line) { return capitals }
+  if model_capitals(own) == own { none } else { line }
+}
+
+fn model_offers(scheme: Scheme, lines: [Text], own: Str, allowed: [List<Char>] = []) -> List<Text> {
+  Set.of(lines.filter_map(line => model_offer(scheme, line, own, allowed))).keys().sorted()
+}
+
 // What's offered to someone who types `typed` from a page that says `page`.
 fn offered(scheme: Scheme, typed: Str, page: Str) -> List<Text> {
   find(scheme, Entry.parse(typed, "{model_value(scheme, page)}"), [])
@@ -59,8 +85,9 @@ test "one smudge gives exactly the characters that fit" (scheme: Scheme, body: B
   (before, after) = (text_of(page[..at]), text_of(page[at + 1..]))
   printed = model_value(scheme, text_of(page))
   every_filling = List.filled_by(95, offset => "{before}{Char(u8(32 + offset))}{after}")
+  fitting = every_filling.filter(line => model_value(scheme, line) == printed)
   expect offered(scheme, "{before}▒{after}", text_of(page)).sorted()
-    == every_filling.filter(line => model_value(scheme, line) == printed)
+    == model_offers(scheme, fitting, "{before}▒{after}")
 }
 
 // Every pair that's mistaken for each other, either way round. It's written apart from the
@@ -132,6 +159,7 @@ table Glyph | char: Char {
   letter_o  | 'O'
   five      | '5'
   letter_b  | 'B'
+  small_c   | 'c'
   semicolon | ';'
   space     | ' '
   pound     | '£'
@@ -144,19 +172,20 @@ test "the readings are exactly the lines that are tried and pass, each once" (
   sum: checksum.Sum,
   modulus: SmallModulus,
   counts_spaces: Bool,
+  is_capitals_only: Bool,
   first: u8,
   glyphs: Glyphs,
   check: u8,
 ) {
   set_time_limit(120s)
-  scheme = Scheme { sum, modulus, counts_spaces }
+  scheme = Scheme { sum, modulus, counts_spaces, is_capitals_only }
   printed = Int(check) % modulus
   start = ["0", "1", "5", "▒"][first % 4]
   line = Entry.parse(start + text_of(glyphs.map(glyph => glyph.char)), "{printed}")
   is_sound = not line.typed.contains("▒") and model_value(scheme, line.typed) == printed
   expected = model_candidates(line.typed.char_list())
     .filter(text => not is_sound and text[0].is_digit() and model_value(scheme, text) == printed)
-  expect find(scheme, line, []).sorted() == expected.keys().sorted()
+  expect find(scheme, line, []).sorted() == model_offers(scheme, expected.keys(), line.typed)
 }
 
 test "what's on the page is offered, once, after any slip that's searched for" (
@@ -183,7 +212,12 @@ test "what's on the page is offered, once, after any slip that's searched for" (
   printed = model_value(scheme, text_of(page))
   found = offered(scheme, text_of(typed), text_of(page))
   goes_unnoticed = not typed.has(smudge) and model_value(scheme, text_of(typed)) == printed
-  expect found.has(text_of(page)) == not goes_unnoticed
+  if model_offer(scheme, text_of(page), text_of(typed)) is some(offer) {
+    expect found.has(offer) == not goes_unnoticed
+  } else {
+    expect not found.has(text_of(page))
+  }
+
   expect found.all(line => model_value(scheme, line) == printed)
   expect Set.of(found).size == found.size
 }
@@ -283,6 +317,7 @@ table Hint | clue: Str | allowed: Str {
   backward | "5-0"     | "-05"
   digits   | "0-9"     | "0123456789"
   eleven   | "0-9B"    | "0123456789B"
+  small    | "a-cB"    | "Babc"
 }
 
 fn Hint.choices(self) -> List<Char> {
@@ -320,6 +355,11 @@ fn model_passing(scheme: Scheme, lines: [Text], printed: Int) -> List<Text> {
   Set.of(lines.filter(line => line[0].is_digit() and model_value(scheme, line) == printed)).keys()
 }
 
+fn model_clued_offers(scheme: Scheme, lines: [Text], typed: Str, hints: [Hint]) -> List<Text> {
+  own = typed + hints.map(hint => hint.clue).join("")
+  model_offers(scheme, lines, own, hints.map(hint => hint.choices()))
+}
+
 // Each smudge, with the legible characters that follow it.
 type Stretch = List<Glyph> where it.size <= 3
 type Smudges = List<(Hint, Stretch)> where 1 <= it.size <= 4
@@ -328,12 +368,13 @@ test "with clues, the readings are exactly the lines that are tried and pass, ea
   sum: checksum.Sum,
   modulus: u8,
   counts_spaces: Bool,
+  is_capitals_only: Bool,
   has_number: Bool,
   smudges: Smudges,
   check: u8,
 ) {
   set_time_limit(120s)
-  scheme = Scheme { sum, modulus: 2 + modulus % 40, counts_spaces }
+  scheme = Scheme { sum, modulus: 2 + modulus % 40, counts_spaces, is_capitals_only }
   printed = Int(check) % scheme.modulus
   stretches = smudges.map(((_, glyphs)) => {
     "▒" + text_of(glyphs.map(glyph => if glyph is :smudged { 'O' } else { glyph.char }))
@@ -341,8 +382,9 @@ test "with clues, the readings are exactly the lines that are tried and pass, ea
 
   line = Entry.parse((if has_number { "10" } else { "" }) + stretches.join(""), "{printed}")
   hints = smudges.map(((hint, _)) => hint)
+  expected = model_readings(scheme, line.typed, hints, printed)
   expect find(scheme, line, hints.map(hint => Clue(hint.clue))).sorted()
-    == model_readings(scheme, line.typed, hints, printed).sorted()
+    == model_clued_offers(scheme, expected, line.typed, hints)
 }
 
 test "what's on the page is offered after a smudge and a slip, unless a filling passes by itself" (
@@ -357,8 +399,53 @@ test "what's on the page is offered after a smudge and a slip, unless a filling 
   page = "{slipped[pick % slipped.size]}{hint.choices()[place % hint.choices().size]};"
   printed = model_value(scheme, page)
   found = clued(scheme, "{legible}▒;", "{printed}", [Clue(hint.clue)])
-  expect found == model_readings(scheme, "{legible}▒;", [hint], printed).sorted()
+  expected = model_readings(scheme, "{legible}▒;", [hint], printed)
+  expect found == model_clued_offers(scheme, expected, "{legible}▒;", [hint])
 
   filled = model_passing(scheme, model_fillings("{legible}▒;", [hint]), printed)
-  if filled.is_empty() and hint is not :nothing { expect found.has(page) }
+  if filled.is_empty() and hint is not :nothing {
+    expect found.has(page) or scheme.is_capitals_only
+    expect model_clued_offers(scheme, [page], "{legible}▒;", [hint]).all(offer => found.has(offer))
+  }
+}
+
+const capitals_only = Scheme { is_capitals_only: true }
+
+test "with capitals only, a reading that would fail in capitals isn't offered" {
+  expect clued(Scheme {}, "10 EN▒", "88", []) == ["10 ENd"]
+  expect clued(capitals_only, "10 EN▒", "88", []).is_empty()
+  expect clued(capitals_only, "10 EN▒", "56", []) == ["10 END"]
+  expect offered(capitals_only, "10 X=1", "10 X=l").is_empty()
+}
+
+test "a reading that passes in capitals too is offered in them, once" {
+  // The eighth weight makes a small letter count for 256 more than its capital.
+  scheme = Scheme { sum: :weighted, is_capitals_only: true }
+  expect offered(weighted, "10 PRINT ▒", "10 PRINT X").sorted()
+    == ["10 PRINT 8", "10 PRINT X", "10 PRINT x"]
+  expect offered(scheme, "10 PRINT ▒", "10 PRINT X").sorted() == ["10 PRINT 8", "10 PRINT X"]
+  expect offered(scheme, "10 PRINT 1", "10 PRINT l").has("10 PRINT L")
+  expect offered(capitals_only, "10 print abc▒", "10 print abc;") == ["10 PRINT ABC;"]
+}
+
+test "a line or a clue that has small letters keeps the readings that need them" {
+  expect clued(capitals_only, `30 PRINT "Hi▒`, "229", []) == [`30 PRINT "Hi"`]
+  expect offered(capitals_only, "10 pr1nt", "10 print").has("10 print")
+  expect clued(capitals_only, "60 GOS▒B 500", "155", ["t-v"]) == ["60 GOSuB 500"]
+}
+
+test "a capital that goes against a clue isn't offered, even if it passes" {
+  scheme = Scheme { modulus: 32, is_capitals_only: true }
+  expect clued(scheme, "60 GOS▒B 500", "27", ["t-v"]) == ["60 GOSuB 500"]
+  expect clued(scheme, "60 GOS▒B 500", "27", ["t-vU"]) == ["60 GOSUB 500"]
+}
+
+test "readings that turn a line's own letters to capitals are said to assume a slip" {
+  line = "10 print ab▒▒"
+  some_do = "Some of these readings assume a slip as well."
+  found = offered(capitals_only, line, "10 print abcD")
+  expect found.has("10 PRINT ABCD") and not found.has("10 print abcD")
+  expect slip_note(line, each(found, found.reversed())) == some_do
+  expect slip_note(line, ["10 PRINT ABCD"]) == "This reading assumes a slip as well."
+  expect slip_note(line, offered(Scheme {}, line, "10 print abcD")) is none
 }

@@ -1,5 +1,6 @@
 import ./checksum { Scheme }
 import ./listing { Listing }
+import ./report
 
 const smudge_key = "\x18"
 const edit_key = "\x05"
@@ -732,4 +733,26 @@ test "with the box ticked, a clue in small letters gives just what its capitals 
     _ = small.press("\t")
     _ = capital.press("\t")
   }
+}
+
+test "with Capitals only, the previews, Ctrl-R, the choice and the record are in capitals" {
+  var desk = Desk {}
+  expect desk.press("10 E▒▒\r56\r").contains("81 readings pass")
+  expect desk.press(toggle_capitals).contains("47 readings pass")
+  expect desk.app.readings.all(reading => reading == reading.upper_ascii())
+
+  rows = report.record(desk.app.survey).lines().filter_map(row => row.cut_text("could be:").1)
+  expect rows.size == 47
+    and rows.all(row => row.cut_text("   (").0 == row.cut_text("   (").0.upper_ascii())
+  expect desk.press(readings_key).contains("╭ 47 readings pass")
+  expect desk.press("{down}\r").contains("~ deduced       56 10 END")
+}
+
+test "a choice with a small letter stays when the box is ticked, though it's no longer found" {
+  var desk = Desk {}
+  row = "~ deduced       88 10 ENd"
+  expect desk.press("10 EN▒\r88\r{readings_key}{down}\r{toggle_capitals}").contains(row)
+  expect desk.press(readings_key).contains("0 readings pass")
+    and desk.app.dialog is some(:picker(0))
+  expect desk.press(escape).contains(row)
 }
