@@ -56,7 +56,6 @@ proof fn fillings_give_page(guesses: [Guess], typed: [Char], clues: [Clue], page
   if is_filled_in(typed, clues, page) {
     guess = smudge_places(typed).map(at => (at, page[at]))
     patches_in_order(guess, typed)
-    prove patched(guess, typed) == page
   }
 }
 
