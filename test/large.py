@@ -50,6 +50,12 @@ try:
     press("\x07" + "\t".join(["0-9"] * 4) + "\r", "Clues:")
     slipped = f"{LINES + 3} PRINT " + "X;" * 120 + "012"
     press(slipped[:-3] + f"O\x18\x18\r{check(slipped)}\r\x070-9\t0-9\r", "assume a slip")
+
+    # With capitals only, each reading is tested again.
+    press("\x14\t\t\t \r", "capitals only")
+    capitals = f"{LINES + 4} PRINT " + "X;" * 120 + "ABC"
+    pasted = f"\x1b[200~{capitals[:-3].lower()}\x1b[201~"
+    press(pasted + "\x18" * 3 + f"\r{check(capitals)}\r\x07\ta-j\ta-j\r", "Clues:")
     os.write(terminal, b"\x11")
     while editor.poll() is None and select.select([terminal], [], [], 1)[0]:
         os.read(terminal, 65536)
@@ -58,9 +64,12 @@ finally:
     editor.kill()
 
 listing = printed("listing").splitlines()
-assert len(listing) == LINES + 3 and listing[LINES] == page
+assert len(listing) == LINES + 4 and listing[LINES] == page
 record = printed("record")
-assert "20,003 lines: 19,800 verified, 1 deduced, 200 failing, 2 unreadable" in record
+assert "20,004 lines: 19,800 verified, 1 deduced, 200 failing, 3 unreadable" in record
 assert f"could be:   {digits} " in record and f"could be:   {slipped} " in record
+offered = [row.split("   ")[1] for row in record.splitlines() if f"could be:   {LINES + 4} " in row]
+assert capitals in offered
+assert all(line == line.upper() and check(line) == check(capitals) for line in offered)
 for number in range(100, LINES + 1, 100):
     assert f'could be:   {number} IF SCORE>{number} THEN PRINT "WELL DONE, PILOT"' in record
