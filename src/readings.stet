@@ -544,10 +544,13 @@ fn changes(typed: Str, reading: Str) -> List<List<Size>> {
 
 // What to say of readings from one search, if they fill smudges and assume a slip too.
 pub fn slip_note(typed: Str, found: [Text]) -> Str? {
-  // One speaks for them all, unless some may have turned the line's own small letters to capitals.
-  can_differ = has_smudge(typed) and has_small_letter(typed.char_list())
-  sample = found.first_items(if can_differ { found.size } else { 1 })
-  slipped = sample.count(reading => changes(typed, reading).size > 1)
+  // Readings that are all in capitals may have changed the line's own small letters, where the
+  // others haven't. Apart from that, one speaks for them all.
+  sample = [true, false].filter_map(is_in_capitals => {
+    found.find_where(reading => (reading == reading.upper_ascii()) == is_in_capitals)
+  })
+
+  slipped = sample.count(at => changes(typed, found[at]).size > 1)
   if slipped == 0 { return none }
   if slipped < sample.size {
     "Some of these readings assume a slip as well."
