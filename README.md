@@ -30,7 +30,7 @@ To try it, press Enter for the simple sum, and type these. Ctrl-X types the `▒
 | Ctrl-G | Takes a clue for each smudge in the selected line |
 | Ctrl-R | Lists all the selected line's readings, to choose one or take a choice back |
 | Ctrl-E, Ctrl-D | Edits or deletes the selected line |
-| Ctrl-T | Changes the sum, and shows how many lines it would verify |
+| Ctrl-T | Changes the sum or "Capitals only", and shows how many lines the sum would verify |
 | Ctrl-Q | Quits |
 
 | A line is | If |
@@ -69,6 +69,24 @@ A clue never chooses a reading or changes your choice, but you're warned of a ch
 one. Clues are saved, and the record has them. A correction drops them if it changes the number of
 smudges.
 
+## Capitals only
+If the machine had no small letters, tick "Capitals only" in the dialog for the sum. Then a to z
+become capitals as you type or paste them in a line or a clue, even in quotes or a REM. No other
+character changes, and nor do the lines, clues and choices that are already there. The box is saved
+with the listing, and the heading and the record say when it's ticked.
+
+Readings are put in capitals too. A capital has another code than its small letter, so each reading is
+tested again. If it then fails or goes against a clue, those capitals aren't offered:
+
+| Line | Check | With the box clear | With it ticked |
+|-|-|-|-|
+| `10 EN▒` | 56 | `10 END` | `10 END` |
+| `10 EN▒` | 88 | `10 ENd` | Nothing, since the machine had no `d` |
+| `30 PRINT "Hi▒` | 229 | `30 PRINT "Hi"` | `30 PRINT "Hi"` |
+
+As the last row shows, a line that already has a small letter, or whose clue has, keeps the readings
+that need small letters.
+
 ## What's proved, and what's tested
 The numbers are those of the rules in NOTES.md. A proof covers every input, for calls that return.
 
@@ -81,9 +99,11 @@ The numbers are those of the rules in NOTES.md. A proof covers every input, for 
 
 **2. All readings are shown, and you choose.**
 - Proved: If what you typed is smudged or doesn't add up, and its check value is legible, the search
-  returns every numbered line that passes and is searched for as above. A reading is chosen only by
-  Enter, and no other command chooses one. What's stored is the reading in the cursor's row, with all
-  the others that were found as its rivals, and with the line's clues.
+  returns every numbered line that passes and is searched for as above. With "Capitals only", it
+  returns that line's capitals if they pass and agree with the clues, and otherwise the line itself if
+  what you typed or a clue has a small letter. A reading is chosen only by Enter, and no other command
+  chooses one. What's stored is the reading in the cursor's row, with all the others that were found
+  as its rivals, and with the line's clues.
 - Only tested: which characters count as lookalikes. That the search returns nothing else, and
   nothing twice. That the screen and the record show all it finds, even after a change of sum. That
   the cursor starts on your choice if that's still offered, and otherwise on what you typed. That
@@ -118,11 +138,20 @@ The numbers are those of the rules in NOTES.md. A proof covers every input, for 
 **6. Readings agree with your clues.**
 - Proved: A clue allows just the characters described above. Every reading has, for each smudge, a
   character that its clue allows. None that passes and is searched for is left out, with or without a
-  slip. Beyond 10,000 ways there are none, and a reading assumes a slip only under the conditions
-  above. A line has the warning exactly when its choice goes against a clue.
+  slip, apart from what "Capitals only" does as in 2. Beyond 10,000 ways there are none. A smudged
+  line's reading changes a legible character only under the conditions above for a slip, or to put it
+  in capitals. A line has the warning exactly when its choice goes against a clue.
 - Only tested: that a slip beside a smudge is just one, of the kinds above. The dialog, with its count
   and its refusals. Which corrections keep the clues. What the screen and the record say of clues,
   slips and searches that find nothing.
+
+**7 and 8. Capitals only.**
+- Proved: Ticking or clearing the box changes no line, clue or choice, and no line's status. While it's
+  ticked, a reading has a small letter only if its line or a clue has one, and its capitals would fail
+  or go against a clue.
+- Only tested: that typing in small letters gives just what typing in capitals gives, in a line and in
+  a clue. That's compared on generated keys, with pastes, undo and moves of the cursor. The box in its
+  dialog, saving it, and what the heading and the record say of it.
 
 The search is also compared with a plain model that has its own list of lookalikes, and the missing
 lines with those of programs that are generated with known jumps.
