@@ -85,73 +85,71 @@ tested again. If it then fails or goes against a clue, those capitals aren't off
 | `30 PRINT "Hi▒` | 229 | `30 PRINT "Hi"` | `30 PRINT "Hi"` |
 
 As the last row shows, a line that already has a small letter, or whose clue has, keeps the readings
-that need small letters.
+that would fail in capitals. But a reading that passes both ways is offered only in capitals. So
+`5O PRINT "Hello World"`, check 50, gets just `50 PRINT "HELLO WORLD"`. Clear the box to repair a line
+that really has small letters.
 
 ## What's proved, and what's tested
-The numbers are those of the rules in NOTES.md. A proof covers every input, for calls that return.
+The numbers are those of the rules in NOTES.md. A proof covers every input, but doesn't show that a
+command finishes without a crash. The proofs are about what the editor works out and keeps. That the
+screen and the printouts show it rightly is only tested, for every rule below.
 
 **1. Repairs produce the check value.**
-- Proved: The check value is worked out as described above. Every reading that the search returns,
-  and every one that's stored as your choice, produces it under the sum in use at the time. The
-  search checks each guess as it runs. The readings on offer are always those of the selected line,
-  its clues and the present sum. Only the command that sets the sum changes it.
-- Only tested: drawing them on the screen, and reading the sum from its dialog.
+- Proved: The check value is worked out as described above. Every reading that you're offered
+  produces it, since the search checks each guess as it runs. So does your choice, under the sum in
+  use when you make it. The readings on offer are always those of the selected line, its clues and
+  the present sum. Only the command that sets the sum changes it.
+- Only tested: reading the sum from its dialog.
 
 **2. All readings are shown, and you choose.**
 - Proved: If what you typed is smudged or doesn't add up, and its check value is legible, the search
-  returns every numbered line that passes and is searched for as above. With "Capitals only", it
-  returns that line's capitals if they pass and agree with the clues, and otherwise the line itself if
-  what you typed or a clue has a small letter. A reading is chosen only by Enter, and no other command
-  chooses one. What's stored is the reading in the cursor's row, with all the others that were found
-  as its rivals, and with the line's clues.
-- Only tested: which characters count as lookalikes. That the search returns nothing else, and
-  nothing twice. That the screen and the record show all it finds, even after a change of sum. That
-  the cursor starts on your choice if that's still offered, and otherwise on what you typed. That
-  previews show the places that they change.
+  finds every reading of the kinds above that passes and starts with a digit. "Capitals only" can then
+  replace or drop some, as 7 and 8 say. A reading is chosen only by Enter. What's kept is the one in
+  the cursor's row, along with all the others that were found and the line's clues.
+- Only tested: which characters count as lookalikes. That the search finds nothing else, and nothing
+  twice. That the cursor starts on your choice if that's still offered, and otherwise on what you
+  typed.
 
 **3. A smudge is never verified.**
 - Proved: A line is verified exactly when it adds up and there's no `▒` in what you typed, in the
   reading that you chose or in its check value. The count of verified lines counts just those.
-  Editing a line that was typed with smudges starts from them, even once it's deduced. No line becomes
-  verified by entering a draft that still has a smudge, or by choosing a reading for one. Giving
-  clues changes no line's status.
-- Only tested: that the keys which edit a draft keep its smudges until you erase them, and that the
-  marks and counts on the screen and in the record are the proved ones.
+  Editing a line that was typed with smudges brings them back, even once it's deduced. Entering a line
+  that still has a smudge never verifies it, and nor does choosing a reading for it. Giving clues
+  changes no line's status.
+- Only tested: that a smudge stays in the line that you're typing until you erase it.
 
 **4. Your work isn't lost.**
-- Proved: A line that's accepted goes into the listing, once. A deletion removes the selected line.
-  Entering, correcting, deleting or choosing for one line leaves the others as they were.
-  Giving clues changes only the selected line's clues, and no other command changes a line.
-  Only a deletion loses what you first typed or a line's chosen reading, and only Y deletes. Every
-  change is marked for saving.
-- Only tested: which lines are accepted, and that your keys reach the field that you're in. That the
-  line which is corrected or deleted is the one that you meant, and that passing through one leaves
-  it alone. Saving and loading, including through a kill, a power cut, a full disk and two editors
-  on one file.
+- Proved: A line that's accepted goes into the listing, once. A line changes only if you correct it,
+  delete it, choose a reading for it or give it clues, and the other lines then stay as they were.
+  Only deleting a line loses what you first typed or chose for it, and only Y deletes. Every change
+  is marked as needing to be saved.
+- Only tested: saving and loading, including through a kill, a power cut, a full disk and two editors
+  on one file. Which lines are accepted, and that your keys reach the field that you're in. That the
+  line which is corrected or deleted is the one that you meant, and that opening a line and entering
+  it unchanged leaves it alone.
 
 **5. Missing lines are reported.**
 - Proved: Of the jumps that were found in a line, you're warned of exactly those whose number no
   line has. The list of missing lines has just those numbers.
-- Only tested: finding the jumps in BASIC, reading a line's own number, and showing the warnings.
-  NOTES.md gives the limits.
+- Only tested: finding the jumps in BASIC, and reading a line's own number. Some jumps aren't found,
+  as NOTES.md says.
 
 **6. Readings agree with your clues.**
-- Proved: A clue allows just the characters described above. Every reading has, for each smudge, a
-  character that its clue allows. None that passes and is searched for is left out, with or without a
-  slip, apart from what "Capitals only" does as in 2. Beyond 10,000 ways there are none. A smudged
-  line's reading changes a legible character only under the conditions above for a slip, or to put it
-  in capitals. A line has the warning exactly when its choice goes against a clue.
-- Only tested: that a slip beside a smudge is just one, of the kinds above. The dialog, with its count
-  and its refusals. Which corrections keep the clues. What the screen and the record say of clues,
-  slips and searches that find nothing.
+- Proved: A clue allows just the characters described above. Every reading fills each smudge with a
+  character that its clue allows. None that agrees with your clues is left out, within the limits in
+  2, and beyond 10,000 ways there are none. A smudged line's reading changes a legible character only
+  under the conditions above for a slip, or to put it in capitals. You're warned that a choice goes
+  against a clue exactly when it does.
+- Only tested: that a reading assumes at most one slip, of the kinds above. The dialog for clues.
+  Which corrections keep the clues.
 
 **7 and 8. Capitals only.**
 - Proved: Ticking or clearing the box changes no line, clue or choice, and no line's status. While it's
-  ticked, a reading has a small letter only if its line or a clue has one, and its capitals would fail
-  or go against a clue.
+  ticked, a reading is offered in capitals if they pass and agree with your clues. If they don't, it
+  keeps its small letters when what you typed or a clue has a small letter, and is otherwise dropped.
 - Only tested: that typing in small letters gives just what typing in capitals gives, in a line and in
   a clue. That's compared on generated keys, with pastes, undo and moves of the cursor. The box in its
-  dialog, saving it, and what the heading and the record say of it.
+  dialog, and saving it.
 
 The search is also compared with a plain model that has its own list of lookalikes, and the missing
 lines with those of programs that are generated with known jumps.
