@@ -38,3 +38,52 @@ In 1 to 3, the line is entered with "Capitals only" clear, and the box is then t
    `IFA=1RUN100`, `IF A RESTORE100`, `ON ERROR 100` and `GOTO X OF 100,200`.
 5. **A slip in a line's number can hide a missing line.** `1O0 END`, with a letter O and check 104,
    counts as line 1. So the warning on `50 GOTO 1` goes away until that failing line is repaired.
+
+## 2027-01-09, a second look
+**One small bug was found, in short windows.** It lost no work.
+
+### What was tried
+All of it was on the built program, in places that the review above doesn't cover.
+- 4,319 random commands against a separate model of adding, correcting, choosing and deleting, with a
+  restart after each. The lines had accents, wide and invisible characters, and backslashes. The right
+  line always changed, its earlier forms were kept, and the numbers stayed in order.
+- 62 keys and pastes in the clue dialog, with "Capitals only" ticked and clear, which gave the same
+  clues. Clicks and the wheel behind a dialog, 59 lines typed at once, and a paste of two lines.
+- A file saved by the version from before clues, a rescued copy, and a second editor during Ctrl-Z.
+  Files in another folder, odd names and arguments, and a printout to a full disk.
+- A change of sum after a choice, smudged line numbers, spaces that count, and windows of 10 to 16
+  rows. Two smudges in a long line take under a tenth of a second, even modulo 2.
+
+### The bug
+1. **In a short window, a failed save isn't shown.** In a window of 80×12, such as a code editor's
+   terminal panel, start a listing and enter `10 GOTO 50`, check 255. Add a space to the file from
+   another program, and enter `20 END`, check 57.
+   - Right: the screen says "Not saved", since NOTES.md says that a failed save is shown, and no
+     smallest window is given.
+   - What it did: it showed "2 lines: 2 verified" and three blank rows, and no "Not saved". The typist
+     learns of it only on quitting, when the listing is rescued as it should be.
+   - With the same line, the Check field is also hidden at 14 rows or fewer, so check values are typed
+     unseen. At 15 rows both are shown.
+
+### For the owner to decide
+None of these breaks a rule in NOTES.md, but they could hurt. The sum is simple, modulo 256, ignoring
+spaces, unless it says otherwise.
+
+1. **A swap that was chosen under the wrong sum stays verified under the right one.** With the weighted
+   sum set by mistake, enter `130 PRINT A;B`, check 223, and choose `130 PRINT AB;`. Change to the simple
+   sum, under which the line was right as typed. `130 PRINT AB;` is still verified, Ctrl-N says "No line
+   is in doubt", and `--print listing` prints it with no warning. Only the record and that line's details
+   say "It passes as it was typed". Should such a line be in doubt?
+2. **A correction can move clues to other smudges without a word.** For `10 A=3:C=X:D=5`, check 20, enter
+   `10 A=▒:C=▒:D=7` with the clues `0-9` and `X-Z`. Correct it to `10 A=3:C=▒:D=▒`. There are still two
+   smudges, so C gets the clue `0-9` and D gets `X-Z`. Three wrong readings are offered, and the right
+   one isn't.
+3. **A line with a smudged number can land in the wrong place, and no key moves it.** Enter `10 END`,
+   `20 X=O+O` and `30 END`. Go back and repair line 20, and then type the page's next line, `4▒ END`.
+   It goes after the selected line, so it's listed and printed before line 30. It stays there until its
+   number is settled, or it's deleted and typed again.
+4. **Spaces can't be seen where a line wraps.** With "Spaces count" in an 80-column window, enter
+   `10 PRINT "PRESS ANY KEY TO START THE GAME, OR Q TO QUIT`, 12 spaces and `OK"`. It looks just the same
+   in the listing with 13 or 14 spaces, so a miscount fails with nothing to see.
+5. **Two more jumps get no warning on verified lines:** the BBC Micro's `P."A"'"B":GOTO 300`, and the
+   Sinclair machines' `GOTO VAL "100"`, which NOTES.md would count as computed.
