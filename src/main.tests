@@ -66,6 +66,23 @@ test "clues, and a choice that goes against them, carry on in the next session" 
   })
 }
 
+test "a needless repair is still in doubt in the next session, and in the printouts"
+    with scenarios {
+  on_machine(() => {
+    warning = "it passes as it was typed, so the repair may be needless"
+    editor = start_editor("game.json", "How does the magazine add up a line?")
+    press(editor, "\x1b[C\r130 PRINT A;B\r223\r\x12\x1b[B\r", "1 line: 1 verified")
+    expect run_command("game.json --print listing").stderr.is_empty()
+
+    press(editor, "\x14\x1b[D\r", "by simple sum")
+    expect quit(editor) == 0
+    result = run_command("game.json --print listing")
+    expect result.stdout == "130 PRINT AB;\n" and result.stderr.contains("some lines are in doubt")
+    expect run_command("game.json --print record").stdout.contains("warning:    {warning}")
+    _ = start_editor("game.json", "! {warning}")
+  })
+}
+
 test "Capitals only is still ticked in the next session, and the record says so" with scenarios {
   on_machine(() => {
     editor = start_new()

@@ -756,3 +756,22 @@ test "a choice with a small letter stays when the box is ticked, though it's no 
     and desk.app.dialog is some(:picker(0))
   expect desk.press(escape).contains(row)
 }
+
+const needless_repair_warning = "! it passes as it was typed, so the repair may be needless"
+
+test "a repair gets a warning while its line passes as it was typed" {
+  var desk = Desk {}
+  row = "✓ verified     223 130 PRINT AB;"
+  repaired = desk.press("{sum_key}{right}\r130 PRINT A;B\r223\r{readings_key}{down}\r")
+  expect repaired.contains(row) and not repaired.contains("!")
+
+  screen = desk.press("{sum_key}{left}\r140 END\r108\r")
+  expect screen.contains(row) and screen.contains("2 lines: 2 verified")
+  expect screen.contains(needless_repair_warning)
+  expect not desk.press(next_key).contains("No line is in doubt") and desk.app.selected == 0
+
+  (keys, text) =
+    each(("{sum_key}{right}\r", "130 PRINT AB;"), ("{readings_key}\r", "130 PRINT A;B"))
+  ended = desk.press(keys)
+  expect ended.contains("✓ verified     223 {text}") and not ended.contains("!")
+}
