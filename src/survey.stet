@@ -1,17 +1,19 @@
 // A listing, with all that's worked out from the whole of it. It's made afresh after each change,
 // so that drawing the screen doesn't have to add up every line.
-import ./entry { LineNumber, Status }
+import ./checksum { Scheme }
+import ./entry { Entry, LineNumber, Status, smudge }
 import ./jumps
 import ./listing { Line, Listing }
 
 // Something that's amiss with a line, and that its check value can't show.
-pub type Warning = missing_target(LineNumber) | repeated_number | against_clue
+pub type Warning = missing_target(LineNumber) | repeated_number | against_clue | needless_repair
 
 pub fn Warning.message(self) -> Text {
   match self {
     :missing_target(number) => "line {number.digits} isn't entered yet"
     :repeated_number => "another line has this number"
     :against_clue => "the chosen reading goes against a clue"
+    :needless_repair => "it passes as it was typed, so the repair may be needless"
   }
 }
 
@@ -37,6 +39,16 @@ pub type Survey {
   claim every at, line in @listing.lines {
     @warnings[at].has(:against_clue) == line.goes_against_clue()
   }
+  claim every at, line in @listing.lines {
+    @warnings[at].has(:needless_repair)
+      == (line.entry.choice is not none and passes_as_typed(@listing.scheme, line.entry))
+  }
+
+spec fn passes_as_typed(scheme: Scheme, entry: Entry) -> Bool {
+  not entry.typed.char_list().has(smudge)
+    and not entry.check.char_list().has(smudge)
+    and entry.check.to_int() == checksum.defined_value(scheme, entry.typed.char_list())
+}
 
 spec fn is_entered(lines: [Line], number: LineNumber) -> Bool {
   any line in lines { line.entry.number() == number }
@@ -114,6 +126,10 @@ fn warnings_for(line: Line, uses: Map<LineNumber, Int>) -> List<Warning> {
 }
 
 pub fn Survey.is_in_doubt(self, at: Size) -> Bool {
+  // A line that was typed rightly is never printed as something else in silence.
+  spec entry = @listing.lines[at].entry
+  claim if passes_as_typed(@listing.scheme, entry) and entry.text() != entry.typed { result }
+
   @statuses[at] is not :verified or not @warnings[at].is_empty()
 }
 
