@@ -22,6 +22,7 @@
 7. While "Capitals only" is ticked, typing a line in small letters gives just what typing it in
    capitals gives.
 8. Ticking or clearing "Capitals only" changes no line, and no line's status.
+9. If my repair has replaced a line that passes as I typed it, I'm warned.
 
 ## Other rules
 - A line has to start with a digit or a smudge, and can't hold control characters. Spaces at its
@@ -54,6 +55,8 @@
   the line can then be verified, and its earlier form stays on record.
 - Changing the sum keeps every choice. One that no longer adds up shows as failing, and Ctrl-R then
   starts on "keep as typed". The screen and the record go on to give the readings that pass now.
+- A line with a chosen reading gets a warning for as long as what I typed has no smudge and passes
+  under the present sum. Its choice and status stay, but it's in doubt, as with any warning.
 - "Capitals only" follows "Spaces count" in the sum's dialog, and is saved. It's clear in a new
   listing and in an older one. While it's ticked, the listing's heading and the record's first line
   end with ", capitals only".

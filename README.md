@@ -52,7 +52,9 @@ or in one run such as `OO`, and each swap of two neighbors. For a smudge, it tri
 that its clue allows. Readings that spell BASIC are listed first.
 
 A check value is small, so a wrong line or reading can pass by chance, and a simple sum can't
-notice a swap at all. Compare a reading with the page before you choose it.
+notice a swap at all. Compare a reading with the page before you choose it. If you change the
+sum, and a line that you repaired then passes as you typed it, it gets a warning. Ctrl-R and Enter
+take that repair back.
 
 ## Clues
 A clue lists the printable ASCII characters that a smudge could be, and a space counts as one. Read
@@ -150,6 +152,12 @@ screen and the printouts show it rightly is only tested, for every rule below.
 - Only tested: that typing in small letters gives just what typing in capitals gives, in a line and in
   a clue. That's compared on generated keys, with pastes, undo and moves of the cursor. The box in its
   dialog, and saving it.
+
+**9. A needless repair is warned of.**
+- Proved: A line has this warning exactly when it has a chosen reading, and what you typed has no `▒`
+  and adds up to its check value under the present sum. If the reading differs from what you typed,
+  the line then counts as in doubt.
+- Only tested: that Ctrl-N and `--print listing` find the lines that are in doubt.
 
 The search is also compared with a plain model that has its own list of lookalikes, and the missing
 lines with those of programs that are generated with known jumps.

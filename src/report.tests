@@ -73,6 +73,7 @@ test "a choice that was made under another sum is followed by what passes now" {
 
     110 EN0
       failing:    adds up to 221, not 85
+      warning:    it passes as it was typed, so the repair may be needless
       typed:      110 END   (check 85)
       chosen:     110 EN0   (letter D → digit 0)
       search:     It passes as it was typed.

@@ -63,7 +63,7 @@ pub fn Survey.of(take listing: Listing) -> Survey {
 
   statuses = listing.lines.map(line => line.entry.status(listing.scheme))
   uses = count_numbers(listing.lines)
-  warnings = listing.lines.map(line => warnings_for(line, uses))
+  warnings = listing.lines.map(line => warnings_for(line, listing.scheme, uses))
   missing = missing_in_order(warnings)
   Survey { listing, statuses, warnings, missing }
 }
@@ -100,17 +100,23 @@ fn count_numbers(lines: [Line]) -> Map<LineNumber, Int> {
 }
 
 // `uses` counts the lines that have each number.
-fn warnings_for(line: Line, uses: Map<LineNumber, Int>) -> List<Warning> {
+fn warnings_for(line: Line, scheme: Scheme, uses: Map<LineNumber, Int>) -> List<Warning> {
   claim every number: LineNumber {
     result.has(:missing_target(number))
       == (jumps.targets(line.entry.text()).has(number) and not uses.has(number))
   }
 
   claim result.has(:against_clue) == line.goes_against_clue()
+  claim result.has(:needless_repair)
+    == (line.entry.choice is not none and passes_as_typed(scheme, line.entry))
 
   entry = line.entry
   var warnings = List<Warning>()
   if line.goes_against_clue() { warnings.push(:against_clue) }
+  if entry.choice is not none and entry.without_choice().status(scheme) is :verified {
+    warnings.push(:needless_repair)
+  }
+
   if entry.number() is some(number) and uses.get(number) != 1 { warnings.push(:repeated_number) }
   targets = jumps.targets(entry.text())
   for done, target in targets {
