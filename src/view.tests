@@ -775,3 +775,11 @@ test "a repair gets a warning while its line passes as it was typed" {
   ended = desk.press(keys)
   expect ended.contains("✓ verified     223 {text}") and not ended.contains("!")
 }
+
+test "an older line with small letters is offered both ways, and neither is chosen" {
+  var desk = Desk {}
+  _ = desk.press("{each(`5O PRINT "Hello World"`, `50 PRINT "Hello Worl▒"`)}\r50\r")
+  expect desk.press(toggle_capitals).contains("2 readings pass.")
+  expect desk.app.readings.sorted() == [`50 PRINT "HELLO WORLD"`, `50 PRINT "Hello World"`]
+  expect desk.entry().choice is none
+}
