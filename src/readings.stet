@@ -153,6 +153,14 @@ pub fn find(scheme: Scheme, entry: Entry, clues: [Clue]) -> List<Text> {
   found
 }
 
+// The typist's own small letters show that the page may have them, whatever the box says.
+pub proof fn ticking_takes_no_reading_away(scheme: Scheme, entry: Entry, clues: [Clue]) {
+  require admits_small_letters(scheme, entry.typed.char_list(), clues)
+  claim every reading in find(Scheme { ..scheme, is_capitals_only: false }, entry, clues) {
+    find(scheme, entry, clues).has(reading)
+  }
+}
+
 // A capital has another code than its small letter, so each reading is tested again in capitals.
 // One that then fails, or goes against a clue, is kept as it is if the line or a clue has small
 // letters.
