@@ -1,12 +1,7 @@
 # Notes
 
 ## Open questions
-- **With "Capitals only", what becomes of a reading that's wrong in capitals?** The ticket puts every
-  reading in capitals, but a capital has another code. `10 EN▒` with check 88 passes as `10 ENd`, and
-  `10 END` doesn't. A capital can also go against an older clue, such as `t-v`. Rules 1 and 6 come
-  first, so those capitals are never offered. Here `10 ENd` isn't either, since the machine couldn't
-  have printed it. But if the line or its clues already have a small letter, such a reading is offered
-  with its small letters, or `30 PRINT "Hi▒` could never be repaired.
+None.
 
 ## Rules that must always hold
 1. Every repair that I'm offered produces the printed check value.
@@ -23,6 +18,8 @@
    capitals gives.
 8. Ticking or clearing "Capitals only" changes no line, and no line's status.
 9. If my repair has replaced a line that passes as I typed it, I'm warned.
+10. Ticking "Capitals only" takes no reading away from a line that has a small letter in what I typed
+    or in a clue.
 
 ## Other rules
 - A line has to start with a digit or a smudge, and can't hold control characters. Spaces at its
@@ -63,9 +60,9 @@
 - While it's ticked, a to z become capitals as I type or paste them in a line or a clue. What's
   already there keeps its small letters, even in a half-typed line, or when undo or Ctrl-Y brings it
   back.
-- While it's ticked, each reading is put in capitals, and offered once if it then passes and agrees
-  with my clues. Otherwise it's offered as it was found if the line or its clues have a small letter,
-  and not at all if they have none. An empty clue still counts as 95 ways.
+- While it's ticked, each reading is put in capitals, and offered if it then passes and agrees with my
+  clues. It's offered as it was found too, if what I typed or a clue has a small letter. Nothing is
+  listed twice. An empty clue still counts as 95 ways.
 - A reading that fills a smudge, and turns the line's own small letters to capitals, is said to
   assume a slip as well.
 - Deleting a line deletes its record, and asks first.
@@ -104,3 +101,5 @@ The owner has settled these as they are.
 - Ctrl-R lists only what the search finds now. A choice that it no longer finds stays until I change
   it, and Ctrl-R then starts on "keep as typed".
 - The search never assumes two separate slips, because chance matches would bury the right reading.
+- With "Capitals only", capitals that fail or go against a clue are never offered. So `10 EN▒`, check
+  88, has no reading: `10 END` fails, and the machine couldn't have printed `10 ENd`.

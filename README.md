@@ -85,11 +85,10 @@ tested again. If it then fails or goes against a clue, those capitals aren't off
 | `10 EN▒` | 56 | `10 END` | `10 END` |
 | `10 EN▒` | 88 | `10 ENd` | Nothing, since the machine had no `d` |
 | `30 PRINT "Hi▒` | 229 | `30 PRINT "Hi"` | `30 PRINT "Hi"` |
+| `5O PRINT "Hello World"` | 50 | `50 PRINT "Hello World"` | That, and `50 PRINT "HELLO WORLD"` |
 
-As the last row shows, a line that already has a small letter, or whose clue has, keeps the readings
-that would fail in capitals. But a reading that passes both ways is offered only in capitals. So
-`5O PRINT "Hello World"`, check 50, gets just `50 PRINT "HELLO WORLD"`. Clear the box to repair a line
-that really has small letters.
+As the last two rows show, a line that already has a small letter, or whose clue has, keeps every
+reading that it has with the box clear.
 
 ## What's proved, and what's tested
 The numbers are those of the rules in NOTES.md. A proof covers every input, but doesn't show that a
@@ -106,7 +105,7 @@ screen and the printouts show it rightly is only tested, for every rule below.
 **2. All readings are shown, and you choose.**
 - Proved: If what you typed is smudged or doesn't add up, and its check value is legible, the search
   finds every reading of the kinds above that passes and starts with a digit. "Capitals only" can then
-  replace or drop some, as 7 and 8 say. A reading is chosen only by Enter. What's kept is the one in
+  replace or drop some, as 7, 8 and 10 say. A reading is chosen only by Enter. What's kept is the one in
   the cursor's row, along with all the others that were found and the line's clues.
 - Only tested: which characters count as lookalikes. That the search finds nothing else, and nothing
   twice. That the cursor starts on your choice if that's still offered, and otherwise on what you
@@ -145,10 +144,11 @@ screen and the printouts show it rightly is only tested, for every rule below.
 - Only tested: that a reading assumes at most one slip, of the kinds above. The dialog for clues.
   Which corrections keep the clues.
 
-**7 and 8. Capitals only.**
+**7, 8 and 10. Capitals only.**
 - Proved: Ticking or clearing the box changes no line, clue or choice, and no line's status. While it's
-  ticked, a reading is offered in capitals if they pass and agree with your clues. If they don't, it
-  keeps its small letters when what you typed or a clue has a small letter, and is otherwise dropped.
+  ticked, a reading is offered in capitals if they pass and agree with your clues. If what you typed or
+  a clue has a small letter, you're also offered every reading that you'd get with the box clear.
+  Otherwise no reading has a small letter.
 - Only tested: that typing in small letters gives just what typing in capitals gives, in a line and in
   a clue. That's compared on generated keys, with pastes, undo and moves of the cursor. The box in its
   dialog, and saving it.

@@ -17,6 +17,9 @@ pub data Scheme {
   is_capitals_only: Bool = false,
 }
 
+// The same sum, with "Capitals only" clear.
+pub fn Scheme.with_small_letters(self) -> Scheme { Scheme { ..self, is_capitals_only: false } }
+
 pub fn Scheme.describe(self) -> Text {
   spaces = if @counts_spaces { "counting" } else { "ignoring" }
   capitals = if @is_capitals_only { ", capitals only" } else { "" }

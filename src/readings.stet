@@ -57,8 +57,8 @@ spec fn admits_small_letters(scheme: Scheme, typed: [Char], clues: [Clue]) -> Bo
   }
 }
 
-// The page is among these, in capitals or as it stands, unless it needs small letters that its
-// line can't have.
+// The page is among these, unless it needs small letters that its line can't have. So are its
+// capitals, if they're to be offered.
 spec fn is_offered(
   scheme: Scheme,
   typed: [Char],
@@ -67,12 +67,10 @@ spec fn is_offered(
   page: [Char],
   found: [Text],
 ) -> Bool {
-  if is_capitalized(scheme, typed, clues, value, page) {
-    is_among(capitals_of(page), found)
-  } else {
-    is_among(page, found)
-      or not admits_small_letters(scheme, typed, clues) and page != capitals_of(page)
-  }
+  is_ruled_out = not admits_small_letters(scheme, typed, clues) and page != capitals_of(page)
+  (is_ruled_out or is_among(page, found))
+    and (not is_capitalized(scheme, typed, clues, value, page)
+      or is_among(capitals_of(page), found))
 }
 
 // Whether a slip is searched for as well as the smudges.
@@ -128,42 +126,45 @@ pub fn find(scheme: Scheme, entry: Entry, clues: [Clue]) -> List<Text> {
     }
   }
 
-  // With capitals only, a reading has small letters only if its line or a clue does, and if it
-  // wouldn't be a reading without them.
-  claim if scheme.is_capitals_only and entry.check.to_int() is some(value) {
-    every reading in result {
-      (every char in reading.char_list() { char is not 'a'..='z' })
-        or admits_small_letters(scheme, as_typed, clues)
-          and not is_capitalized(scheme, as_typed, clues, value, reading.char_list())
+  // With capitals only, a reading has small letters only if its line or a clue does.
+  claim admits_small_letters(scheme, as_typed, clues) or every reading in result {
+    every char in reading.char_list() { char is not 'a'..='z' }
+  }
+
+  // If one does, the box drops nothing that the search finds.
+  claim if admits_small_letters(scheme, as_typed, clues) and entry.printed() is some(value) {
+    every reading in search(scheme.with_small_letters(), as_typed, clues, value) {
+      result.has(reading)
     }
   }
 
   printed = entry.printed() else return []
   typed = entry.typed.char_list()
-  if passes(scheme, typed, printed) { return [] }
-
-  var found = if typed.has(smudge) {
-    with_smudges_filled(scheme, typed, clues, printed)
-  } else {
-    passing(scheme, slips(typed), typed, printed)
-  }
-
+  var found = search(scheme.with_small_letters(), typed, clues, printed)
   if scheme.is_capitals_only { found = in_capitals(scheme, found, typed, clues, printed) }
   found.sort_by(reading => -likelihood(reading))
   found
 }
 
+fn search(scheme: Scheme, typed: [Char], clues: [Clue], printed: Int) -> List<Text> {
+  if passes(scheme, typed, printed) { return [] }
+  if typed.has(smudge) {
+    with_smudges_filled(scheme, typed, clues, printed)
+  } else {
+    passing(scheme, slips(typed), typed, printed)
+  }
+}
+
 // The typist's own small letters show that the page may have them, whatever the box says.
 pub proof fn ticking_takes_no_reading_away(scheme: Scheme, entry: Entry, clues: [Clue]) {
   require admits_small_letters(scheme, entry.typed.char_list(), clues)
-  claim every reading in find(Scheme { ..scheme, is_capitals_only: false }, entry, clues) {
-    find(scheme, entry, clues).has(reading)
+  claim if find(scheme, entry, clues) returns offered {
+    every reading in find(scheme.with_small_letters(), entry, clues) { offered.has(reading) }
   }
 }
 
 // A capital has another code than its small letter, so each reading is tested again in capitals.
-// One that then fails, or goes against a clue, is kept as it is if the line or a clue has small
-// letters.
+// If the line or a clue has small letters, each is kept as it was found too.
 fn in_capitals(
   scheme: Scheme,
   found: [Text],
@@ -186,11 +187,13 @@ fn in_capitals(
     is_offered(scheme, typed, clues, printed, reading.char_list(), result)
   }
 
+  claim if admits_small_letters(scheme, typed, clues) {
+    every reading in found { result.has(reading) }
+  }
+
   claim every reading in result {
     (any was in found { reading.char_list() == capitals_of(was.char_list()) })
-      or found.has(reading)
-        and admits_small_letters(scheme, typed, clues)
-        and not is_capitalized(scheme, typed, clues, printed, reading.char_list())
+      or found.has(reading) and admits_small_letters(scheme, typed, clues)
   }
 
   places = smudge_places(typed)
@@ -206,20 +209,18 @@ fn in_capitals(
       is_offered(scheme, typed, clues, printed, was.char_list(), offered)
     }
 
+    invariant every was in found[..done] { not keeps_small or offered.has(was) }
     invariant every offer in offered {
       (any was in found { offer.char_list() == capitals_of(was.char_list()) })
-        or found.has(offer)
-          and keeps_small
-          and not is_capitalized(scheme, typed, clues, printed, offer.char_list())
+        or found.has(offer) and keeps_small
     }
 
+    if keeps_small { offered.push(reading) }
     chars = reading.char_list()
     capitals = chars.map(char => char.upper_ascii())
     prove capitals == capitals_of(chars)
     if passes(scheme, capitals, printed) and still_agrees(places, clues, chars, capitals) {
       offered.push(text_of(capitals))
-    } else if keeps_small {
-      offered.push(reading)
     }
   }
 

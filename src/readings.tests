@@ -23,18 +23,23 @@ fn model_capitals(line: Str) -> Text {
 // What's offered for a line that passes, from the words of NOTES.md. `own` is all that was typed,
 // in the line and its clues. `allowed` has what each smudge can be, or nothing if there are no
 // clues.
-fn model_offer(scheme: Scheme, line: Str, own: Str, allowed: [List<Char>] = []) -> Text? {
-  if not scheme.is_capitals_only { return line }
+fn model_offer(scheme: Scheme, line: Str, own: Str, allowed: [List<Char>] = []) -> List<Text> {
+  if not scheme.is_capitals_only { return [copy line] }
   capitals = model_capitals(line)
   filled = smudge_places(own.char_list()).map(at => capitals.char_list()[at])
   fits_clues =
     List.filled_by(allowed.size, index => allowed[index].has(filled[index])).all(fits => fits)
-  if fits_clues and model_value(scheme, capitals) == model_value(scheme, line) { return capitals }
-  if model_capitals(own) == own { none } else { line }
+  var offers = List<Text>()
+  if model_capitals(own) != own { offers.push(line) }
+  if fits_clues and model_value(scheme, capitals) == model_value(scheme, line) {
+    offers.push(capitals)
+  }
+
+  offers
 }
 
 fn model_offers(scheme: Scheme, lines: [Text], own: Str, allowed: [List<Char>] = []) -> List<Text> {
-  Set.of(lines.filter_map(line => model_offer(scheme, line, own, allowed))).keys().sorted()
+  Set.of(lines.flat_map(line => model_offer(scheme, line, own, allowed))).keys().sorted()
 }
 
 // What's offered to someone who types `typed` from a page that says `page`.
@@ -212,11 +217,9 @@ test "what's on the page is offered, once, after any slip that's searched for" (
   printed = model_value(scheme, text_of(page))
   found = offered(scheme, text_of(typed), text_of(page))
   goes_unnoticed = not typed.has(smudge) and model_value(scheme, text_of(typed)) == printed
-  if model_offer(scheme, text_of(page), text_of(typed)) is some(offer) {
-    expect found.has(offer) == not goes_unnoticed
-  } else {
-    expect not found.has(text_of(page))
-  }
+  offers = model_offer(scheme, text_of(page), text_of(typed))
+  for offer in offers { expect found.has(offer) == not goes_unnoticed }
+  expect offers.has(text_of(page)) or not found.has(text_of(page))
 
   expect found.all(line => model_value(scheme, line) == printed)
   expect Set.of(found).size == found.size
@@ -425,7 +428,14 @@ test "a reading that passes in capitals too is offered in them, once" {
     == ["10 PRINT 8", "10 PRINT X", "10 PRINT x"]
   expect offered(scheme, "10 PRINT ▒", "10 PRINT X").sorted() == ["10 PRINT 8", "10 PRINT X"]
   expect offered(scheme, "10 PRINT 1", "10 PRINT l").has("10 PRINT L")
-  expect offered(capitals_only, "10 print abc▒", "10 print abc;") == ["10 PRINT ABC;"]
+  expect clued(capitals_only, "10 EN▒", "56", ["Da"]) == ["10 END"]
+}
+
+test "if the line or a clue has a small letter, a reading that passes both ways is offered in both" {
+  expect offered(capitals_only, "10 print abc▒", "10 print abc;").sorted()
+    == ["10 PRINT ABC;", "10 print abc;"]
+  expect clued(Scheme { modulus: 32, is_capitals_only: true }, "60 GOS▒B 500", "27", ["t-vU"])
+    == ["60 GOSUB 500", "60 GOSuB 500"]
 }
 
 test "a line or a clue that has small letters keeps the readings that need them" {
@@ -437,14 +447,13 @@ test "a line or a clue that has small letters keeps the readings that need them"
 test "a capital that goes against a clue isn't offered, even if it passes" {
   scheme = Scheme { modulus: 32, is_capitals_only: true }
   expect clued(scheme, "60 GOS▒B 500", "27", ["t-v"]) == ["60 GOSuB 500"]
-  expect clued(scheme, "60 GOS▒B 500", "27", ["t-vU"]) == ["60 GOSUB 500"]
 }
 
 test "readings that turn a line's own letters to capitals are said to assume a slip" {
   line = "10 print ab▒▒"
   some_do = "Some of these readings assume a slip as well."
   found = offered(capitals_only, line, "10 print abcD")
-  expect found.has("10 PRINT ABCD") and not found.has("10 print abcD")
+  expect found.has("10 PRINT ABCD") and found.has("10 print abcD")
   expect slip_note(line, each(found, found.reversed())) == some_do
   expect slip_note(line, ["10 PRINT ABCD"]) == "This reading assumes a slip as well."
   expect slip_note(line, offered(Scheme {}, line, "10 print abcD")) is none
