@@ -134,6 +134,19 @@ test "a full disk is reported until there's room" with scenarios {
   })
 }
 
+test "a short window shows a failed save, and the line and check value being typed" with scenarios {
+  on_machine(() => {
+    editor = start_editor("game.json", "How does the magazine add up a line?")
+    press(editor, "\r10 GOTO 50\r255\r", "1 line: 1 verified")
+    (columns, rows) = each((80, 12), (80, 15), (40, 10))
+    editor.resize(columns, rows)
+    write_file("game.json", ((read_file("game.json") else panic("it wasn't saved")).bytes) + " ")
+    press(editor, "20 END\r57\r", "Not saved")
+    press(editor, "30 END\r58", "Check  58")
+    expect screen(editor).contains("Line   30 END") and screen(editor).contains("Not saved")
+  })
+}
+
 test "a listing that can't be saved anywhere is printed" with scenarios {
   on_machine(() => {
     editor = start_new()
