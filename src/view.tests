@@ -783,3 +783,51 @@ test "an older line with small letters is offered both ways, and neither is chos
   expect desk.app.readings.sorted() == [`50 PRINT "HELLO WORLD"`, `50 PRINT "Hello World"`]
   expect desk.entry().choice is none
 }
+
+type Columns = Int where 40 <= it <= 90
+type Rows = Int where 10 <= it <= 26
+type FewSteps = List<Step> where it.size <= 12
+
+// For finding a message in a screen, wherever its rows break.
+fn run_together(text: Str) -> Text { text.words().list().join("") }
+
+fn Desk.expect_fields_and_messages(self, screen: Str) {
+  expect screen.contains("│Line ") and screen.contains("│Check ")
+  shown = run_together(screen)
+  expect shown.contains(run_together(@app.notice))
+
+  // Only the name of a file that's many folders deep may be cut short.
+  if @app.save_failure is some(reason) {
+    expect screen.contains("Not saved: ")
+    expect shown.contains(run_together("{reason.last_bytes(45)}. Quitting keeps a copy."))
+  }
+}
+
+test "any window of 40 by 10 or more shows both fields and every message, unless a dialog is open" (
+  columns: Columns,
+  rows: Rows,
+  is_smallest: Bool,
+  folders: u8?,
+  steps: FewSteps,
+  statements: u8,
+) {
+  set_time_limit(120s)
+  var desk = Desk { session: ui.Session.new(if is_smallest { (40, 10) } else { (columns, rows) }) }
+  desk.app.save_failure = folders.map(count => "\"{"old/".repeat(count)}game.json\": no space left")
+  for step in steps {
+    screen = desk.press(step.keys)
+    if desk.app.dialog is none { desk.expect_fields_and_messages(screen) }
+  }
+
+  // These close any dialog, and then drop any draft.
+  for _ in 0..2 { _ = desk.press(escape) }
+
+  typing = desk.press("10 {"A=A:".repeat(statements)}Z")
+  expect typing.contains("Z")
+  desk.expect_fields_and_messages(typing)
+  for keys in ["\r58", save_key, quit_key, "x\r"] {
+    screen = desk.press(keys)
+    expect screen.contains("│Check  58")
+    desk.expect_fields_and_messages(screen)
+  }
+}
