@@ -20,6 +20,7 @@ None.
 9. If my repair has replaced a line that passes as I typed it, I'm warned.
 10. Ticking "Capitals only" takes no reading away from a line that has a small letter in what I typed
     or in a clue.
+11. In a window of 40×10 or more, a failed save is shown whenever no dialog is open.
 
 ## Other rules
 - A line has to start with a digit or a smudge, and can't hold control characters. Spaces at its
@@ -82,6 +83,9 @@ None.
 - A link in the working folder that leads out of it is refused, so give the file's real path.
 - A failed save is shown and retried. If it still fails at exit, the listing goes to
   typist-rescued-TIME.json in the working folder, or else to standard output, and the exit code is 1.
+- In a short window, the listing and the details give way first, then the key help, and then all but
+  one row of a long line that I'm typing. If "Not saved" still doesn't fit, it loses the start of the
+  file's path. Dialogs aren't rearranged, and may have to be scrolled.
 - While a dialog is open, only its own keys, Ctrl-C and Ctrl-Z work. Ctrl-S never does more than say
   that saving is automatic.
 - A half-typed line isn't saved. Ctrl-Q refuses to leave it. Ctrl-C prints it, and exits with 130.

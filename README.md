@@ -12,6 +12,9 @@ out jumps to lines that you haven't entered, and keeps a record of every uncerta
 A new listing first asks which sum the magazine uses. Then type a line with its number, Enter, its
 check value, and Enter again. The file is saved after every change.
 
+The window should be at least 40 columns by 10 rows. Both fields and any message are then shown,
+unless a dialog covers them, and the listing and the selected line's details give way.
+
 To try it, press Enter for the simple sum, and type these. Ctrl-X types the `▒`.
 
 | Line | Check | What happens |
@@ -158,6 +161,10 @@ screen and the printouts show it rightly is only tested, for every rule below.
   and adds up to its check value under the present sum. If the reading differs from what you typed,
   the line then counts as in doubt.
 - Only tested: that Ctrl-N and `--print listing` find the lines that are in doubt.
+
+**11. A failed save is shown.**
+- Only tested: that both fields and every message are on the screen, in generated windows from 40×10
+  up, after generated keys, and with long lines and paths.
 
 The search is also compared with a plain model that has its own list of lookalikes, and the missing
 lines with those of programs that are generated with known jumps.

@@ -19,6 +19,14 @@ const description_width = 19
 const previewed_readings = 3
 const max_clue_rows = 3
 const max_visible_fields = 6
+const max_line_rows = 4
+
+// The tally, the draft's two borders and the Check field.
+const fixed_rows = 4
+
+// A field's name, and with it the draft's two borders.
+const field_name_width = 7
+const beside_line = field_name_width + 2
 
 table status_style(status: Status) -> Style {
   :verified   => Style { color: :green }
@@ -48,12 +56,7 @@ pub fn show(edit app: App) {
     app.dialog is none and (take_shortcut(edit app, event) or type_capitals(edit app, event))
   })
 
-  ui.label(" {app.survey.tally()}", style: Style { bold: true })
-  listing_panel(edit app)
-  missing_lines(app.survey.missing)
-  details(app)
-  draft_panel(edit app)
-  footer(app)
+  ui.with_size((columns, rows) => main_screen(edit app, columns, rows))
   if app.dialog is some(dialog) {
     match dialog {
       :scheme(form) => scheme_dialog(edit app, form)
@@ -62,6 +65,47 @@ pub fn show(edit app: App) {
       :picker(row) => picker_dialog(edit app, row)
     }
   }
+}
+
+// Rows go first to the messages, which leave at least one for the Line field, then to the rest of
+// that field, and then to the key help. The listing and the details have whatever is left. The rows
+// are counted here, since a column that's too short would shrink everything in it.
+fn main_screen(edit app: App, columns: Size, rows: Size) {
+  var room = rows - fixed_rows - row_count(app.notice, columns)
+  failure = app.save_failure.map(reason => not_saved(reason, columns, room - 1)) else ""
+  room -= row_count(failure, columns)
+  line_rows = room.clamp(1, max_line_rows)
+  room -= app.draft.line.visible_rows(max(columns - beside_line, 1), line_rows).0.size
+
+  ui.label(" {app.survey.tally()}", style: Style { bold: true })
+  ui.with_size((_, _) => {
+    listing_panel(edit app)
+    missing_lines(app.survey.missing)
+    details(app)
+  })
+
+  draft_panel(edit app, line_rows)
+  for message in [failure, app.notice] {
+    if not message.is_empty() { ui.text(message, style: alarm) }
+  }
+
+  ui.column(height: :at_most(max(room, 0)), footer)
+}
+
+fn row_count(text: Str, columns: Size) -> Size {
+  if text.is_empty() { 0 } else { tui.wrap([Run { text }], columns).size }
+}
+
+// The reason can begin with a path of any length, so its start is left out if there's no room.
+fn not_saved(reason: Str, columns: Size, max_rows: Int) -> Text {
+  advice = "Quitting keeps a copy."
+  var message = "Not saved: {reason}. {advice}", kept = min(reason.size, columns * max_rows)
+  while kept > 0 and row_count(message, columns) > max_rows {
+    kept -= 1
+    message = "Not saved: …{reason.last_bytes(kept)}. {advice}"
+  }
+
+  message
 }
 
 // Shortcuts come before the inputs' own keys, some of which they replace.
@@ -349,17 +393,18 @@ fn refusal(fields: [Text]) {
   }
 }
 
-fn draft_panel(edit app: App) {
+fn draft_panel(edit app: App, line_rows: Size) {
   ui.panel(if app.draft.replaces is none { "New line" } else { "Correction" }, () => {
     ui.row(() => {
-      ui.label("Line", width: :fixed(7))
-      if ui.command_input("line", edit app.draft.line, max_rows: 4) and not app.draft.is_empty() {
+      ui.label("Line", width: :fixed(field_name_width))
+      if ui.command_input("line", edit app.draft.line, max_rows: line_rows)
+          and not app.draft.is_empty() {
         ui.focus("check")
       }
     })
 
     ui.row(() => {
-      ui.label("Check", width: :fixed(7))
+      ui.label("Check", width: :fixed(field_name_width))
       if ui.command_input("check", edit app.draft.check, width: :fixed(8), max_rows: 1) {
         enter_draft(edit app)
       }
@@ -444,12 +489,7 @@ fn trial(app: App, scheme: Scheme) {
   ui.label("This would verify {passing} of {app.line_count().with_noun("line", "lines")}.")
 }
 
-fn footer(app: App) {
-  if app.save_failure is some(reason) {
-    ui.text("Not saved: {reason}. Quitting keeps a copy.", style: alarm)
-  }
-
-  if not app.notice.is_empty() { ui.text(app.notice, style: alarm) }
+fn footer() {
   key_help([
     ("^X", "smudge"),
     ("^G", "clues"),

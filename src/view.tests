@@ -831,3 +831,11 @@ test "any window of 40 by 10 or more shows both fields and every message, unless
     desk.expect_fields_and_messages(screen)
   }
 }
+
+test "the keys work as usual when the listing has no rows, and the Line field has one" {
+  var desk = Desk { session: ui.Session.new((40, 10)) }
+  desk.app.save_failure = "\"{"old/".repeat(100)}game.json\": no space left"
+  screen = desk.press("10 A\r\r20 B\r\r30 C\r\r{up}{up}{down}")
+  expect not screen.contains("Listing") and desk.app.selected == 1
+  expect desk.press("{pasted("40 D\n50 E")}\r\r").contains("can't hold a line break")
+}
