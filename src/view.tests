@@ -839,3 +839,9 @@ test "the keys work as usual when the listing has no rows, and the Line field ha
   expect not screen.contains("Listing") and desk.app.selected == 1
   expect desk.press("{pasted("40 D\n50 E")}\r\r").contains("can't hold a line break")
 }
+
+test "the hint for many readings is whole" {
+  hint = details_of(screen_after(faded_line)).lines()[1]
+  expect hint.contains("44 readings pass.") and hint.contains("Ctrl-R shows them all")
+  expect hint.ends_with(".")
+}
