@@ -845,3 +845,19 @@ test "the hint for many readings is whole" {
   expect hint.contains("44 readings pass.") and hint.contains("Ctrl-R shows them all")
   expect hint.ends_with(".")
 }
+
+test "at 80 by 24, nothing that's said of a line is cut off, however many readings it has" {
+  set_time_limit(120s)
+  var desk = Desk {}
+  scheme = Scheme { modulus: each(2, 20, 256, 65_536), is_capitals_only: each(false, true) }
+  desk.app.set_scheme(scheme)
+
+  // They're short, so that no preview has to leave anything out.
+  line = each("10 END", "20 X=O+O+O+O", "10 EN▒", "10 E▒▒", "60 GOSUB ▒O0", "10 ▒▒▒")
+  check = each("", "1", "5▒", "{scheme.value(line.replace("▒", "d").char_list())}")
+  for keys in ["{line}\r{check}", "\r", "{readings_key}{down}\r", "{sum_key}{right}\r"] {
+    expect not desk.press(keys).contains("…")
+  }
+
+  if line.contains("▒") { expect not desk.press("{clue_key}0-9\r").contains("…") }
+}
