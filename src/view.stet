@@ -272,7 +272,7 @@ fn details(app: App) {
 
 fn preview_readings(scheme: Scheme, line: Line, found: [Text]) {
   hint = if found.size > previewed_readings {
-    " These are the first {previewed_readings}. Ctrl-R shows them all, to choose from."
+    " These are the first {previewed_readings}. Ctrl-R shows them all."
   } else if found.size > 0 {
     " Ctrl-R lets you choose."
   } else if line.entry.choice is not none {
