@@ -861,3 +861,22 @@ test "at 80 by 24, nothing that's said of a line is cut off, however many readin
 
   if line.contains("▒") { expect not desk.press("{clue_key}0-9\r").contains("…") }
 }
+
+const two_clued_smudges = "10 A=▒:C=▒:D=7\r20\r{clue_key}0-9\tX-Z\r"
+
+fn corrected_to(line: Str) -> Text { "{edit_key}{clear_key}{line}\r\r" }
+
+test "a correction that moves a smudge drops the clues, and says so" {
+  var desk = Desk {}
+  screen = desk.press(two_clued_smudges + corrected_to("10 A=3:C=▒:D=▒"))
+  expect screen.contains("The clues were dropped, since a smudge has moved.")
+  expect screen.contains("76 readings pass") and desk.app.readings.has("10 A=3:C=X:D=5")
+}
+
+test "a correction keeps the clues if each smudge is as far from the start, or from the end" {
+  var desk = Desk {}
+  expect not desk.press(two_clued_smudges + corrected_to("10 A=▒:C=▒:D=5")).contains("dropped")
+  expect desk.app.readings.value == ["10 A=1:C=Z:D=5", "10 A=2:C=Y:D=5", "10 A=3:C=X:D=5"]
+  screen = desk.press(corrected_to("10 LET A=▒:C=▒:D=5"))
+  expect screen.contains("Clues: “0-9”, “X-Z”") and not screen.contains("dropped")
+}
