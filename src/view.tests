@@ -880,3 +880,36 @@ test "a correction keeps the clues if each smudge is as far from the start, or f
   screen = desk.press(corrected_to("10 LET A=▒:C=▒:D=5"))
   expect screen.contains("Clues: “0-9”, “X-Z”") and not screen.contains("dropped")
 }
+
+// The numbers of legible characters before, between and after a line's smudges.
+type Stretch = Int where 0 <= it <= 2
+type Stretches = List<Stretch> where 2 <= it.size <= 4
+
+fn line_with(stretches: [Int], legible: Str) -> Text {
+  "10{stretches.map(size => legible.repeat(size)).join("▒")}"
+}
+
+test "a clue stays only with a smudge that hasn't moved, and I'm told whenever clues are dropped" (
+  before: Stretches,
+  changes: (Stretch?, Stretch?, Stretch?, Stretch?),
+  other: Stretches?,
+) {
+  set_time_limit(120s)
+  resized = [changes.0, changes.1, changes.2, changes.3]
+  after = other else List.filled_by(before.size, at => resized[at] else before[at])
+  clues = ["A", "B", "C"][..before.size - 1].map(clue => copy clue)
+  var desk = Desk {}
+  _ = desk.press("{line_with(before, "X")}\r\r{clue_key}{clues.join("\t")}\r")
+
+  // A £ is one character, though it takes two bytes.
+  screen = desk.press(corrected_to(line_with(after, "£")))
+  var has_moved = after.size != before.size
+  for at in 1..min(before.size, after.size) {
+    if before[..at].sum() != after[..at].sum() and before[at..].sum() != after[at..].sum() {
+      has_moved = true
+    }
+  }
+
+  expect desk.clues() == if has_moved { [] } else { clues }
+  expect screen.contains("The clues were dropped") == has_moved
+}
