@@ -41,8 +41,8 @@ None.
   While any clue is refused, Enter keeps none of them.
 - Changing a clue keeps my choice. One that goes against a clue is still deduced, but gets a warning,
   and Ctrl-R then starts on "keep as typed".
-- Clues are saved, and survive a change of sum. A correction keeps them, in order, if it leaves as
-  many smudges. Otherwise it drops them and says so.
+- Clues are saved, and survive a change of sum. A correction keeps or drops them all, as README.md
+  says. It compares the first smudge with the first, and so on, and spaces count as characters.
 - The record gives a line's clues, and those under which each choice was made. It says "no clues"
   for a choice only if the line has clues, or had them for another choice. Clues that were replaced
   or dropped, with no choice made under them, aren't on record.

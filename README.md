@@ -71,8 +71,10 @@ has a clue and there are at most 100 ways, each is also tried with one lookalike
 the legible characters. Those readings are said to assume a slip as well.
 
 A clue never chooses a reading or changes your choice, but you're warned of a choice that goes against
-one. Clues are saved, and the record has them. A correction drops them if it changes the number of
-smudges.
+one. Clues are saved, and the record has them.
+
+A correction keeps the clues only if it leaves as many smudges, and each is as many characters from the
+line's start, or from its end, as before. Otherwise it drops them all and says so.
 
 ## Capitals only
 If the machine had no small letters, tick "Capitals only" in the dialog for the sum. Then a to z

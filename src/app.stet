@@ -183,7 +183,11 @@ pub fn App.enter_draft(edit self) fails Refusal {
     is_altered = entry != starting_point(line.entry)
     if is_altered {
       if line.clues_for(entry) != line.clues {
-        @notice = "The clues were dropped, since the number of smudges has changed."
+        @notice = if entry.smudge_count() == line.entry.smudge_count() {
+          "The clues were dropped, since a smudge has moved."
+        } else {
+          "The clues were dropped, since the number of smudges has changed."
+        }
       }
 
       @change((edit listing) => listing.revise(at, entry))

@@ -87,7 +87,19 @@ pub fn Listing.revise(edit self, at: Size, entry: Entry) -> Size {
 
 // The clues that this line keeps when it becomes `next`.
 pub fn Line.clues_for(self, next: Entry) -> List<Clue> {
-  if next.smudge_count() == @entry.smudge_count() { @clues } else { [] }
+  if next.smudge_count() != @entry.smudge_count() { return [] }
+  if moves_a_smudge(@entry.typed.char_list(), next.typed.char_list()) { [] } else { @clues }
+}
+
+// The text can't always tell which smudge is which. So they're paired in order, and one has moved
+// unless it's as far from the line's start, or from its end, as it was.
+fn moves_a_smudge(before: [Char], after: [Char]) -> Bool {
+  places = smudge_places(after)
+  for index, was in smudge_places(before) {
+    if places[index] != was and after.size - places[index] != before.size - was { return true }
+  }
+
+  false
 }
 
 // Takes a clue for each of a line's smudges. If they're all empty, the line has no clues.

@@ -76,12 +76,13 @@ test "a choice keeps the clues under which it was made, and outlasts them" {
   expect listing.lines == [Line { entry, clues: ["8", "0-9"] }]
 }
 
-test "a correction keeps the clues only if it leaves as many smudges" {
+test "a correction keeps the clues only if it leaves as many smudges, in their places" {
   var listing = with_clues(["38", "0-9"])
   _ = listing.revise(0, Entry.parse("900 DATA 2▒▒", "79"))
   expect listing.lines[0].readings(Scheme {}) == ["900 DATA 237", "900 DATA 282"]
-  _ = listing.revise(0, Entry.parse("900 DATA ▒,2▒", "7▒"))
+  _ = listing.revise(0, Entry.parse("900 DATA 2▒,2▒", "7▒"))
   expect listing.lines[0].clues == ["38", "0-9"]
-  _ = listing.revise(0, Entry.parse(each("900 DATA 138", "900 DATA 13▒", "900 DATA ▒▒▒"), "7▒"))
+  line = each("900 DATA 138", "900 DATA 13▒", "900 DATA ▒▒▒", "900 DATA ▒2,2▒")
+  _ = listing.revise(0, Entry.parse(line, "7▒"))
   expect listing.lines[0].clues.is_empty()
 }
