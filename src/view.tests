@@ -913,3 +913,29 @@ test "a clue stays only with a smudge that hasn't moved, and I'm told whenever c
   expect desk.clues() == if has_moved { [] } else { clues }
   expect screen.contains("The clues were dropped") == has_moved
 }
+
+const only_small_letters = `Only readings with small letters pass, and "Capitals only"`
+
+fn Desk.details_and_record(edit self) -> List<Text> {
+  [details_of(@press("")), report.record(@app.survey)]
+}
+
+test "a choice with a small letter isn't said not to fit once the box is ticked" {
+  var desk = Desk {}
+  expect desk.press("50 PRINT \"H▒\"\r231\r{readings_key}{down}\r{toggle_capitals}")
+    .contains(`~ deduced      231 50 PRINT "Hi"`)
+  for said in desk.details_and_record() {
+    expect said.contains(only_small_letters) and not said.contains("No character fits")
+  }
+}
+
+test "with the box ticked, it says whether small letters would fit, and still doesn't offer them" {
+  var desk = Desk {}
+  (keys, expected) = each(
+    ("10 EN▒\r88\r", only_small_letters),
+    ("60 PRINT \"OK\"\r241\r", only_small_letters),
+    ("10 EN▒\r1\r", "No character fits, so there's probably a slip as well."),
+  )
+  expect desk.press("{toggle_capitals}{keys}{readings_key}").contains("no readings to choose from")
+  for said in desk.details_and_record() { expect said.contains(expected) }
+}
