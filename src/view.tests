@@ -939,3 +939,34 @@ test "with the box ticked, it says whether small letters would fit, and still do
   expect desk.press("{toggle_capitals}{keys}{readings_key}").contains("no readings to choose from")
   for said in desk.details_and_record() { expect said.contains(expected) }
 }
+
+test "whatever the line and its clue, the box is blamed just when it leaves out every reading" {
+  set_time_limit(120s)
+  var desk = Desk {}
+  clear = Scheme { sum: each(Sum.all) }
+  scheme = Scheme { ..clear, is_capitals_only: each(false, true) }
+  line = each("10 A=1", "10 a=1", "10 A=▒", "10 A=▒+1", "10 ▒▒")
+  smudges = line.count("▒")
+  clues = List.filled(smudges, clue.Clue(each("", "B", "b")))
+
+  // The page has a capital, a small letter or something that isn't searched for.
+  page = line.replace("▒", each("B", "z", "£")).replace("=1", each("=I", "=l")).replace("+1", "+l")
+  _ = desk.press("{line}\r{scheme.value(page.char_list())}\r")
+  desk.app.set_clues(clues)
+  desk.app.set_scheme(clear)
+  has_some_if_clear = not desk.app.readings.is_empty()
+  desk.app.set_scheme(scheme)
+  is_box_to_blame = has_some_if_clear and desk.app.readings.is_empty()
+
+  var places = desk.details_and_record()
+  if smudges > 0 {
+    // The dialog searches again after each change to a clue.
+    screen = desk.press("{clue_key}?\x7f")
+    places.push(screen.cut_text("Smudge 1 of").1 else panic("the dialog isn't open"))
+  }
+
+  for said in places {
+    expect said.contains(only_small_letters) == is_box_to_blame
+    expect not (has_some_if_clear and (said.contains(" fits") or said.contains("Nothing passes")))
+  }
+}
