@@ -34,6 +34,8 @@ None.
   one slip among the legible characters. A smudge ends a run, whatever fills it, and is never
   swapped. Such readings are said to assume a slip as well, and show both changes.
 - If nothing passes, I'm told that a clue may be wrong, or with no clues that there's probably a slip.
+  But if something would pass with "Capitals only" clear, the details, the clue dialog and the record
+  say instead that only readings with small letters pass.
 - A clue lists printable ASCII characters and ranges, and its spaces count, even at its ends. A
   range's last character doesn't start another, so `a-c-e` is a, b, c, a hyphen and e. A backward
   pair uses nothing up, so `9-0-2` is 9, a hyphen and 0 to 2. An empty clue is no clue.

@@ -93,7 +93,8 @@ tested again. If it then fails or goes against a clue, those capitals aren't off
 | `5O PRINT "Hello World"` | 50 | `50 PRINT "Hello World"` | That, and `50 PRINT "HELLO WORLD"` |
 
 As the last two rows show, a line that already has a small letter, or whose clue has, keeps every
-reading that it has with the box clear.
+reading that it has with the box clear. If the box leaves another line with no readings, the screen and
+the record say that only readings with small letters pass.
 
 ## What's proved, and what's tested
 The numbers are those of the rules in NOTES.md. A proof covers every input, but doesn't show that a
@@ -156,7 +157,7 @@ screen and the printouts show it rightly is only tested, for every rule below.
   Otherwise no reading has a small letter.
 - Only tested: that typing in small letters gives just what typing in capitals gives, in a line and in
   a clue. That's compared on generated keys, with pastes, undo and moves of the cursor. The box in its
-  dialog, and saving it.
+  dialog, and saving it. That you're told when it leaves out all of a line's readings.
 
 **9. A needless repair is warned of.**
 - Proved: A line has this warning exactly when it has a chosen reading, and what you typed has no `▒`

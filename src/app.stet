@@ -4,7 +4,7 @@ import ./checksum { Modulus, Scheme, Sum }
 import ./clue { Clue, clue_at }
 import ./entry { Entry, Refusal, has_smudge }
 import ./listing { Line, Listing, is_pick, without }
-import ./readings
+import ./readings { Found }
 import ./survey { Survey }
 
 // The line that's being typed, with its check value. `replaces` is the position of the line that
@@ -36,7 +36,7 @@ pub fn SchemeForm.scheme(self) -> Scheme? {
 
 // A line's clues as they're being typed, with a field for each smudge. `found` has the readings
 // that they would leave, so that the search runs only when a field changes.
-pub data ClueForm { fields: List<Editor>, found: Frozen<List<Text>> }
+pub data ClueForm { fields: List<Editor>, found: Frozen<Found> }
 
 pub fn ClueForm.texts(self) -> List<Text> { @fields.map(field => field.text()) }
 
@@ -59,7 +59,7 @@ pub type App {
   // A position in the listing, or 0 if that's empty.
   pub readonly selected: Size = 0,
   // The readings that pass for the selected line.
-  pub readonly readings: Frozen<List<Text>>,
+  pub readonly found: Frozen<Found>,
   pub draft: Draft = Draft {},
   pub dialog: Dialog? = none,
   // A message that's shown until the next key.
@@ -68,10 +68,9 @@ pub type App {
 }
   // The readings on offer are never those of another line, another sum or other clues.
   claim if @survey.listing.lines.get(@selected) is some(line) {
-    @readings.value
-      == readings.find(@survey.listing.scheme, line.entry.without_choice(), line.clues)
+    @found.value == readings.find(@survey.listing.scheme, line.entry.without_choice(), line.clues)
   } else {
-    @readings.is_empty()
+    @found.readings.is_empty()
   }
 
   // The listing is saved when its revision changes.
@@ -107,13 +106,13 @@ pub type App {
 // Starts at the last line, where the typist left off.
 pub fn App.new(take listing: Listing) -> App {
   selected = max(listing.lines.size - 1, 0)
-  readings = readings_at(listing, selected)
-  App { survey: Frozen.of(Survey.of(listing)), selected, readings }
+  found = search_at(listing, selected)
+  App { survey: Frozen.of(Survey.of(listing)), selected, found }
 }
 
-fn readings_at(listing: Listing, at: Size) -> Frozen<List<Text>> {
-  line = listing.lines.get(at) else return Frozen.of(List<Text>())
-  Frozen.of(line.readings(listing.scheme))
+fn search_at(listing: Listing, at: Size) -> Frozen<Found> {
+  line = listing.lines.get(at) else return Frozen.of(Found {})
+  Frozen.of(line.search(listing.scheme))
 }
 
 pub fn App.line_count(self) -> Size { @survey.listing.lines.size }
@@ -131,7 +130,7 @@ spec fn App.verifies_nothing_new(self, before: App) -> Bool {
 
 pub fn App.select(edit self, at: Size) {
   @selected = at
-  @readings = readings_at(@survey.listing, at)
+  @found = search_at(@survey.listing, at)
 }
 
 pub fn App.select_next_doubt(edit self) {
@@ -147,7 +146,7 @@ fn App.change(edit self, apply: fn(edit Listing) -> Size) {
   var listing = copy @survey.listing
   at = apply(edit listing)
   @selected = at
-  @readings = readings_at(listing, at)
+  @found = search_at(listing, at)
   @survey = Frozen.of(Survey.of(listing))
   @revision += 1
 }
@@ -240,12 +239,12 @@ fn starting_point(entry: Entry) -> Entry {
 pub fn App.open_picker(edit self) {
   if not @is_between_lines() { return }
   line = @selected_line() else return
-  if @readings.is_empty() and line.entry.choice is none {
+  if @found.readings.is_empty() and line.entry.choice is none {
     @notice = "This line has no readings to choose from."
     return
   }
 
-  chosen = @readings.find_where(reading => line.entry.choice?.reading == reading)
+  chosen = @found.readings.find_where(reading => line.entry.choice?.reading == reading)
   @dialog = :picker(chosen.map(position => position + 1) else 0)
 }
 
@@ -255,7 +254,7 @@ pub fn App.pick(edit self, row: Size) {
     and if row == 0 {
       line.entry.choice is none
     } else {
-      is_pick(line, (old @readings).value, row - 1)
+      is_pick(line, (old @found).readings, row - 1)
     }
 
   claim @unselected_lines() == (old self).unselected_lines()
@@ -284,13 +283,13 @@ pub fn App.ask_for_clues(edit self) {
   }
 
   fields = List.filled_by(smudges, index => Editor.with_text(clue_at(line.clues, index), []))
-  @dialog = :clues(ClueForm { fields, found: @readings })
+  @dialog = :clues(ClueForm { fields, found: @found })
 }
 
 // Works out what these clues would leave, without keeping them.
 pub fn App.try_clues(edit self, take fields: List<Editor>) {
   line = @selected_line() else panic("the dialog opens only for a line")
-  var form = ClueForm { fields, found: Frozen.of(List<Text>()) }
+  var form = ClueForm { fields, found: Frozen.of(Found {}) }
   if form.clues() is some(clues) {
     form.found = Frozen.of(readings.find(@survey.listing.scheme, line.entry, clues))
   }

@@ -3,7 +3,7 @@ import json { Json }
 import ./checksum { Scheme }
 import ./clue { Clue, allowed_by }
 import ./entry { Choice, Entry, smudge_places }
-import ./readings
+import ./readings { Found }
 import ./faults
 
 // `earlier` holds what the line said before each correction, oldest first. `clues` are the present
@@ -11,10 +11,12 @@ import ./faults
 pub data Line { entry: Entry, earlier: List<Entry> = [], clues: List<Clue> = [] }
   where clues.is_empty() or clues.size == entry.smudge_count(), "hasn't one clue for each smudge"
 
-// The readings that pass now, whatever was chosen.
-pub fn Line.readings(self, scheme: Scheme) -> List<Text> {
+// What passes now, whatever was chosen.
+pub fn Line.search(self, scheme: Scheme) -> Found {
   readings.find(scheme, @entry.without_choice(), @clues)
 }
+
+pub fn Line.readings(self, scheme: Scheme) -> List<Text> { @search(scheme).readings }
 
 pub fn Line.goes_against_clue(self) -> Bool {
   claim result

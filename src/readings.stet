@@ -23,6 +23,9 @@ const max_ways_with_slip = 100
 // A guess at what's different on the page: these characters at these positions.
 type Guess = List<(Size, Char)>
 
+// The readings on offer, and how many there would be with "Capitals only" clear.
+pub data Found { readings: List<Text> = [], count_if_clear: Size = 0 }
+
 // A line that starts with its number, is all legible, and produces this check value.
 spec fn is_passing(scheme: Scheme, chars: [Char], value: Int) -> Bool {
   chars.size > 0
@@ -82,16 +85,18 @@ spec fn needs_slip(scheme: Scheme, typed: [Char], clues: [Clue], value: Int) -> 
 
 // Returns every reading that was tried and that produces the printed check value, likeliest first.
 // A line that passes as it's typed has none, and nor does one whose check value isn't known.
-pub fn find(scheme: Scheme, entry: Entry, clues: [Clue]) -> List<Text> {
-  claim every reading in result {
+pub fn find(scheme: Scheme, entry: Entry, clues: [Clue]) -> Found {
+  claim every reading in result.readings {
     entry.check.to_int() == checksum.defined_value(scheme, reading.char_list())
   }
 
-  claim every reading in result { not reading.char_list().has(smudge) }
+  claim every reading in result.readings { not reading.char_list().has(smudge) }
 
   // No reading goes against a clue.
   spec as_typed = entry.typed.char_list()
-  claim every reading in result { agrees(smudge_places(as_typed), clues, reading.char_list()) }
+  claim every reading in result.readings {
+    agrees(smudge_places(as_typed), clues, reading.char_list())
+  }
 
   // No reading is left out: whatever the page says, it's offered if its fault is searched for.
   claim every page: List<Char> {
@@ -100,7 +105,7 @@ pub fn find(scheme: Scheme, entry: Entry, clues: [Clue]) -> List<Text> {
         and not is_passing(scheme, as_typed, value)
         and is_searched_for(as_typed, clues, page)
         and is_passing(scheme, page, value) {
-      is_offered(scheme, as_typed, clues, value, page, result)
+      is_offered(scheme, as_typed, clues, value, page, result.readings)
     }
   }
 
@@ -112,13 +117,13 @@ pub fn find(scheme: Scheme, entry: Entry, clues: [Clue]) -> List<Text> {
         and needs_slip(scheme, as_typed, clues, value)
         and is_filled_in_after_slip(as_typed, clues, page)
         and is_passing(scheme, page, value) {
-      is_offered(scheme, as_typed, clues, value, page, result)
+      is_offered(scheme, as_typed, clues, value, page, result.readings)
     }
   }
 
   // Otherwise a smudged line's readings only fill it in, and beyond 10,000 ways there are none.
   claim if as_typed.has(smudge) and entry.check.to_int() is some(value) {
-    needs_slip(scheme, as_typed, clues, value) or every reading in result {
+    needs_slip(scheme, as_typed, clues, value) or every reading in result.readings {
       is_searched_for(as_typed, clues, reading.char_list())
         or scheme.is_capitals_only and any page: List<Char> {
           is_searched_for(as_typed, clues, page) and reading.char_list() == capitals_of(page)
@@ -127,23 +132,24 @@ pub fn find(scheme: Scheme, entry: Entry, clues: [Clue]) -> List<Text> {
   }
 
   // With capitals only, a reading has small letters only if its line or a clue does.
-  claim admits_small_letters(scheme, as_typed, clues) or every reading in result {
+  claim admits_small_letters(scheme, as_typed, clues) or every reading in result.readings {
     every char in reading.char_list() { char is not 'a'..='z' }
   }
 
   // If one does, the box drops nothing that the search finds.
   claim if admits_small_letters(scheme, as_typed, clues) and entry.printed() is some(value) {
     every reading in search(scheme.with_small_letters(), as_typed, clues, value) {
-      result.has(reading)
+      result.readings.has(reading)
     }
   }
 
-  printed = entry.printed() else return []
+  printed = entry.printed() else return Found {}
   typed = entry.typed.char_list()
   var found = search(scheme.with_small_letters(), typed, clues, printed)
+  count_if_clear = found.size
   if scheme.is_capitals_only { found = in_capitals(scheme, found, typed, clues, printed) }
   found.sort_by(reading => -likelihood(reading))
-  found
+  Found { readings: found, count_if_clear }
 }
 
 fn search(scheme: Scheme, typed: [Char], clues: [Clue], printed: Int) -> List<Text> {
@@ -158,8 +164,9 @@ fn search(scheme: Scheme, typed: [Char], clues: [Clue], printed: Int) -> List<Te
 // The typist's own small letters show that the page may have them, whatever the box says.
 pub proof fn ticking_takes_no_reading_away(scheme: Scheme, entry: Entry, clues: [Clue]) {
   require admits_small_letters(scheme, entry.typed.char_list(), clues)
-  claim if find(scheme, entry, clues) returns offered {
-    every reading in find(scheme.with_small_letters(), entry, clues) { offered.has(reading) }
+  claim if find(scheme, entry, clues) returns found
+      and find(scheme.with_small_letters(), entry, clues) returns if_clear {
+    every reading in if_clear.readings { found.readings.has(reading) }
   }
 }
 
@@ -598,11 +605,13 @@ fn spell(chars: [Char], positions: [Size]) -> Text {
   }
 }
 
-// Sums up a search that found this many readings, or says why it could find none.
-pub fn outcome(scheme: Scheme, entry: Entry, clues: [Clue], count: Size) -> Text {
+// Sums up a search, or says why it has no readings to offer.
+pub fn outcome(scheme: Scheme, entry: Entry, clues: [Clue], found: Found) -> Text {
   smudges = entry.smudge_count()
-  if count > 0 {
-    count.with_noun("reading passes", "readings pass") + "."
+  if not found.readings.is_empty() {
+    found.readings.size.with_noun("reading passes", "readings pass") + "."
+  } else if found.count_if_clear > 0 {
+    `Only readings with small letters pass, and "Capitals only" leaves them out.`
   } else if entry.without_choice().status(scheme) is :verified {
     "It passes as it was typed."
   } else if entry.printed() is none {

@@ -44,7 +44,7 @@ fn model_offers(scheme: Scheme, lines: [Text], own: Str, allowed: [List<Char>] =
 
 // What's offered to someone who types `typed` from a page that says `page`.
 fn offered(scheme: Scheme, typed: Str, page: Str) -> List<Text> {
-  find(scheme, Entry.parse(typed, "{model_value(scheme, page)}"), [])
+  find(scheme, Entry.parse(typed, "{model_value(scheme, page)}"), []).readings
 }
 
 test "a lookalike is found, even in the line number" {
@@ -73,7 +73,8 @@ test "a smudge is filled, and may turn out to be a space" {
 
 test "nothing is offered for a line that passes, has no check value or has too many smudges" {
   expect offered(Scheme {}, "10 END", "10 END").is_empty()
-  expect find(Scheme {}, Entry.parse(each("1O END", "10 EN▒"), each("", "5▒")), []).is_empty()
+  expect find(Scheme {}, Entry.parse(each("1O END", "10 EN▒"), each("", "5▒")), []).readings
+    .is_empty()
   expect offered(Scheme {}, "10 ▒▒▒", "10 END").is_empty()
 }
 
@@ -190,7 +191,8 @@ test "the readings are exactly the lines that are tried and pass, each once" (
   is_sound = not line.typed.contains("▒") and model_value(scheme, line.typed) == printed
   expected = model_candidates(line.typed.char_list())
     .filter(text => not is_sound and text[0].is_digit() and model_value(scheme, text) == printed)
-  expect find(scheme, line, []).sorted() == model_offers(scheme, expected.keys(), line.typed)
+  expect find(scheme, line, []).readings.sorted()
+    == model_offers(scheme, expected.keys(), line.typed)
 }
 
 test "what's on the page is offered, once, after any slip that's searched for" (
@@ -239,11 +241,12 @@ test "a reading that spells BASIC comes first" {
 }
 
 fn clued(scheme: Scheme, line: Str, check: Str, clues: List<Clue>) -> List<Text> {
-  find(scheme, Entry.parse(line, check), clues).sorted()
+  find(scheme, Entry.parse(line, check), clues).readings.sorted()
 }
 
 fn told(scheme: Scheme, line: Str, check: Str, clues: List<Clue>) -> Text {
-  outcome(scheme, Entry.parse(line, check), clues, clued(scheme, line, check, clues).size)
+  typed = Entry.parse(line, check)
+  outcome(scheme, typed, clues, find(scheme, typed, clues))
 }
 
 test "clues narrow the readings" {
@@ -386,7 +389,7 @@ test "with clues, the readings are exactly the lines that are tried and pass, ea
   line = Entry.parse((if has_number { "10" } else { "" }) + stretches.join(""), "{printed}")
   hints = smudges.map(((hint, _)) => hint)
   expected = model_readings(scheme, line.typed, hints, printed)
-  expect find(scheme, line, hints.map(hint => Clue(hint.clue))).sorted()
+  expect find(scheme, line, hints.map(hint => Clue(hint.clue))).readings.sorted()
     == model_clued_offers(scheme, expected, line.typed, hints)
 }
 

@@ -38,14 +38,16 @@ fn notes(survey: Survey, at: Size) -> List<(Str, Text)> {
     rows.extend(choice_notes(line.entry, names_clues))
   }
 
-  found = line.readings(scheme)
-  if not line.entry.is_settled(scheme, found) {
-    rows.push(("search", readings.outcome(scheme, line.entry, line.clues, found.size)))
-    for reading in found {
+  found = line.search(scheme)
+  if not line.entry.is_settled(scheme, found.readings) {
+    rows.push(("search", readings.outcome(scheme, line.entry, line.clues, found)))
+    for reading in found.readings {
       rows.push(("could be", with_change(line.entry.typed, reading)))
     }
 
-    if readings.slip_note(line.entry.typed, found) is some(note) { rows.push(("note", note)) }
+    if readings.slip_note(line.entry.typed, found.readings) is some(note) {
+      rows.push(("note", note))
+    }
   }
 
   for earlier in reverse line.earlier {

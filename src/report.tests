@@ -219,7 +219,7 @@ test "after any changes and a reload, the record has every reading and all that 
 
   // What passes now is listed for every line, unless its choice and rivals are that very list.
   found = listing.lines.flat_map(line => {
-    passing = readings.find(listing.scheme, line.entry, line.clues).sorted()
+    passing = readings.find(listing.scheme, line.entry, line.clues).readings.sorted()
     on_record = line.entry.choice.map(choice => (choice.rivals + [choice.reading]).sorted())
     if on_record == passing { List<Text>() } else { passing }
   })

@@ -8,7 +8,7 @@ import ./clue
 import ./entry { Entry, LineNumber, Status, smudge_places, text_of }
 import ./excerpt
 import ./listing { Line }
-import ./readings
+import ./readings { Found }
 import ./survey { Warning }
 
 const muted = Style { dim: true }
@@ -256,10 +256,10 @@ fn details(app: App) {
       )
     }
 
-    note = readings.slip_note(line.entry.typed, app.readings)
+    note = readings.slip_note(line.entry.typed, app.found.readings)
     ui.column(height: :fixed(previewed_readings + if note is none { 1 } else { 2 }), () => {
-      if not line.entry.is_settled(scheme, app.readings) {
-        preview_readings(scheme, line, app.readings)
+      if not line.entry.is_settled(scheme, app.found.readings) {
+        preview_readings(scheme, line, app.found.value)
       } else if line.entry.choice is some(choice) {
         among = (choice.rivals.size + 1).with_noun("reading", "readings")
         ui.label("You chose this from {among}. Ctrl-R changes it.", style: muted)
@@ -270,10 +270,11 @@ fn details(app: App) {
   })
 }
 
-fn preview_readings(scheme: Scheme, line: Line, found: [Text]) {
-  hint = if found.size > previewed_readings {
+fn preview_readings(scheme: Scheme, line: Line, found: Found) {
+  offered = found.readings
+  hint = if offered.size > previewed_readings {
     " These are the first {previewed_readings}. Ctrl-R shows them all."
-  } else if found.size > 0 {
+  } else if offered.size > 0 {
     " Ctrl-R lets you choose."
   } else if line.entry.choice is not none {
     " Ctrl-R takes your choice back."
@@ -281,19 +282,21 @@ fn preview_readings(scheme: Scheme, line: Line, found: [Text]) {
     ""
   }
 
-  outcome = readings.outcome(scheme, line.entry, line.clues, found.size) + hint
-  if found.is_empty() { return ui.text(outcome) }
+  outcome = readings.outcome(scheme, line.entry, line.clues, found) + hint
+  if offered.is_empty() { return ui.text(outcome) }
   ui.label(outcome)
-  slip_note(line.entry.typed, found)
-  previews(line.entry.typed, found.first_items(previewed_readings))
+  slip_note(line.entry.typed, offered)
+  previews(line.entry.typed, offered.first_items(previewed_readings))
 }
 
 fn picker_dialog(edit app: App, row: Size) {
   line = copy app.selected_line() else panic("the dialog opens only for a line")
-  title = app.readings.size.with_noun("reading passes", "readings pass")
+  title = app.found.readings.size.with_noun("reading passes", "readings pass")
   ui.dialog("picker", title, width: :fill, height: :percent(80), () => {
-    cursor = ui.list("readings", app.readings.size + 1, row, at => {
-      if at > 0 { return reading_row(line.entry.typed, app.readings[at - 1]) }
+    cursor = ui.list("readings", app.found.readings.size + 1, row, at => {
+      if at > 0 {
+        return reading_row(line.entry.typed, app.found.readings[at - 1])
+      }
 
       ui.row(gap: 1, () => {
         ui.label("keep as typed", width: :fixed(description_width))
@@ -304,7 +307,7 @@ fn picker_dialog(edit app: App, row: Size) {
     app.dialog = :picker(cursor)
 
     ui.separator()
-    slip_note(line.entry.typed, app.readings)
+    slip_note(line.entry.typed, app.found.readings)
     ui.text("A reading can pass by chance, so choose one only if the page bears it out.")
     key_help([("↑↓ PgUp PgDn", "move"), ("Enter", "choose"), ("Esc", "back")])
     if ui.is_pressed(:enter) { app.pick(cursor) }
@@ -345,8 +348,8 @@ fn clue_dialog(edit app: App, form: ClueForm) {
     }
 
     if form.clues() is some(clues) {
-      ui.text(readings.outcome(scheme, line.entry, clues, form.found.size))
-      slip_note(line.entry.typed, form.found)
+      ui.text(readings.outcome(scheme, line.entry, clues, form.found.value))
+      slip_note(line.entry.typed, form.found.readings)
       if is_submitted { app.set_clues(clues) }
     } else {
       refusal(form.texts())

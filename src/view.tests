@@ -150,7 +150,8 @@ test "a long list of readings can be scrolled from end to end" {
   var desk = Desk {}, seen = ""
   expect desk.press("10 E{smudge_key}{smudge_key}\r56\r{readings_key}").contains("81 readings pass")
   for _ in 0..10 { seen += desk.press("") + desk.press("\x1b[6~") }
-  expect readings.find(Scheme {}, desk.entry(), []).all(reading => seen.contains(reading.trim()))
+  expect readings.find(Scheme {}, desk.entry(), []).readings
+    .all(reading => seen.contains(reading.trim()))
 }
 
 test "a deduced line doesn't become verified by being entered again" {
@@ -281,7 +282,7 @@ test "whatever is pressed, nothing is chosen or deleted unasked, and no smudge i
     expect desk.app.survey.count(:verified)
       <= lines.count(line => not line.entry.typed.contains("▒"))
     if desk.app.selected_line() is some(line) {
-      expect desk.app.readings.value
+      expect desk.app.found.value
         == readings.find(desk.app.survey.listing.scheme, line.entry, line.clues)
     }
   }
@@ -316,7 +317,7 @@ test "whichever sum a choice was made under, the screen counts the readings that
   desk.app.set_scheme(Scheme { modulus: second })
 
   screen = desk.press("")
-  count = readings.find(Scheme { modulus: second }, desk.entry(), []).size
+  count = readings.find(Scheme { modulus: second }, desk.entry(), []).readings.size
   if count == 0 {
     expect not screen.contains("You chose")
   } else {
@@ -511,7 +512,7 @@ test "a choice that goes against a changed clue stays, with a warning" {
   changed = desk.press("{clue_key}{each("{clear_key}8", "{clear_key}8\t{clear_key}")}\r")
   expect changed.contains("~ deduced       79 900 DATA 138") and changed.contains(warning)
   expect desk.press(readings_key).contains("╭ 1 reading passes")
-  expect desk.app.readings.value == ["900 DATA 183"] and desk.app.dialog is some(:picker(0))
+  expect desk.app.found.readings == ["900 DATA 183"] and desk.app.dialog is some(:picker(0))
 
   expect desk.press(escape).contains(warning)
   expect not desk.press("{clue_key}3\r").contains(warning)
@@ -529,7 +530,7 @@ test "a correction says so if it drops clues" {
   expect desk.clues() == ["38", "0-9"] and not kept.contains("dropped")
 
   expect desk.press("{edit_key}\x7f\x7f\x7f13▒\r\r").contains("The clues were dropped")
-  expect desk.clues().is_empty() and desk.app.readings.value == ["900 DATA 138"]
+  expect desk.clues().is_empty() and desk.app.found.readings == ["900 DATA 138"]
   expect not desk.press("{edit_key}▒\r\r").contains("dropped")
 }
 
@@ -611,7 +612,7 @@ test "so do those that are pasted or in quotes, and no other character changes" 
 test "a slip that's typed in small letters has the readings of its capitals" {
   var desk = Desk {}
   expect desk.press("{toggle_capitals}20 x=o+o\r161\r").contains("✗ failing      161 20 X=O+O")
-  expect desk.app.readings.value == ["20 X=0+O", "20 X=O+0"]
+  expect desk.app.found.readings == ["20 X=0+O", "20 X=O+0"]
 }
 
 test "in a correction, only what's then typed becomes capitals" {
@@ -689,7 +690,7 @@ test "with Capitals only, a clue is typed or pasted in capitals" {
   var desk = Desk {}
   _ = desk.press("{toggle_capitals}60 gos{smudge_key}b 500\r123\r{clue_key}")
   expect desk.press(each("t-v", pasted("t-v"))).contains("Smudge 1    T-V")
-  expect desk.press("\r").contains("Clues: “T-V”") and desk.app.readings.value == ["60 GOSUB 500"]
+  expect desk.press("\r").contains("Clues: “T-V”") and desk.app.found.readings == ["60 GOSUB 500"]
   expect desk.press("{readings_key}{down}\r").contains("~ deduced      123 60 GOSUB 500")
 }
 
@@ -739,7 +740,7 @@ test "with Capitals only, the previews, Ctrl-R, the choice and the record are in
   var desk = Desk {}
   expect desk.press("10 E▒▒\r56\r").contains("81 readings pass")
   expect desk.press(toggle_capitals).contains("47 readings pass")
-  expect desk.app.readings.all(reading => reading == reading.upper_ascii())
+  expect desk.app.found.readings.all(reading => reading == reading.upper_ascii())
 
   rows = report.record(desk.app.survey).lines().filter_map(row => row.cut_text("could be:").1)
   expect rows.size == 47
@@ -780,7 +781,7 @@ test "an older line with small letters is offered both ways, and neither is chos
   var desk = Desk {}
   _ = desk.press("{each(`5O PRINT "Hello World"`, `50 PRINT "Hello Worl▒"`)}\r50\r")
   expect desk.press(toggle_capitals).contains("2 readings pass.")
-  expect desk.app.readings.sorted() == [`50 PRINT "HELLO WORLD"`, `50 PRINT "Hello World"`]
+  expect desk.app.found.readings.sorted() == [`50 PRINT "HELLO WORLD"`, `50 PRINT "Hello World"`]
   expect desk.entry().choice is none
 }
 
@@ -870,13 +871,13 @@ test "a correction that moves a smudge drops the clues, and says so" {
   var desk = Desk {}
   screen = desk.press(two_clued_smudges + corrected_to("10 A=3:C=▒:D=▒"))
   expect screen.contains("The clues were dropped, since a smudge has moved.")
-  expect screen.contains("76 readings pass") and desk.app.readings.has("10 A=3:C=X:D=5")
+  expect screen.contains("76 readings pass") and desk.app.found.readings.has("10 A=3:C=X:D=5")
 }
 
 test "a correction keeps the clues if each smudge is as far from the start, or from the end" {
   var desk = Desk {}
   expect not desk.press(two_clued_smudges + corrected_to("10 A=▒:C=▒:D=5")).contains("dropped")
-  expect desk.app.readings.value == ["10 A=1:C=Z:D=5", "10 A=2:C=Y:D=5", "10 A=3:C=X:D=5"]
+  expect desk.app.found.readings == ["10 A=1:C=Z:D=5", "10 A=2:C=Y:D=5", "10 A=3:C=X:D=5"]
   screen = desk.press(corrected_to("10 LET A=▒:C=▒:D=5"))
   expect screen.contains("Clues: “0-9”, “X-Z”") and not screen.contains("dropped")
 }
@@ -954,9 +955,9 @@ test "whatever the line and its clue, the box is blamed just when it leaves out 
   _ = desk.press("{line}\r{scheme.value(page.char_list())}\r")
   desk.app.set_clues(clues)
   desk.app.set_scheme(clear)
-  has_some_if_clear = not desk.app.readings.is_empty()
+  has_some_if_clear = not desk.app.found.readings.is_empty()
   desk.app.set_scheme(scheme)
-  is_box_to_blame = has_some_if_clear and desk.app.readings.is_empty()
+  is_box_to_blame = has_some_if_clear and desk.app.found.readings.is_empty()
 
   var places = desk.details_and_record()
   if smudges > 0 {
