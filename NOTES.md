@@ -101,7 +101,11 @@ The owner has settled these as they are.
 - There's no setting for the dialect. `REMAIN=5:GOTO 112` counts as a jump, since a needless warning
   does less harm than a missed one. These are missed, on lines that can be verified: abbreviations
   such as `G.100`, `GOTO (100)`, `GOTO 1E3` (which is read as line 1), and jumps after `REMAIN+=1` or
-  `?A'B`, which are read as comments.
+  `?A'B`, which are read as comments. Other dialects' jumps are missed too: `IFA=1RUN100`,
+  `IF A RESTORE100`, `ON ERROR 100`, `GOTO X OF 100,200`, `P."A"'"B":GOTO 300` and
+  `GOTO VAL "100"`.
+- A slip in a line's number can hide a missing line. `1O0 END`, with a letter O, counts as line 1, so
+  `GOTO 1` gets no warning until that failing line is repaired.
 - A jump beside a smudge isn't guessed at, so `GO▒O 100` and `GOSUB 100 ▒ END` give no warning until
   the smudge is settled. The line stays in doubt until then.
 - Ctrl-R lists only what the search finds now. A choice that it no longer finds stays until I change
@@ -109,3 +113,9 @@ The owner has settled these as they are.
 - The search never assumes two separate slips, because chance matches would bury the right reading.
 - With "Capitals only", capitals that fail or go against a clue are never offered. So `10 EN▒`, check
   88, has no reading: `10 END` fails, and the machine couldn't have printed `10 ENd`.
+- A line that was typed in small letters isn't searched in capitals. With "Capitals only", `20 x=▒`,
+  check 70, gets `20 x=/` and not `20 X=O`, and `10 en▒`, check 56, gets nothing.
+- A line with a smudged number goes after the selected line, so it lands out of order if I've gone back
+  to repair another. It stays there until its number is settled, or I delete it and type it again.
+- Spaces can't be seen where a line wraps, so with "Spaces count" a miscount there fails with nothing
+  to see.
