@@ -799,7 +799,7 @@ fn Desk.expect_fields_and_messages(self, screen: Str) {
 
   // Only the name of a file that's many folders deep may be cut short.
   if @app.save_failure is some(reason) {
-    expect screen.contains("Not saved: ")
+    expect screen.contains("Not saved:")
     expect shown.contains(run_together("{reason.last_bytes(45)}. Quitting keeps a copy."))
   }
 }
