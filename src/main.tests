@@ -190,6 +190,23 @@ test "the listing and its record can be printed" with scenarios {
   })
 }
 
+test "a corrected line isn't in doubt, and the record has its earlier forms, latest first"
+    with scenarios {
+  on_machine(() => {
+    editor = start_editor("game.json", "How does the magazine add up a line?")
+    press(editor, "\r10 EMD\r56\r\x05\x1510 ENF\r\r\x05\x1510 END\r\r", "1 line: 1 verified")
+    expect run_command("game.json --print record").stdout.ends_with("""
+      10 END
+        verified:   adds up to 56, as printed
+        earlier:    10 ENF   (check 56)
+        earlier:    10 EMD   (check 56)
+
+      """)
+    expect run_command("game.json --print listing")
+      == scenarios.CommandResult { stdout: "10 END\n" }
+  })
+}
+
 test "a file that isn't a listing is left alone" with scenarios {
   on_machine(() => {
     write_file("game.bas", "10 END")

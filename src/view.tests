@@ -52,6 +52,14 @@ test "a check value can be smudged too" {
   expect screen_after("10 END\r5{smudge_key}\r").contains("? unreadable    5▒ 10 END")
 }
 
+test "the record says when a check value is smudged or missing" {
+  var desk = Desk {}
+  _ = desk.press("10 END\r5▒\r20 END\r\r")
+  record = report.record(desk.app.survey)
+  expect record.contains("10 END\n  unreadable: adds up to 56, but the check value reads 5▒\n")
+  expect record.contains("20 END\n  unchecked:  adds up to 57, with no check value to compare\n")
+}
+
 test "a draft that's refused stays, with the cursor in the field that's wrong" {
   var desk = Desk {}
   expect desk.press("END\r56\r").contains("A line has to start with its number.")
@@ -179,6 +187,25 @@ test "a choice can be taken back" {
   expect desk.press("{readings_key}{up}\r").contains("1 unreadable")
 }
 
+test "the details say what Ctrl-R does before a choice, after it, and once it fails" {
+  var desk = Desk {}
+  expect desk.press("20 X=O+O\r161\r").contains("2 readings pass. Ctrl-R lets you choose.")
+  expect desk.press("{readings_key}{down}\r")
+    .contains("You chose this from 2 readings. Ctrl-R changes it.")
+  expect desk.entry().text() == "20 X=0+O"
+
+  shown = details_of(desk.press("{sum_key}{right}\r"))
+  expect shown.starts_with(" adds up to 169, not 161.")
+  expect shown.contains("No lookalike or swap fits.")
+  expect run_together(shown).contains(run_together("Ctrl-R takes your choice back."))
+}
+
+test "a reading that fills a smudge with a small letter says so" {
+  var desk = Desk {}
+  expect desk.press("10 EN▒\r88\r").contains("▒ → small d         10 ENd")
+  expect desk.app.found.readings == ["10 ENd"]
+}
+
 test "it says why there are no readings" {
   expect screen_after("10 EN\r56\r").contains("No lookalike or swap fits")
   expect screen_after("10 ▒▒▒\r56\r").contains("clues would help")
@@ -222,6 +249,18 @@ test "a jump follows the reading that's chosen" {
   var desk = Desk {}
   expect not desk.press("40 GOTO {smudge_key}\r210\r").contains("entered")
   expect desk.press("{readings_key}{down}\r").contains("not yet entered: 5")
+}
+
+test "a slip in a line's number hides a missing line until it's repaired" {
+  var desk = Desk {}
+  hidden = desk.press("50 GOTO 1\r207\r1O0 END\r104\r")
+  expect hidden.lines()[2].contains("✗ failing      104 1O0 END")
+  expect hidden.lines()[3].contains("50 GOTO 1") and not hidden.contains("entered")
+  expect desk.app.found.readings == ["100 END"]
+
+  rows = desk.press("{readings_key}{down}\r").lines()
+  expect rows[2].contains("50 GOTO 1") and rows[3].contains("! line 1 isn't entered yet")
+  expect rows[4].contains("✓ verified     104 100 END")
 }
 
 test "Ctrl-N goes to the next line in doubt" {
@@ -785,6 +824,15 @@ test "an older line with small letters is offered both ways, and neither is chos
   expect desk.entry().choice is none
 }
 
+test "an older line in small letters isn't searched in capitals" {
+  var desk = Desk {}
+  expect desk.press("20 x=▒\r70\r10 en▒\r56\r{toggle_capitals}")
+    .contains("No character fits, so there's probably a slip as well.")
+  expect desk.entry().typed == "10 en▒" and desk.app.found.readings.is_empty()
+  _ = desk.press(down)
+  expect desk.app.found.readings == ["20 x=/"]
+}
+
 type Columns = Int where 40 <= it <= 90
 type Rows = Int where 10 <= it <= 26
 type FewSteps = List<Step> where it.size <= 12
@@ -872,6 +920,15 @@ test "a correction that moves a smudge drops the clues, and says so" {
   screen = desk.press(two_clued_smudges + corrected_to("10 A=3:C=▒:D=▒"))
   expect screen.contains("The clues were dropped, since a smudge has moved.")
   expect screen.contains("76 readings pass") and desk.app.found.readings.has("10 A=3:C=X:D=5")
+}
+
+test "a correction that fills in a smudge drops the clues, and a message lasts until the next key" {
+  var desk = Desk {}
+  expect desk.press("{faded_line}{clue_key}38\t0-9\r" + corrected_to("900 DATA 13▒"))
+    .contains("The clues were dropped, since the number of smudges has changed.")
+  screen = desk.press(save_key)
+  expect screen.contains("There's no key to save. Each change is saved by itself.")
+  expect not screen.contains("dropped") and not desk.press("9").contains("no key to save")
 }
 
 test "a correction keeps the clues if each smudge is as far from the start, or from the end" {
