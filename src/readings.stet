@@ -3,7 +3,7 @@ part proofs/readings
 
 import ./checksum { Scheme }
 import ./clue { Clue, allowed_by, allows, clue_at }
-import ./entry { Entry, has_smudge, smudge, smudge_places, text_of }
+import ./entry { Entry, smudge, smudge_places, text_of }
 import ./faults {
   agrees, are_narrow, has_lookalike, is_filled_in, is_filled_in_after_slip, is_searched_for,
   is_slip, is_swapped, is_whole_run, lookalikes_of,
@@ -17,7 +17,7 @@ const basic_words = """
   """
 
 // The most ways of filling a line's smudges that are tried. The more, the more pass by chance.
-const max_ways = 10_000
+pub const max_ways = 10_000
 const max_ways_with_slip = 100
 
 // A guess at what's different on the page: these characters at these positions.
@@ -375,7 +375,7 @@ fn can_assume_slip(clues: [Clue], smudges: Size) -> Bool {
   has_every_clue and not has_more_ways(clues, smudges, max_ways_with_slip)
 }
 
-fn has_more_ways(clues: [Clue], smudges: Size, limit: Size) -> Bool {
+pub fn has_more_ways(clues: [Clue], smudges: Size, limit: Size) -> Bool {
   claim result == (faults.ways(clues, smudges) > limit)
 
   // The count stops just past the limit, since that of ten smudges wouldn't fit in an Int.
@@ -536,93 +536,4 @@ fn swaps(typed: [Char]) -> List<Guess> {
   var guesses = List<Guess>()
   for at in 1..typed.size { guesses.push([(at - 1, typed[at]), (at, typed[at - 1])]) }
   guesses
-}
-
-// The positions at which a reading differs from what was typed.
-pub fn differences(typed: Str, reading: Str) -> List<Size> {
-  before = typed.char_list()
-  var positions = List<Size>()
-  for at, char in reading.char_list() {
-    if before.get(at) != char { positions.push(at) }
-  }
-
-  positions
-}
-
-// The positions of each change that a reading makes: of its filling, and then of its slip.
-fn changes(typed: Str, reading: Str) -> List<List<Size>> {
-  chars = typed.char_list()
-  positions = differences(typed, reading)
-  filled = positions.filter(at => chars.get(at) == smudge)
-  slipped = positions.filter(at => chars.get(at) != smudge)
-  if filled.is_empty() or slipped.is_empty() { [positions] } else { [filled, slipped] }
-}
-
-// What to say of readings from one search, if they fill smudges and assume a slip too.
-pub fn slip_note(typed: Str, found: [Text]) -> Str? {
-  // Readings that are all in capitals may have changed the line's own small letters, where the
-  // others haven't. Apart from that, one speaks for them all.
-  sample = [true, false].filter_map(is_in_capitals => {
-    found.find_where(reading => (reading == reading.upper_ascii()) == is_in_capitals)
-  })
-
-  slipped = sample.count(at => changes(typed, found[at]).size > 1)
-  if slipped == 0 { return none }
-  if slipped < sample.size {
-    "Some of these readings assume a slip as well."
-  } else if found.size == 1 {
-    "This reading assumes a slip as well."
-  } else {
-    "These readings assume a slip as well."
-  }
-}
-
-// Where these few readings differ from each other, and then from what was typed. The start of each
-// difference comes before all the rest, so that a long run can't crowd out another.
-pub fn telling_places(typed: Str, shown: [Text]) -> List<Size> {
-  contrasts = shown.flat_map(first => shown.map(second => differences(first, second)))
-  groups = contrasts + shown.flat_map(reading => changes(typed, reading))
-  groups.filter_map(group => group.first()) + groups.flat_map(group => copy group)
-}
-
-// Puts each of a reading's changes in words. Single characters are named, since they look alike on
-// a screen too.
-pub fn describe(typed: Str, reading: Str) -> List<Text> {
-  changes(typed, reading).map(positions => {
-    "{spell(typed.char_list(), positions)} → {spell(reading.char_list(), positions)}"
-  })
-}
-
-fn spell(chars: [Char], positions: [Size]) -> Text {
-  picked = positions.filter_map(at => chars.get(at))
-  [char] = picked else return "[{text_of(picked)}]"
-  match char {
-    '0'..='9' => "digit {char}"
-    'A'..='Z' => "letter {char}"
-    'a'..='z' => "small {char}"
-    ' ' => "space"
-    else => "{char}"
-  }
-}
-
-// Sums up a search, or says why it has no readings to offer.
-pub fn outcome(scheme: Scheme, entry: Entry, clues: [Clue], found: Found) -> Text {
-  smudges = entry.smudge_count()
-  if not found.readings.is_empty() {
-    found.readings.size.with_noun("reading passes", "readings pass") + "."
-  } else if found.count_if_clear > 0 {
-    `Only readings with small letters pass, and "Capitals only" leaves them out.`
-  } else if entry.without_choice().status(scheme) is :verified {
-    "It passes as it was typed."
-  } else if entry.printed() is none {
-    "Without a whole check value, no reading can be tested."
-  } else if has_more_ways(clues, smudges, max_ways) {
-    "Over {max_ways.with_commas()} ways to fill it are too many to try, so clues would help."
-  } else if clues.any(clue => not clue.is_empty()) {
-    "Nothing passes, so a clue may be wrong."
-  } else if smudges > 0 {
-    "No character fits, so there's probably a slip as well."
-  } else {
-    "No lookalike or swap fits. Compare the line and its check value with the page."
-  }
 }

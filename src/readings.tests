@@ -1,3 +1,5 @@
+import ./wording
+
 const weighted = Scheme { sum: :weighted }
 
 // The check value, written from README.md's words. It shares nothing with the program.
@@ -227,13 +229,6 @@ test "what's on the page is offered, once, after any slip that's searched for" (
   expect Set.of(found).size == found.size
 }
 
-test "a change is put in words" {
-  expect describe("1O END", "10 END") == ["letter O → digit 0"]
-  expect describe("10▒END", "10 END") == ["▒ → space"]
-  expect describe("10 EDN", "10 END") == ["[DN] → [ND]"]
-  expect describe("10 EDN▒", "10 END:") == ["▒ → :", "[DN] → [ND]"]
-}
-
 test "a reading that spells BASIC comes first" {
   scheme = each(Scheme {}, weighted)
   expect offered(scheme, "10 PR▒▒T X", "10 PRINT X")[0] == "10 PRINT X"
@@ -246,7 +241,7 @@ fn clued(scheme: Scheme, line: Str, check: Str, clues: List<Clue>) -> List<Text>
 
 fn told(scheme: Scheme, line: Str, check: Str, clues: List<Clue>) -> Text {
   typed = Entry.parse(line, check)
-  outcome(scheme, typed, clues, find(scheme, typed, clues))
+  wording.outcome(scheme, typed, clues, find(scheme, typed, clues))
 }
 
 test "clues narrow the readings" {
@@ -457,7 +452,7 @@ test "readings that turn a line's own letters to capitals are said to assume a s
   some_do = "Some of these readings assume a slip as well."
   found = offered(capitals_only, line, "10 print abcD")
   expect found.has("10 PRINT ABCD") and found.has("10 print abcD")
-  expect slip_note(line, each(found, found.reversed())) == some_do
-  expect slip_note(line, ["10 PRINT ABCD"]) == "This reading assumes a slip as well."
-  expect slip_note(line, offered(Scheme {}, line, "10 print abcD")) is none
+  expect wording.slip_note(line, each(found, found.reversed())) == some_do
+  expect wording.slip_note(line, ["10 PRINT ABCD"]) == "This reading assumes a slip as well."
+  expect wording.slip_note(line, offered(Scheme {}, line, "10 print abcD")) is none
 }

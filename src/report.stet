@@ -4,6 +4,7 @@ import ./entry { Entry }
 import ./listing { Line, Listing }
 import ./readings
 import ./survey { Survey }
+import ./wording
 
 // The program alone. What's still unreadable is left as a smudge.
 pub fn program(listing: Listing) -> Text {
@@ -40,12 +41,12 @@ fn notes(survey: Survey, at: Size) -> List<(Str, Text)> {
 
   found = line.search(scheme)
   if not line.entry.is_settled(scheme, found.readings) {
-    rows.push(("search", readings.outcome(scheme, line.entry, line.clues, found)))
+    rows.push(("search", wording.outcome(scheme, line.entry, line.clues, found)))
     for reading in found.readings {
       rows.push(("could be", with_change(line.entry.typed, reading)))
     }
 
-    if readings.slip_note(line.entry.typed, found.readings) is some(note) {
+    if wording.slip_note(line.entry.typed, found.readings) is some(note) {
       rows.push(("note", note))
     }
   }
@@ -79,7 +80,7 @@ fn choice_notes(entry: Entry, names_clues: Bool) -> List<(Str, Text)> {
   for rival in choice.rivals { rows.push(("not chosen", with_change(entry.typed, rival))) }
 
   offered = choice.rivals + [choice.reading]
-  if readings.slip_note(entry.typed, offered) is some(note) { rows.push(("note", note)) }
+  if wording.slip_note(entry.typed, offered) is some(note) { rows.push(("note", note)) }
   rows
 }
 
@@ -88,5 +89,5 @@ fn as_typed(entry: Entry) -> Text {
 }
 
 fn with_change(typed: Str, reading: Str) -> Text {
-  "{reading}   ({readings.describe(typed, reading).join(", ")})"
+  "{reading}   ({wording.describe(typed, reading).join(", ")})"
 }

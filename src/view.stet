@@ -10,6 +10,7 @@ import ./excerpt
 import ./listing { Line }
 import ./readings { Found }
 import ./survey { Warning }
+import ./wording
 
 const muted = Style { dim: true }
 const alarm = Style { color: :red, bold: true }
@@ -188,7 +189,7 @@ fn missing_lines(missing: [LineNumber]) {
 
 // A reading, with the characters that differ from what was typed picked out.
 fn marked_up(typed: Str, reading: Str) -> List<Run> {
-  changed = readings.differences(typed, reading)
+  changed = wording.differences(typed, reading)
   var runs = List<Run>(), start = 0
   chars = reading.char_list()
   for at in changed {
@@ -211,10 +212,10 @@ fn excerpt_runs(chars: [Char], pieces: [excerpt.Piece], marked: [Size]) -> List<
 
 // They all show the same parts of the line, so that they can be compared.
 fn previews(typed: Str, shown: [Text]) {
-  places = readings.telling_places(typed, shown)
+  places = wording.telling_places(typed, shown)
   for reading in shown {
     ui.row(gap: 1, () => {
-      for change in readings.describe(typed, reading) {
+      for change in wording.describe(typed, reading) {
         ui.label(change, width: :fixed(description_width))
       }
 
@@ -222,7 +223,7 @@ fn previews(typed: Str, shown: [Text]) {
         chars = reading.char_list()
         pieces = excerpt.around(chars, places, columns)
         ui.styled_text(
-          excerpt_runs(chars, pieces, readings.differences(typed, reading)),
+          excerpt_runs(chars, pieces, wording.differences(typed, reading)),
           wraps: false,
         )
       })
@@ -232,13 +233,13 @@ fn previews(typed: Str, shown: [Text]) {
 
 fn reading_row(typed: Str, reading: Str) {
   ui.row(gap: 1, () => {
-    ui.text(readings.describe(typed, reading).join("\n"), width: :fixed(description_width))
+    ui.text(wording.describe(typed, reading).join("\n"), width: :fixed(description_width))
     ui.styled_text(marked_up(typed, reading), width: :fill)
   })
 }
 
 fn slip_note(typed: Str, found: [Text]) {
-  if readings.slip_note(typed, found) is some(note) { ui.text(note, style: warning_style) }
+  if wording.slip_note(typed, found) is some(note) { ui.text(note, style: warning_style) }
 }
 
 // The selected line's verdict and its first few readings. They don't open in a dialog by
@@ -256,7 +257,7 @@ fn details(app: App) {
       )
     }
 
-    note = readings.slip_note(line.entry.typed, app.found.readings)
+    note = wording.slip_note(line.entry.typed, app.found.readings)
     ui.column(height: :fixed(previewed_readings + if note is none { 1 } else { 2 }), () => {
       if not line.entry.is_settled(scheme, app.found.readings) {
         preview_readings(scheme, line, app.found.value)
@@ -282,7 +283,7 @@ fn preview_readings(scheme: Scheme, line: Line, found: Found) {
     ""
   }
 
-  outcome = readings.outcome(scheme, line.entry, line.clues, found) + hint
+  outcome = wording.outcome(scheme, line.entry, line.clues, found) + hint
   if offered.is_empty() { return ui.text(outcome) }
   ui.label(outcome)
   slip_note(line.entry.typed, offered)
@@ -348,7 +349,7 @@ fn clue_dialog(edit app: App, form: ClueForm) {
     }
 
     if form.clues() is some(clues) {
-      ui.text(readings.outcome(scheme, line.entry, clues, form.found.value))
+      ui.text(wording.outcome(scheme, line.entry, clues, form.found.value))
       slip_note(line.entry.typed, form.found.readings)
       if is_submitted { app.set_clues(clues) }
     } else {
