@@ -1,8 +1,8 @@
 // What the screen and the record say of a search and its readings, and which places they show.
-import ./checksum
-import ./clue
-import ./entry
-import ./readings
+import ./checksum { Scheme }
+import ./clue { Clue }
+import ./entry { Entry, smudge, text_of }
+import ./readings { Found }
 
 // The positions at which a reading differs from what was typed.
 pub fn differences(typed: Str, reading: Str) -> List<Size> {
@@ -19,22 +19,17 @@ pub fn differences(typed: Str, reading: Str) -> List<Size> {
 fn changes(typed: Str, reading: Str) -> List<List<Size>> {
   chars = typed.char_list()
   positions = differences(typed, reading)
-  filled = positions.filter(at => chars.get(at) == entry.smudge)
-  slipped = positions.filter(at => chars.get(at) != entry.smudge)
+  filled = positions.filter(at => chars.get(at) == smudge)
+  slipped = positions.filter(at => chars.get(at) != smudge)
   if filled.is_empty() or slipped.is_empty() { [positions] } else { [filled, slipped] }
 }
 
 // What to say of readings from one search, if they fill smudges and assume a slip too.
 pub fn slip_note(typed: Str, found: [Text]) -> Str? {
-  // Readings that are all in capitals may have changed the line's own small letters, where the
-  // others haven't. Apart from that, one speaks for them all.
-  sample = [true, false].filter_map(is_in_capitals => {
-    found.find_where(reading => (reading == reading.upper_ascii()) == is_in_capitals)
-  })
-
-  slipped = sample.count(at => changes(typed, found[at]).size > 1)
+  samples = one_of_each_kind(found)
+  slipped = samples.count(reading => changes(typed, reading).size > 1)
   if slipped == 0 { return none }
-  if slipped < sample.size {
+  if slipped < samples.size {
     "Some of these readings assume a slip as well."
   } else if found.size == 1 {
     "This reading assumes a slip as well."
@@ -42,6 +37,21 @@ pub fn slip_note(typed: Str, found: [Text]) -> Str? {
     "These readings assume a slip as well."
   }
 }
+
+// A search assumes a slip in all of its readings or in none. But "Capitals only" can add their
+// capitals, which count as a slip if they change the line's own small letters. So there are two
+// kinds, and the first of each stands for the rest, which may be too many to compare at every key.
+fn one_of_each_kind(found: [Text]) -> List<Text> {
+  var samples = List<Text>()
+  if found.first_where(is_in_capitals) is some(first) { samples.push(first) }
+  if found.first_where(reading => not is_in_capitals(reading)) is some(first) {
+    samples.push(first)
+  }
+
+  samples
+}
+
+fn is_in_capitals(reading: Text) -> Bool { reading == reading.upper_ascii() }
 
 // Where these few readings differ from each other, and then from what was typed. The start of each
 // difference comes before all the rest, so that a long run can't crowd out another.
@@ -61,7 +71,7 @@ pub fn describe(typed: Str, reading: Str) -> List<Text> {
 
 fn spell(chars: [Char], positions: [Size]) -> Text {
   picked = positions.filter_map(at => chars.get(at))
-  [char] = picked else return "[{entry.text_of(picked)}]"
+  [char] = picked else return "[{text_of(picked)}]"
   match char {
     '0'..='9' => "digit {char}"
     'A'..='Z' => "letter {char}"
@@ -72,12 +82,7 @@ fn spell(chars: [Char], positions: [Size]) -> Text {
 }
 
 // Sums up a search, or says why it has no readings to offer.
-pub fn outcome(
-  scheme: checksum.Scheme,
-  entry: entry.Entry,
-  clues: [clue.Clue],
-  found: readings.Found,
-) -> Text {
+pub fn outcome(scheme: Scheme, entry: Entry, clues: [Clue], found: Found) -> Text {
   smudges = entry.smudge_count()
   if not found.readings.is_empty() {
     found.readings.size.with_noun("reading passes", "readings pass") + "."
