@@ -3,7 +3,7 @@ import ./checksum { Scheme }
 import ./clue { Clue, allowed_by, clue_at }
 import ./entry { smudge_places, text_of }
 import ./faults { agrees }
-import ./readings { is_among, is_passing, passes }
+import ./search { is_among, is_passing, passes }
 
 pub spec fn capitals_of(chars: [Char]) -> [Char] { chars.map(char => char.upper_ascii()) }
 

@@ -1,3 +1,5 @@
+import ./entry { text_of }
+import ./faults { lookalikes_of }
 import ./wording
 
 const weighted = Scheme { sum: :weighted }

@@ -3,6 +3,7 @@ import ./checksum { Scheme }
 import ./clue { Clue }
 import ./entry { Entry, smudge, text_of }
 import ./readings { Found }
+import ./search
 
 // The positions at which a reading differs from what was typed.
 pub fn differences(typed: Str, reading: Str) -> List<Size> {
@@ -92,8 +93,8 @@ pub fn outcome(scheme: Scheme, entry: Entry, clues: [Clue], found: Found) -> Tex
     "It passes as it was typed."
   } else if entry.printed() is none {
     "Without a whole check value, no reading can be tested."
-  } else if readings.has_more_ways(clues, smudges, readings.max_ways) {
-    "Over {readings.max_ways.with_commas()} ways to fill it are too many to try, so clues would help."
+  } else if search.has_more_ways(clues, smudges, search.max_ways) {
+    "Over {search.max_ways.with_commas()} ways to fill it are too many to try, so clues would help."
   } else if clues.any(clue => not clue.is_empty()) {
     "Nothing passes, so a clue may be wrong."
   } else if smudges > 0 {
