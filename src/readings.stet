@@ -6,7 +6,7 @@ import ./checksum { Scheme }
 import ./clue { Clue }
 import ./entry { Entry, smudge, smudge_places }
 import ./faults { agrees, is_filled_in_after_slip, is_searched_for }
-import ./search { is_passing, needs_slip }
+import ./search { is_among, is_passing, needs_slip }
 
 // Words that make a reading likelier. They only decide the order in which readings are shown.
 const basic_words = """
@@ -71,23 +71,19 @@ pub fn find(scheme: Scheme, entry: Entry, clues: [Clue]) -> Found {
     every char in reading.char_list() { char is not 'a'..='z' }
   }
 
-  // If one does, the box drops nothing that the search finds. `ticking_takes_no_reading_away` is
-  // proved from this.
-  claim if admits_small_letters(scheme, as_typed, clues) and entry.printed() is some(value) {
-    every reading in search.passing_lines(scheme.with_small_letters(), as_typed, clues, value) {
-      result.readings.has(reading)
-    }
-  }
-
   printed = entry.printed() else return Found {}
   typed = entry.typed.char_list()
-
-  // The search never reads the box, but the prover knows only that the same arguments give the same
-  // answer. Clearing the box makes this the same call whether or not it's ticked.
-  var found = search.passing_lines(scheme.with_small_letters(), typed, clues, printed)
+  var found = search.passing_lines(scheme, typed, clues, printed)
+  spec searched = found
   count_if_clear = found.size
   if scheme.is_capitals_only { found = in_capitals(scheme, found, typed, clues, printed) }
   found.sort_by(reading => -likelihood(reading))
+
+  // Without this step, the claims that no reading is left out take a minute to prove.
+  prove every page: List<Char> {
+    if is_among(page, searched) { is_offered(scheme, typed, clues, printed, page, found) }
+  }
+
   Found { readings: found, count_if_clear }
 }
 

@@ -36,6 +36,7 @@ pub spec fn needs_slip(scheme: Scheme, typed: [Char], clues: [Clue], value: Int)
 }
 
 // Every line that's tried in place of what was typed, and that produces the printed check value.
+// "Capitals only" plays no part here.
 pub fn passing_lines(scheme: Scheme, typed: [Char], clues: [Clue], printed: Int) -> List<Text> {
   if passes(scheme, typed, printed) { return [] }
   if typed.has(smudge) {

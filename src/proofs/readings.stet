@@ -1,4 +1,4 @@
-// How the readings that two calls of `find` give compare.
+// How a line's readings compare with those that it would have in other circumstances.
 part of readings
 
 // The typist's own small letters show that the page may have them, whatever the box says.
@@ -7,5 +7,11 @@ pub proof fn ticking_takes_no_reading_away(scheme: Scheme, entry: Entry, clues: 
   claim if find(scheme, entry, clues) returns found
       and find(scheme.with_small_letters(), entry, clues) returns if_clear {
     every reading in if_clear.readings { found.readings.has(reading) }
+  }
+
+  claim if find(scheme, entry, clues) returns found and entry.printed() is some(value) {
+    every reading in search.passing_lines(scheme, entry.typed.char_list(), clues, value) {
+      found.readings.has(reading)
+    }
   }
 }
