@@ -68,7 +68,7 @@ pub type App {
 }
   // The readings on offer are never those of another line, another sum or other clues.
   claim if @survey.listing.lines.get(@selected) is some(line) {
-    @found.value == readings.find(@survey.listing.scheme, line.entry.without_choice(), line.clues)
+    @found.value == readings.find(@survey.listing.scheme, line.entry, line.clues)
   } else {
     @found.readings.is_empty()
   }
@@ -106,13 +106,8 @@ pub type App {
 // Starts at the last line, where the typist left off.
 pub fn App.new(take listing: Listing) -> App {
   selected = max(listing.lines.size - 1, 0)
-  found = search_at(listing, selected)
+  found = Frozen.of(listing.search(selected))
   App { survey: Frozen.of(Survey.of(listing)), selected, found }
-}
-
-fn search_at(listing: Listing, at: Size) -> Frozen<Found> {
-  line = listing.lines.get(at) else return Frozen.of(Found {})
-  Frozen.of(line.search(listing.scheme))
 }
 
 pub fn App.line_count(self) -> Size { @survey.listing.lines.size }
@@ -130,7 +125,7 @@ spec fn App.verifies_nothing_new(self, before: App) -> Bool {
 
 pub fn App.select(edit self, at: Size) {
   @selected = at
-  @found = search_at(@survey.listing, at)
+  @found = Frozen.of(@survey.listing.search(at))
 }
 
 pub fn App.select_next_doubt(edit self) {
@@ -146,7 +141,7 @@ fn App.change(edit self, apply: fn(edit Listing) -> Size) {
   var listing = copy @survey.listing
   at = apply(edit listing)
   @selected = at
-  @found = search_at(listing, at)
+  @found = Frozen.of(listing.search(at))
   @survey = Frozen.of(Survey.of(listing))
   @revision += 1
 }
@@ -291,10 +286,9 @@ pub fn App.ask_for_clues(edit self) {
 
 // Works out what these clues would leave, without keeping them.
 pub fn App.try_clues(edit self, take fields: List<Editor>) {
-  line = @selected_line() else panic("the dialog opens only for a line")
   var form = ClueForm { fields, found: Frozen.of(Found {}) }
   if form.clues() is some(clues) {
-    form.found = Frozen.of(readings.find(@survey.listing.scheme, line.entry, clues))
+    form.found = Frozen.of(@survey.listing.search(@selected, trial_clues: clues))
   }
 
   @dialog = :clues(form)

@@ -11,13 +11,6 @@ import ./faults
 pub data Line { entry: Entry, earlier: List<Entry> = [], clues: List<Clue> = [] }
   where clues.is_empty() or clues.size == entry.smudge_count(), "hasn't one clue for each smudge"
 
-// What passes now, whatever was chosen.
-pub fn Line.search(self, scheme: Scheme) -> Found {
-  readings.find(scheme, @entry.without_choice(), @clues)
-}
-
-pub fn Line.readings(self, scheme: Scheme) -> List<Text> { @search(scheme).readings }
-
 pub fn Line.goes_against_clue(self) -> Bool {
   claim result
     == (@entry.choice is some(choice)
@@ -52,6 +45,13 @@ pub type Listing { pub scheme: Scheme = Scheme {}, pub readonly lines: List<Line
 pub Listing is Json { is_saved = true }
 
 pub fn Listing.new() -> Listing { Listing {} }
+
+// What passes now for the line at this position, if there is one, whatever was chosen for it.
+// `trial_clues` are used in place of the line's own, to see what they would leave.
+pub fn Listing.search(self, at: Size, trial_clues: List<Clue>? = none) -> Found {
+  line = @lines.get(at) else return Found {}
+  readings.find(@scheme, line.entry, trial_clues else line.clues)
+}
 
 // Adds a line and returns its position. One that has the same number stays, since either number may
 // be a slip. A line whose number is smudged goes at `near`.
@@ -148,12 +148,12 @@ pub fn Listing.choose(edit self, at: Size, pick: Size?) -> Size {
   }
 
   claim if pick is some(position) {
-    is_pick(@lines[result], (old @lines)[at].readings(@scheme), position)
+    is_pick(@lines[result], (old self).search(at).readings, position)
   }
 
   var entry = @lines[at].entry.without_choice()
   if pick is some(position) {
-    var rivals = @lines[at].readings(@scheme)
+    var rivals = @search(at).readings
     reading = rivals.remove(position)
 
     // allow(slow-guard): it looks at one line's readings, once for each choice.

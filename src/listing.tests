@@ -79,7 +79,7 @@ test "a choice keeps the clues under which it was made, and outlasts them" {
 test "a correction keeps the clues only if it leaves as many smudges, in their places" {
   var listing = with_clues(["38", "0-9"])
   _ = listing.revise(0, Entry.parse("900 DATA 2▒▒", "79"))
-  expect listing.lines[0].readings(Scheme {}) == ["900 DATA 237", "900 DATA 282"]
+  expect listing.search(0).readings == ["900 DATA 237", "900 DATA 282"]
   _ = listing.revise(0, Entry.parse("900 DATA 2▒,2▒", "7▒"))
   expect listing.lines[0].clues == ["38", "0-9"]
   line = each("900 DATA 138", "900 DATA 13▒", "900 DATA ▒▒▒", "900 DATA ▒2,2▒")

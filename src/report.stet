@@ -39,7 +39,7 @@ fn notes(survey: Survey, at: Size) -> List<(Str, Text)> {
     rows.extend(choice_notes(line.entry, names_clues))
   }
 
-  found = line.search(scheme)
+  found = survey.listing.search(at)
   if not line.entry.is_settled(scheme, found.readings) {
     rows.push(("search", wording.outcome(scheme, line.entry, line.clues, found)))
     for reading in found.readings {

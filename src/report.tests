@@ -185,7 +185,7 @@ test "after any changes and a reload, the record has every reading and all that 
         ever_typed.add(typing.line)
       }
       :choose(at, pick) => if count > 0 {
-        offered = listing.lines[at % count].readings(listing.scheme).size
+        offered = listing.search(at % count).readings.size
         if offered > 0 { _ = listing.choose(at % count, pick % offered) }
       }
       :take_back(at) => if count > 0 { _ = listing.choose(at % count, none) }

@@ -15,3 +15,11 @@ pub proof fn ticking_takes_no_reading_away(scheme: Scheme, entry: Entry, clues: 
     }
   }
 }
+
+// So no caller has to take a line's choice back before it asks for the readings.
+pub proof fn a_choice_changes_no_reading(scheme: Scheme, entry: Entry, clues: [Clue]) {
+  claim if find(scheme, entry, clues) returns found
+      and find(scheme, entry.without_choice(), clues) returns as_typed {
+    found == as_typed
+  }
+}
