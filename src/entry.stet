@@ -120,6 +120,11 @@ pub fn Entry.status(self, scheme: Scheme) -> Status {
   if has_smudge(@typed) { :deduced } else { :verified }
 }
 
+// Whether the line would be verified if no reading had been chosen for it.
+pub fn Entry.is_verified_as_typed(self, scheme: Scheme) -> Bool {
+  @without_choice().status(scheme) is :verified
+}
+
 // Whether the readings that pass now, which are `found`, have nothing new to say of this line.
 pub fn Entry.is_settled(self, scheme: Scheme, found: [Text]) -> Bool {
   choice = @choice else return @status(scheme) is :verified

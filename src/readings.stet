@@ -15,8 +15,9 @@ const basic_words = """
   TAB THEN TO VAL
   """
 
-// The readings on offer, and how many there would be with "Capitals only" clear.
-pub data Found { readings: List<Text> = [], count_if_clear: Size = 0 }
+// The readings on offer. `are_all_left_out` says that some pass, but that "Capitals only" offers
+// none.
+pub data Found { readings: List<Text> = [], are_all_left_out: Bool = false }
 
 // Returns every reading that was tried and that produces the printed check value, likeliest first.
 // A line that passes as it's typed has none, and nor does one whose check value isn't known.
@@ -75,7 +76,7 @@ pub fn find(scheme: Scheme, entry: Entry, clues: [Clue]) -> Found {
   typed = entry.typed.char_list()
   var found = search.passing_lines(scheme, typed, clues, printed)
   spec searched = found
-  count_if_clear = found.size
+  has_found_any = not found.is_empty()
   if scheme.is_capitals_only { found = in_capitals(scheme, found, typed, clues, printed) }
   found.sort_by(reading => -likelihood(reading))
 
@@ -84,7 +85,7 @@ pub fn find(scheme: Scheme, entry: Entry, clues: [Clue]) -> Found {
     if is_among(page, searched) { is_offered(scheme, typed, clues, printed, page, found) }
   }
 
-  Found { readings: found, count_if_clear }
+  Found { readings: found, are_all_left_out: has_found_any and found.is_empty() }
 }
 
 // Higher for a reading that spells more BASIC, and has fewer characters that old listings seldom

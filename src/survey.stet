@@ -113,7 +113,7 @@ fn warnings_for(line: Line, scheme: Scheme, uses: Map<LineNumber, Int>) -> List<
   entry = line.entry
   var warnings = List<Warning>()
   if line.goes_against_clue() { warnings.push(:against_clue) }
-  if entry.choice is not none and entry.without_choice().status(scheme) is :verified {
+  if entry.choice is not none and entry.is_verified_as_typed(scheme) {
     warnings.push(:needless_repair)
   }
 

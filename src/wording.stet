@@ -87,9 +87,9 @@ pub fn outcome(scheme: Scheme, entry: Entry, clues: [Clue], found: Found) -> Tex
   smudges = entry.smudge_count()
   if not found.readings.is_empty() {
     found.readings.size.with_noun("reading passes", "readings pass") + "."
-  } else if found.count_if_clear > 0 {
+  } else if found.are_all_left_out {
     `Only readings with small letters pass, and "Capitals only" leaves them out.`
-  } else if entry.without_choice().status(scheme) is :verified {
+  } else if entry.is_verified_as_typed(scheme) {
     "It passes as it was typed."
   } else if entry.printed() is none {
     "Without a whole check value, no reading can be tested."
