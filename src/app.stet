@@ -176,7 +176,7 @@ pub fn App.enter_draft(edit self) fails Refusal {
     line = @survey.listing.lines[at]
     is_altered = entry != starting_point(line.entry)
     if is_altered {
-      if dropped_clues_notice(line, entry) is some(notice) { @notice = notice }
+      if line.clue_loss(entry) is some(loss) { @notice = loss.message }
       @change((edit listing) => listing.revise(at, entry))
     }
   } else {
@@ -185,16 +185,6 @@ pub fn App.enter_draft(edit self) fails Refusal {
   }
 
   @draft = Draft {}
-}
-
-fn dropped_clues_notice(line: Line, correction: Entry) -> Text? {
-  if line.clues_for(correction) == line.clues {
-    none
-  } else if correction.smudge_count() == line.entry.smudge_count() {
-    "The clues were dropped, since a smudge has moved."
-  } else {
-    "The clues were dropped, since the number of smudges has changed."
-  }
 }
 
 // Returns whether there's no draft to lose. If there is one, it tells the typist.

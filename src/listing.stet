@@ -87,10 +87,22 @@ pub fn Listing.revise(edit self, at: Size, entry: Entry) -> Size {
   to
 }
 
+pub table ClueLoss | message: Str {
+  count_changed    | "The clues were dropped, since the number of smudges has changed."
+  smudge_moved     | "The clues were dropped, since a smudge has moved."
+}
+
+// Why this line loses its clues when it becomes `next`, if it has any and does lose them.
+pub fn Line.clue_loss(self, next: Entry) -> ClueLoss? {
+  if @clues.is_empty() { return none }
+  if next.smudge_count() != @entry.smudge_count() { return :count_changed }
+  if moves_a_smudge(@entry.typed.char_list(), next.typed.char_list()) { return :smudge_moved }
+  none
+}
+
 // The clues that this line keeps when it becomes `next`.
-pub fn Line.clues_for(self, next: Entry) -> List<Clue> {
-  if next.smudge_count() != @entry.smudge_count() { return [] }
-  if moves_a_smudge(@entry.typed.char_list(), next.typed.char_list()) { [] } else { @clues }
+fn Line.clues_for(self, next: Entry) -> List<Clue> {
+  if @clue_loss(next) is none { @clues } else { [] }
 }
 
 // The text can't always tell which smudge is which. So they're paired in order, and one has moved
