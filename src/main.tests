@@ -7,8 +7,7 @@ import extra/tui
 import server/scenarios {
   HostProcess, becomes_true, main_host, read_file, run_command, start_command, write_file,
 }
-
-const quit_key = "\x11"
+import ./key
 
 fn on_machine(scene: fn()) { scenarios.run(main, autostart: false, scene) }
 
@@ -38,7 +37,7 @@ fn start_new() -> HostProcess {
 }
 
 fn quit(editor: HostProcess) -> Int? {
-  editor.type_text(quit_key)
+  editor.type_text(key.quit)
   editor.wait_for_exit(10s)
 }
 
@@ -47,7 +46,7 @@ fn set_free_bytes(count: Size) { main_host().edit_disk(disk => disk.free_bytes =
 test "work carries on in the next session" with scenarios {
   on_machine(() => {
     editor = start_new()
-    press(editor, "20 EN\x18\r57\r\x12\x1b[B\r", "1 deduced")
+    press(editor, "20 EN{key.smudge}\r57\r{key.readings}{key.down}\r", "1 deduced")
     expect quit(editor) == 0
     _ = start_editor("game.json", "2 lines: 1 verified, 1 deduced")
   })
@@ -56,8 +55,12 @@ test "work carries on in the next session" with scenarios {
 test "clues, and a choice that goes against them, carry on in the next session" with scenarios {
   on_machine(() => {
     editor = start_new()
-    press(editor, "900 DATA 1\x18\x18\r79\r\x0738\t0-9\r\x12\x1b[B\r", "1 deduced")
-    press(editor, "\x07\x158\r", "goes against a clue")
+    press(
+      editor,
+      "900 DATA 1{key.smudge}{key.smudge}\r79\r{key.clues}38\t0-9\r{key.readings}{key.down}\r",
+      "1 deduced",
+    )
+    press(editor, "{key.clues}{key.clear}8\r", "goes against a clue")
     before = screen(editor)
     expect quit(editor) == 0
     expect screen(start_editor("game.json", "Clues: “8”, “0-9”")) == before
@@ -71,10 +74,14 @@ test "a needless repair is still in doubt in the next session, and in the printo
   on_machine(() => {
     warning = "it passes as it was typed, so the repair may be needless"
     editor = start_editor("game.json", "How does the magazine add up a line?")
-    press(editor, "\x1b[C\r130 PRINT A;B\r223\r\x12\x1b[B\r", "1 line: 1 verified")
+    press(
+      editor,
+      "{key.right}\r130 PRINT A;B\r223\r{key.readings}{key.down}\r",
+      "1 line: 1 verified",
+    )
     expect run_command("game.json --print listing").stderr.is_empty()
 
-    press(editor, "\x14\x1b[D\r", "by simple sum")
+    press(editor, "{key.sum}{key.left}\r", "by simple sum")
     expect quit(editor) == 0
     result = run_command("game.json --print listing")
     expect result.stdout == "130 PRINT AB;\n" and result.stderr.contains("some lines are in doubt")
@@ -86,9 +93,9 @@ test "a needless repair is still in doubt in the next session, and in the printo
 test "Capitals only is still ticked in the next session, and the record says so" with scenarios {
   on_machine(() => {
     editor = start_new()
-    press(editor, "\x14\t\t\t \r", "capitals only")
+    press(editor, key.toggle_capitals, "capitals only")
     expect quit(editor) == 0
-    press(start_editor("game.json", "capitals only"), "\x14", "[x] Capitals only")
+    press(start_editor("game.json", "capitals only"), key.sum, "[x] Capitals only")
     expect run_command("game.json --print record").stdout
       .starts_with("Checked by simple sum modulo 256, ignoring spaces, capitals only\n")
   })
@@ -106,7 +113,7 @@ test "a line that's on the screen survives a kill or a signal" with scenarios {
 test "Ctrl-C isn't a success, and prints the line that was being typed" with scenarios {
   on_machine(() => {
     editor = start_new()
-    editor.type_text("20 PRI\x03")
+    editor.type_text("20 PRI{key.interrupt}")
     expect editor.wait_for_exit(10s) == 130
     expect editor.terminal_output().contains("wasn't entered: 20 PRI")
   })
@@ -116,7 +123,7 @@ test "the line that Ctrl-C prints is just as it was typed" with scenarios {
   on_machine(() => {
     editor = start_new()
     line = `20 PRINT "A\B";"£▒"` + ";X".repeat(each(0, 500))
-    editor.type_text("{line}\x03")
+    editor.type_text("{line}{key.interrupt}")
     _ = editor.wait_for_exit(10s)
     expect editor.terminal_output().contains("wasn't entered: {line}")
   })
@@ -179,7 +186,7 @@ test "the listing and its record can be printed" with scenarios {
     expect run_command("game.json --print listing")
       == scenarios.CommandResult { stdout: "10 END\n" }
 
-    press(editor, "20 EN\x18\r57\r", "1 unreadable")
+    press(editor, "20 EN{key.smudge}\r57\r", "1 unreadable")
     result = run_command("game.json --print listing")
     expect result.stdout == "10 END\n20 EN▒\n" and result.stderr.contains("in doubt")
     expect run_command("game.json --print record").stdout.contains("could be:   20 END")
@@ -194,7 +201,11 @@ test "a corrected line isn't in doubt, and the record has its earlier forms, lat
     with scenarios {
   on_machine(() => {
     editor = start_editor("game.json", "How does the magazine add up a line?")
-    press(editor, "\r10 EMD\r56\r\x05\x1510 ENF\r\r\x05\x1510 END\r\r", "1 line: 1 verified")
+    press(
+      editor,
+      "\r10 EMD\r56\r{key.correct}{key.clear}10 ENF\r\r{key.correct}{key.clear}10 END\r\r",
+      "1 line: 1 verified",
+    )
     expect run_command("game.json --print record").stdout.ends_with("""
       10 END
         verified:   adds up to 56, as printed
@@ -234,7 +245,7 @@ test "the terminal is put back after a quit or SIGTERM"
       Terminal = FakeTerminal.new() {
   run_as_written()  // If the key or the signal were lost, the program would rightly keep running.
   is_signaled = each(false, true)
-  if is_signaled { Signals.after(1s, :term) } else { Stdin.after(1s, "\r{quit_key}") }
+  if is_signaled { Signals.after(1s, :term) } else { Stdin.after(1s, "\r{key.quit}") }
   exit_code = main()
   expect Terminal.mode is :normal
   expect if is_signaled { Signals.exit_signal == :term } else { exit_code == 0 }

@@ -1,22 +1,7 @@
 import ./checksum { Scheme }
+import ./key
 import ./listing { Listing }
 import ./report
-
-const smudge_key = "\x18"
-const edit_key = "\x05"
-const delete_key = "\x04"
-const readings_key = "\x12"
-const clue_key = "\x07"
-const clear_key = "\x15"
-const sum_key = "\x14"
-const next_key = "\x0e"
-const quit_key = "\x11"
-const save_key = "\x13"
-const escape = "\x1b"
-const up = "\x1b[A"
-const left = "\x1b[D"
-const right = "\x1b[C"
-const down = "\x1b[B"
 
 // The editor on a screen of 80 by 24, with no terminal.
 type Desk { app: App = App.new(Listing.new()), session: ui.Session = ui.Session.new((80, 24)) }
@@ -40,7 +25,7 @@ test "a line is tested as it's typed" {
 }
 
 test "entered lines are listed and counted" {
-  screen = screen_after("20 END\r56\r10 END\r56\r30 EN{smudge_key}\r58\r40 END\r\r")
+  screen = screen_after("20 END\r56\r10 END\r56\r30 EN{key.smudge}\r58\r40 END\r\r")
   expect screen.contains("4 lines: 1 verified, 1 failing, 1 unreadable, 1 unchecked")
   expect screen.lines()[2].contains("✓ verified      56 10 END")
   expect screen.lines()[3].contains("✗ failing       56 20 END")
@@ -49,7 +34,7 @@ test "entered lines are listed and counted" {
 }
 
 test "a check value can be smudged too" {
-  expect screen_after("10 END\r5{smudge_key}\r").contains("? unreadable    5▒ 10 END")
+  expect screen_after("10 END\r5{key.smudge}\r").contains("? unreadable    5▒ 10 END")
 }
 
 test "the record says when a check value is smudged or missing" {
@@ -63,57 +48,57 @@ test "the record says when a check value is smudged or missing" {
 test "a draft that's refused stays, with the cursor in the field that's wrong" {
   var desk = Desk {}
   expect desk.press("END\r56\r").contains("A line has to start with its number.")
-  expect desk.press("\x0110 \rx\r").contains("A check value is a small decimal number.")
-  expect desk.press("\x7f\r").contains("1 line: 1 verified")
+  expect desk.press("{key.line_start}10 \rx\r").contains("A check value is a small decimal number.")
+  expect desk.press("{key.backspace}\r").contains("1 line: 1 verified")
 }
 
 test "the arrows move through the listing" {
   var desk = Desk {}
-  _ = desk.press("10 A\r\r20 B\r\r30 C\r\r{up}{up}{down}")
+  _ = desk.press("10 A\r\r20 B\r\r30 C\r\r{key.up}{key.up}{key.down}")
   expect desk.app.selected == 1
 }
 
 test "quitting doesn't lose a draft unless it's dropped" {
   var desk = Desk {}
-  expect desk.press("10 END{quit_key}").contains("First enter the line")
+  expect desk.press("10 END{key.quit}").contains("First enter the line")
     and not desk.session.has_quit()
-  expect not desk.press(escape).contains("10 END")
-  _ = desk.press(quit_key)
+  expect not desk.press(key.escape).contains("10 END")
+  _ = desk.press(key.quit)
   expect desk.session.has_quit()
 }
 
 test "a line can be corrected, even if the selection moves meanwhile" {
   var desk = Desk {}
-  expect desk.press("10 ENF\r56\r20 B\r\r{up}{edit_key}").contains("Correction")
-  expect desk.press("{down}\x7fD\r\r").contains("2 lines: 1 verified, 1 unchecked")
+  expect desk.press("10 ENF\r56\r20 B\r\r{key.up}{key.correct}").contains("Correction")
+  expect desk.press("{key.down}{key.backspace}D\r\r").contains("2 lines: 1 verified, 1 unchecked")
 }
 
 test "a correction that's dropped leaves the line as it was" {
-  expect screen_after("10 END\r56\r{edit_key}XX{escape}").contains("1 line: 1 verified")
+  expect screen_after("10 END\r56\r{key.correct}XX{key.escape}").contains("1 line: 1 verified")
 }
 
 test "a line is deleted only after a yes" {
   var desk = Desk {}
-  expect desk.press("10 A\r\r20 B\r\r{delete_key}\r").contains("Delete this line")
-  expect desk.press(escape).contains("2 lines")
-  screen = desk.press("{delete_key}y")
+  expect desk.press("10 A\r\r20 B\r\r{key.delete}\r").contains("Delete this line")
+  expect desk.press(key.escape).contains("2 lines")
+  screen = desk.press("{key.delete}y")
   expect screen.contains("10 A") and not screen.contains("20 B")
-  expect desk.press("{delete_key}y{delete_key}{edit_key}10 END\r56\r")
+  expect desk.press("{key.delete}y{key.delete}{key.correct}10 END\r56\r")
     .contains("1 line: 1 verified")
 }
 
 test "a draft isn't overwritten by another command" {
-  screen = screen_after("10 A\r\r20 B{each(edit_key, delete_key, readings_key, clue_key)}")
+  screen = screen_after("10 A\r\r20 B{each(key.correct, key.delete, key.readings, key.clues)}")
   expect screen.contains("20 B") and screen.contains("First enter the line")
 }
 
 test "Ctrl-S, pressed out of habit, doesn't swallow the rest of the line" {
   var desk = Desk {}
-  expect desk.press("10 E{save_key}ND\r56\r").contains("1 line: 1 verified")
+  expect desk.press("10 E{key.save}ND\r56\r").contains("1 line: 1 verified")
 }
 
 test "a Ctrl-E that's refused leaves the cursor in the check value" {
-  expect screen_after("10 END\r5{edit_key}6\r").contains("1 line: 1 verified")
+  expect screen_after("10 END\r5{key.correct}6\r").contains("1 line: 1 verified")
 }
 
 test "after any shortcut in the middle of a draft, typing carries on in the same field" {
@@ -128,7 +113,7 @@ test "after any shortcut in the middle of a draft, typing carries on in the same
   _ = desk.press("5 A\r\r10 END\r56{if is_in_check { "" } else { "\t" }}")
   desk.session.send_event(:key(:char(letter), mods))
   _ = desk.press("")
-  if desk.app.dialog is not none { _ = desk.press(escape) }
+  if desk.app.dialog is not none { _ = desk.press(key.escape) }
 
   _ = desk.press("7")
   field = if is_in_check { desk.app.draft.check } else { desk.app.draft.line }
@@ -142,59 +127,60 @@ test "all the readings are shown, and none is chosen until the cursor is moved t
   screen = desk.press("20 X=O+O\r161\r")
   expect screen.contains("2 readings pass") and screen.contains("1 failing")
   expect screen.contains("letter O → digit 0  20 X=0+O") and screen.contains("20 X=O+0")
-  expect desk.press("{readings_key}\r").contains("1 failing") and desk.entry().choice is none
-  expect desk.press("{readings_key}{down}{escape}").contains("1 failing")
-  expect desk.press("{readings_key}{down}{down}\r").contains("1 line: 1 verified")
+  expect desk.press("{key.readings}\r").contains("1 failing") and desk.entry().choice is none
+  expect desk.press("{key.readings}{key.down}{key.escape}").contains("1 failing")
+  expect desk.press("{key.readings}{key.down}{key.down}\r").contains("1 line: 1 verified")
   expect desk.entry().text() == "20 X=O+0"
 }
 
 test "even a lone reading isn't chosen for the typist" {
   var desk = Desk {}
-  expect desk.press("10 EN{smudge_key}\r56\r").contains("1 reading passes")
-  expect desk.press("{readings_key}\r").contains("0 verified, 1 unreadable")
+  expect desk.press("10 EN{key.smudge}\r56\r").contains("1 reading passes")
+  expect desk.press("{key.readings}\r").contains("0 verified, 1 unreadable")
 }
 
 test "a long list of readings can be scrolled from end to end" {
   var desk = Desk {}, seen = ""
-  expect desk.press("10 E{smudge_key}{smudge_key}\r56\r{readings_key}").contains("81 readings pass")
-  for _ in 0..10 { seen += desk.press("") + desk.press("\x1b[6~") }
+  expect desk.press("10 E{key.smudge}{key.smudge}\r56\r{key.readings}").contains("81 readings pass")
+  for _ in 0..10 { seen += desk.press("") + desk.press(key.page_down) }
   expect readings.find(Scheme {}, desk.entry(), []).readings
     .all(reading => seen.contains(reading.trim()))
 }
 
 test "a deduced line doesn't become verified by being entered again" {
   var desk = Desk {}
-  expect desk.press("10 EN{smudge_key}\r56\r{readings_key}{down}\r")
+  expect desk.press("10 EN{key.smudge}\r56\r{key.readings}{key.down}\r")
     .contains("0 verified, 1 deduced")
-  expect desk.press(edit_key).contains("Line   10 EN▒")
+  expect desk.press(key.correct).contains("Line   10 EN▒")
   expect desk.press("\r\r").contains("0 verified, 1 deduced")
-  expect desk.press("{edit_key}\x01{right}{right} \r\r").contains("0 verified, 1 unreadable")
+  expect desk.press("{key.correct}{key.line_start}{key.right}{key.right} \r\r")
+    .contains("0 verified, 1 unreadable")
 }
 
 test "passing through a repaired line leaves it alone, even if its reading ends in a space" {
   var desk = Desk {}
-  _ = desk.press("{sum_key}{right}\t\t \r10 EN D\r3\r{readings_key}{down}\r")
+  _ = desk.press("{key.sum}{key.right}\t\t \r10 EN D\r3\r{key.readings}{key.down}\r")
   repaired = desk.app.survey.listing
   expect desk.entry().text() == "10 END "
-  _ = desk.press("{edit_key}\r\r")
+  _ = desk.press("{key.correct}\r\r")
   expect desk.app.survey.listing == repaired
 }
 
 test "a choice can be taken back" {
   var desk = Desk {}
-  expect desk.press("10 EN{smudge_key}\r56\r{readings_key}{down}\r{readings_key}\r")
+  expect desk.press("10 EN{key.smudge}\r56\r{key.readings}{key.down}\r{key.readings}\r")
     .contains("1 deduced")
-  expect desk.press("{readings_key}{up}\r").contains("1 unreadable")
+  expect desk.press("{key.readings}{key.up}\r").contains("1 unreadable")
 }
 
 test "the details say what Ctrl-R does before a choice, after it, and once it fails" {
   var desk = Desk {}
   expect desk.press("20 X=O+O\r161\r").contains("2 readings pass. Ctrl-R lets you choose.")
-  expect desk.press("{readings_key}{down}\r")
+  expect desk.press("{key.readings}{key.down}\r")
     .contains("You chose this from 2 readings. Ctrl-R changes it.")
   expect desk.entry().text() == "20 X=0+O"
 
-  shown = details_of(desk.press("{sum_key}{right}\r"))
+  shown = details_of(desk.press("{key.sum}{key.right}\r"))
   expect shown.starts_with(" adds up to 169, not 161.")
   expect shown.contains("No lookalike or swap fits.")
   expect run_together(shown).contains(run_together("Ctrl-R takes your choice back."))
@@ -211,29 +197,29 @@ test "it says why there are no readings" {
   expect screen_after("10 ▒▒▒\r56\r").contains("clues would help")
   expect screen_after("10 E▒\r56\r").contains("No character fits")
   expect screen_after("10 EN▒\r5▒\r").contains("Without a whole check value")
-  expect screen_after("10 END\r56\r{readings_key}").contains("no readings to choose from")
+  expect screen_after("10 END\r56\r{key.readings}").contains("no readings to choose from")
 }
 
 test "choosing the other sum tests every line again" {
   var desk = Desk {}
-  expect desk.press("10 END\r236\r{sum_key}").contains("This would verify 0 of 1 line.")
-  expect desk.press(right).contains("This would verify 1 of 1 line.")
-  expect desk.press(escape).contains("0 verified, 1 failing")
-  screen = desk.press("{sum_key}{right}\r")
+  expect desk.press("10 END\r236\r{key.sum}").contains("This would verify 0 of 1 line.")
+  expect desk.press(key.right).contains("This would verify 1 of 1 line.")
+  expect desk.press(key.escape).contains("0 verified, 1 failing")
+  screen = desk.press("{key.sum}{key.right}\r")
   expect screen.contains("1 line: 1 verified") and screen.contains("weighted sum modulo 256")
 }
 
 test "the readings follow the sum" {
   var desk = Desk {}
   expect not desk.press("10 EDN\r236\r").contains("10 END")
-  expect desk.press("{sum_key}{right}\r").contains("[DN] → [ND]")
+  expect desk.press("{key.sum}{key.right}\r").contains("[DN] → [ND]")
 }
 
 test "the modulus and the spaces can be set, and a bad modulus is refused" {
   var desk = Desk {}
   bad = each("", "0", "1", "65537", "x")
-  expect desk.press("{sum_key}\t\x15{bad}\r").contains("The modulus has to be")
-  expect desk.press("\x151000\t \r10 END\r344\r").contains("1 line: 1 verified")
+  expect desk.press("{key.sum}\t{key.clear}{bad}\r").contains("The modulus has to be")
+  expect desk.press("{key.clear}1000\t \r10 END\r344\r").contains("1 line: 1 verified")
 }
 
 test "a jump is pointed out for as long as its line is missing" {
@@ -242,13 +228,13 @@ test "a jump is pointed out for as long as its line is missing" {
   expect screen.contains("! line 500 isn't entered yet")
     and screen.contains("1 line not yet entered: 500")
   expect not desk.press("500 RETURN\r\r").contains("entered")
-  expect desk.press("{delete_key}y").contains("1 line not yet entered: 500")
+  expect desk.press("{key.delete}y").contains("1 line not yet entered: 500")
 }
 
 test "a jump follows the reading that's chosen" {
   var desk = Desk {}
-  expect not desk.press("40 GOTO {smudge_key}\r210\r").contains("entered")
-  expect desk.press("{readings_key}{down}\r").contains("not yet entered: 5")
+  expect not desk.press("40 GOTO {key.smudge}\r210\r").contains("entered")
+  expect desk.press("{key.readings}{key.down}\r").contains("not yet entered: 5")
 }
 
 test "a slip in a line's number hides a missing line until it's repaired" {
@@ -258,14 +244,14 @@ test "a slip in a line's number hides a missing line until it's repaired" {
   expect hidden.lines()[3].contains("50 GOTO 1") and not hidden.contains("entered")
   expect desk.app.found.readings == ["100 END"]
 
-  rows = desk.press("{readings_key}{down}\r").lines()
+  rows = desk.press("{key.readings}{key.down}\r").lines()
   expect rows[2].contains("50 GOTO 1") and rows[3].contains("! line 1 isn't entered yet")
   expect rows[4].contains("✓ verified     104 100 END")
 }
 
 test "Ctrl-N goes to the next line in doubt" {
-  expect screen_after("10 ENF\r56\r20 END\r57\r{next_key}").contains("adds up to 58, not 56")
-  expect screen_after("10 END\r56\r{next_key}").contains("No line is in doubt.")
+  expect screen_after("10 ENF\r56\r20 END\r57\r{key.next_doubt}").contains("adds up to 58, not 56")
+  expect screen_after("10 END\r56\r{key.next_doubt}").contains("No line is in doubt.")
 }
 
 table Step   | keys: Str {
@@ -273,25 +259,25 @@ table Step   | keys: Str {
   smudged    | "▒0 EN▒\r56\r"
   jump       | "10 GOTO 20\r\r"
   digit      | "1"
-  unreadable | "\x18"
-  backspace  | "\x7f"
+  unreadable | key.smudge
+  backspace  | key.backspace
   enter      | "\r"
   tab        | "\t"
-  cancel     | "\x1b"
-  previous   | "\x1b[A"
-  following  | "\x1b[B"
-  other_sum  | "\x14\x1b[C\r"
-  sum        | "\x14"
-  capitals   | "\x14\t\t\t \r"
-  correct    | "\x05"
-  delete     | "\x04"
+  cancel     | key.escape
+  previous   | key.up
+  following  | key.down
+  other_sum  | "{key.sum}{key.right}\r"
+  sum        | key.sum
+  capitals   | key.toggle_capitals
+  correct    | key.correct
+  delete     | key.delete
   yes        | "y"
-  picker     | "\x12"
-  pick_next  | "\x12\x1b[B\r"
-  doubt      | "\x0e"
-  clues      | "\x07"
-  give_clues | "\x070-9\tD\r"
-  paste      | "\x1b[200~30 A\n40 B\x1b[201~"
+  picker     | key.readings
+  pick_next  | "{key.readings}{key.down}\r"
+  doubt      | key.next_doubt
+  clues      | key.clues
+  give_clues | "{key.clues}0-9\tD\r"
+  paste      | key.paste("30 A\n40 B")
 }
 
 type Steps = List<Step> where it.size <= 40
@@ -329,16 +315,17 @@ test "whatever is pressed, nothing is chosen or deleted unasked, and no smudge i
 
 test "a choice that another sum rules out can still be taken back" {
   var desk = Desk {}
-  expect desk.press("{sum_key}{right}\r1O END\r236\r{readings_key}{down}\r").contains("1 verified")
-  expect desk.press("{sum_key}\x1b[D\r").contains("0 verified, 1 failing")
-  expect desk.press(readings_key).contains("0 readings pass")
+  expect desk.press("{key.sum}{key.right}\r1O END\r236\r{key.readings}{key.down}\r")
+    .contains("1 verified")
+  expect desk.press("{key.sum}{key.left}\r").contains("0 verified, 1 failing")
+  expect desk.press(key.readings).contains("0 readings pass")
   _ = desk.press("\r")
   expect desk.entry() == Entry.parse("1O END", "236")
 }
 
 test "a choice that was made under another sum doesn't hide what passes now" {
-  choose_and_change_sum = "{readings_key}{down}\r{sum_key}{right}\r"
-  expect screen_after("100 EN{smudge_key}\r83\r{choose_and_change_sum}").contains("100 END")
+  choose_and_change_sum = "{key.readings}{key.down}\r{key.sum}{key.right}\r"
+  expect screen_after("100 EN{key.smudge}\r83\r{choose_and_change_sum}").contains("100 END")
   expect screen_after("110 END\r85\r{choose_and_change_sum}").contains("It passes as it was typed")
 }
 
@@ -352,7 +339,7 @@ test "whichever sum a choice was made under, the screen counts the readings that
 ) {
   var desk = Desk {}
   desk.app.set_scheme(Scheme { modulus: first })
-  _ = desk.press("{if is_smudged { "10 EN▒" } else { "20 X=O+O" }}\r1\r{readings_key}{down}\r")
+  _ = desk.press("{if is_smudged { "10 EN▒" } else { "20 X=O+O" }}\r1\r{key.readings}{key.down}\r")
   desk.app.set_scheme(Scheme { modulus: second })
 
   screen = desk.press("")
@@ -367,32 +354,32 @@ test "whichever sum a choice was made under, the screen counts the readings that
 test "the reading that's stored is the one in the row that was picked, and the rest are its rivals" {
   var desk = Desk {}
   row = each(0..4)
-  screen = desk.press("20 X=O+O+O+O\r149\r{readings_key}")
+  screen = desk.press("20 X=O+O+O+O\r149\r{key.readings}")
   dialog = screen.cut_text("keep as typed").1 else panic("the picker isn't open")
   shown = dialog.cut_text("by chance").0
     .lines()
     .filter_map(line => line.cut_text("digit 0  ").1.map(rest => copy rest.first_bytes(12)))
   expect shown == ["20 X=0+O+O+O", "20 X=O+0+O+O", "20 X=O+O+0+O", "20 X=O+O+O+0"]
 
-  _ = desk.press("{down.repeat(row + 1)}\r")
+  _ = desk.press("{key.down.repeat(row + 1)}\r")
   rivals = shown.filter(reading => reading != shown[row])
   expect desk.entry().choice == entry.Choice { reading: shown[row], rivals }
 }
 
 // None of these erases a character, so none types over a smudge.
 table Touch | keys: Str {
-  correct   | "\x05"
-  left      | "\x1b[D"
+  correct   | key.correct
+  left      | key.left
   letter    | "A"
   other     | "B"
   space     | " "
-  undo      | "\x1f"
+  undo      | key.undo
   submit    | "\r\r"
-  cancel    | "\x1b"
-  pick_next | "\x12\x1b[B\r"
-  take_back | "\x12\x1b[H\r"
-  clue      | "\x07D\r"
-  other_sum | "\x14\x1b[C\r"
+  cancel    | key.escape
+  pick_next | "{key.readings}{key.down}\r"
+  take_back | "{key.readings}{key.home}\r"
+  clue      | "{key.clues}D\r"
+  other_sum | "{key.sum}{key.right}\r"
 }
 
 type Touches = List<Touch> where it.size <= 20
@@ -402,8 +389,9 @@ test "no edit that leaves its smudge makes a deduced line verified" (touches: To
   var desk = Desk {}
 
   // Under a modulus of 2, every other line adds up.
-  expect desk.press("{sum_key}\t\x152\r10 EN{smudge_key}\r0\r{readings_key}{down}\r{edit_key}")
-    .contains("1 deduced")
+  expect desk.press(
+    "{key.sum}\t{key.clear}2\r10 EN{key.smudge}\r0\r{key.readings}{key.down}\r{key.correct}"
+  ).contains("1 deduced")
   for touch in touches {
     screen = desk.press(touch.keys)
     expect screen.contains("1 line: 0 verified") and not screen.contains("✓")
@@ -412,9 +400,9 @@ test "no edit that leaves its smudge makes a deduced line verified" (touches: To
 
 test "typing over its smudge verifies a deduced line, and its earlier form stays on record" {
   var desk = Desk {}
-  _ = desk.press("10 EN{smudge_key}\r56\r{readings_key}{down}\r")
+  _ = desk.press("10 EN{key.smudge}\r56\r{key.readings}{key.down}\r")
   deduced = desk.entry()
-  expect desk.press("{edit_key}\x7fD\r\r").contains("1 line: 1 verified")
+  expect desk.press("{key.correct}{key.backspace}D\r\r").contains("1 line: 1 verified")
   expect desk.app.survey.listing.lines[0].earlier == [deduced]
 }
 
@@ -433,7 +421,7 @@ test "previews show each place that they change, however long the line" {
   shown = details_of(desk.press("10 X=O{filler}:Y=O{filler}\r{check}\r")).lines()
   expect shown[2].contains("X=0") and shown[2].contains("Y=O")
   expect shown[3].contains("X=O") and shown[3].contains("Y=0")
-  expect details_of(desk.press("{readings_key}{down}{down}\r")).contains("Y=0")
+  expect details_of(desk.press("{key.readings}{key.down}{key.down}\r")).contains("Y=0")
 }
 
 test "previews of a line that repeats itself don't look alike" {
@@ -456,9 +444,9 @@ test "the key help has Ctrl-G, and still takes one row" {
 
 test "the dialog counts the readings as clues are typed, and Enter keeps them" {
   var desk = Desk {}
-  expect desk.press("{faded_line}{clue_key}").contains("│ 44 readings pass.")
+  expect desk.press("{faded_line}{key.clues}").contains("│ 44 readings pass.")
   expect desk.press("0-9\t0-9").contains("│ 8 readings pass.") and desk.clues().is_empty()
-  expect desk.press("{up}{clear_key}38").contains("│ 2 readings pass.")
+  expect desk.press("{key.up}{key.clear}38").contains("│ 2 readings pass.")
   shown = details_of(desk.press("\r"))
   expect shown.contains("Clues: “38”, “0-9”") and shown.contains("2 readings pass.")
   expect desk.press("10 END\r56\r").contains("2 lines: 1 verified")
@@ -466,34 +454,34 @@ test "the dialog counts the readings as clues are typed, and Enter keeps them" {
 
 test "a clue chooses nothing, and a line that it helps to settle is only deduced" {
   var desk = Desk {}
-  screen = desk.press("{faded_line}{clue_key}3\t8\r")
+  screen = desk.press("{faded_line}{key.clues}3\t8\r")
   expect screen.contains("1 reading passes") and screen.contains("0 verified, 1 unreadable")
-  expect desk.press("{readings_key}\r").contains("0 verified, 1 unreadable")
-  expect desk.press("{readings_key}{down}\r").contains("0 verified, 1 deduced")
-  expect desk.press(clue_key).contains("Smudge 2    8")
+  expect desk.press("{key.readings}\r").contains("0 verified, 1 unreadable")
+  expect desk.press("{key.readings}{key.down}\r").contains("0 verified, 1 deduced")
+  expect desk.press(key.clues).contains("Smudge 2    8")
 }
 
 test "it says when a clue may be wrong" {
-  expect screen_after("{faded_line}{clue_key}X\tX{each("", "\r")}").contains("a clue may be wrong")
+  expect screen_after("{faded_line}{key.clues}X\tX{each("", "\r")}").contains("a clue may be wrong")
 }
 
 test "a clue that isn't printable ASCII is refused, and Esc changes nothing" {
   var desk = Desk {}
-  _ = desk.press("40 A=B▒C\r147\r{clue_key}.,\r")
+  _ = desk.press("40 A=B▒C\r147\r{key.clues}.,\r")
   before = copy desk.app
-  expect desk.press("{clue_key}{clear_key}£\r").contains("refused, since £ isn't printable ASCII")
-  _ = desk.press(each("", "\x7f+"))
-  expect desk.press(escape).contains("40 A=B,C")
+  expect desk.press("{key.clues}{key.clear}£\r").contains("refused, since £ isn't printable ASCII")
+  _ = desk.press(each("", "{key.backspace}+"))
+  expect desk.press(key.escape).contains("40 A=B,C")
   expect desk.clues() == [".,"] and desk.app.revision == before.revision
 }
 
 test "a tab that's pasted into a clue is refused by name, since it can't be seen" {
-  expect screen_after("{faded_line}{clue_key}\t\x1b[200~3\t8\x1b[201~\r")
+  expect screen_after("{faded_line}{key.clues}\t{key.paste("3\t8")}\r")
     .contains("Clue 2 is refused, since a control character isn't")
 }
 
 test "a space is a clue" {
-  expect screen_after("10▒E▒D\r56\r{clue_key} \r").contains("Clues: “ ”, any")
+  expect screen_after("10▒E▒D\r56\r{key.clues} \r").contains("Clues: “ ”, any")
 }
 
 test "Ctrl-G says why it can't open" {
@@ -503,22 +491,22 @@ test "Ctrl-G says why it can't open" {
     ("10 END\r56\r", "has no smudge"),
     ("10 END\r5▒\r", "has no smudge"),
     ("{faded_line}9", "First enter the line"),
-    ("{faded_line}{edit_key}", "First enter the line"),
+    ("{faded_line}{key.correct}", "First enter the line"),
   )
-  expect desk.press("{keys}{clue_key}").contains(reason) and desk.app.dialog is none
+  expect desk.press("{keys}{key.clues}").contains(reason) and desk.app.dialog is none
 }
 
 test "clues survive a change of sum" {
   var desk = Desk {}
-  _ = desk.press("910 DATA 1▒9,▒2,2▒8\r199\r{clue_key}0-9\t38\t0-9\r")
-  expect desk.press("{sum_key}{right}\r").contains("910 DATA 169,32,208")
+  _ = desk.press("910 DATA 1▒9,▒2,2▒8\r199\r{key.clues}0-9\t38\t0-9\r")
+  expect desk.press("{key.sum}{key.right}\r").contains("910 DATA 169,32,208")
   expect desk.clues() == ["0-9", "38", "0-9"]
 }
 
 test "the dialog points at the smudge that the cursor's field is for, however long the line" {
   var desk = Desk {}
   line = "10 DATA {List.filled_by(40, index => "{index + 1}=▒").join(",")}"
-  _ = desk.press("{line}\r1\r{clue_key}")
+  _ = desk.press("{line}\r1\r{key.clues}")
   for number in 1..=40 {
     dialog = desk.press("?").cut_text("Smudge {number} of 40").1 else panic("it isn't named")
     rows = dialog.lines()
@@ -531,168 +519,167 @@ test "the dialog points at the smudge that the cursor's field is for, however lo
 
 test "previews of a long line's smudges show what differs" {
   line = "50 FOR I=0 TO 62:READ D:POKE 832+I,D:NEXT I:POKE 53280,0:POKE 53281,0:X=1▒▒"
-  shown = details_of(screen_after("{line}\r77\r{clue_key}38\t0-9\r")).lines()
+  shown = details_of(screen_after("{line}\r77\r{key.clues}38\t0-9\r")).lines()
   expect shown[3].contains("X=138") and shown[4].contains("X=183")
 }
 
 test "previews show the smudges that tell them apart, even if there's no room for the rest" {
   line = "10 DATA {"1▒1,".repeat(40)}X=1▒▒"
   check = check_of("10 DATA {"171,".repeat(40)}X=138")
-  screen = screen_after("{line}\r{check}\r{clue_key}{"7\t".repeat(40)}38\t0-9\r")
+  screen = screen_after("{line}\r{check}\r{key.clues}{"7\t".repeat(40)}38\t0-9\r")
   expect details_of(screen).contains("38\n") and details_of(screen).contains("83\n")
 }
 
 test "a choice that goes against a changed clue stays, with a warning" {
   var desk = Desk {}
   warning = "! the chosen reading goes against a clue"
-  screen = desk.press("{faded_line}{clue_key}38\t0-9\r{readings_key}{down}\r")
+  screen = desk.press("{faded_line}{key.clues}38\t0-9\r{key.readings}{key.down}\r")
   expect screen.contains("~ deduced       79 900 DATA 138") and not screen.contains(warning)
 
-  changed = desk.press("{clue_key}{each("{clear_key}8", "{clear_key}8\t{clear_key}")}\r")
+  changed = desk.press("{key.clues}{each("{key.clear}8", "{key.clear}8\t{key.clear}")}\r")
   expect changed.contains("~ deduced       79 900 DATA 138") and changed.contains(warning)
-  expect desk.press(readings_key).contains("╭ 1 reading passes")
+  expect desk.press(key.readings).contains("╭ 1 reading passes")
   expect desk.app.found.readings == ["900 DATA 183"] and desk.app.dialog is some(:picker(0))
 
-  expect desk.press(escape).contains(warning)
-  expect not desk.press("{clue_key}3\r").contains(warning)
-  _ = desk.press(readings_key)
+  expect desk.press(key.escape).contains(warning)
+  expect not desk.press("{key.clues}3\r").contains(warning)
+  _ = desk.press(key.readings)
   expect desk.app.dialog is some(:picker(1))
 }
 
 test "a correction says so if it drops clues" {
   var desk = Desk {}
-  _ = desk.press("{faded_line}{clue_key}38\t0-9\r")
-  expect not desk.press("{edit_key}\r\r").contains("dropped")
+  _ = desk.press("{faded_line}{key.clues}38\t0-9\r")
+  expect not desk.press("{key.correct}\r\r").contains("dropped")
 
-  kept = desk.press("{edit_key}\x7f\x7f\x7f2▒▒\r\r")
+  kept = desk.press("{key.correct}{key.backspace.repeat(3)}2▒▒\r\r")
   expect kept.contains("900 DATA 237") and kept.contains("900 DATA 282")
   expect desk.clues() == ["38", "0-9"] and not kept.contains("dropped")
 
-  expect desk.press("{edit_key}\x7f\x7f\x7f13▒\r\r").contains("The clues were dropped")
+  expect desk.press("{key.correct}{key.backspace.repeat(3)}13▒\r\r")
+    .contains("The clues were dropped")
   expect desk.clues().is_empty() and desk.app.found.readings == ["900 DATA 138"]
-  expect not desk.press("{edit_key}▒\r\r").contains("dropped")
+  expect not desk.press("{key.correct}▒\r\r").contains("dropped")
 }
 
 test "readings that assume a slip say so, and show both changes" {
   var desk = Desk {}
   note = "These readings assume a slip as well."
   expect desk.press("60 GOSUB ▒O0\r123\r").contains("No character fits")
-  expect desk.press("{clue_key}56").contains("│ {note}")
+  expect desk.press("{key.clues}56").contains("│ {note}")
 
   shown = details_of(desk.press("\r"))
   expect shown.contains(note) and shown.contains("60 G0SUB 5O0")
   expect shown.contains("▒ → digit 5         letter O → digit 0  60 GOSUB 500")
 
-  picker = desk.press("{readings_key}{down}")
+  picker = desk.press("{key.readings}{key.down}")
   expect picker.contains("│ {note}") and picker.contains("│ letter O → digit 0")
   expect picker.contains("│ ▒ → digit 5         60 GOSUB 500")
 
   chosen = desk.press("\r")
   expect chosen.contains("0 verified, 1 deduced") and chosen.contains("not yet entered: 500")
   expect chosen.contains("This reading assumes a slip as well.")
-  expect desk.press(edit_key).contains("Line   60 GOSUB ▒O0")
+  expect desk.press(key.correct).contains("Line   60 GOSUB ▒O0")
 }
 
 test "a preview shows both a smudge and a slip, however far apart" {
   filler = ":A=A".repeat(50)
   check = check_of("10 X=5{filler}:Y=0")
-  shown = details_of(screen_after("10 X=▒{filler}:Y=O\r{check}\r{clue_key}5\r"))
+  shown = details_of(screen_after("10 X=▒{filler}:Y=O\r{check}\r{key.clues}5\r"))
   expect shown.lines().any(row => row.contains("X=5") and row.contains("Y=0"))
 }
 
-// Ticks "Capitals only", or clears it if it's ticked.
-const toggle_capitals = "{sum_key}\t\t\t \r"
-
 test "Capitals only starts clear, and the heading says when it's ticked" {
   var desk = Desk {}
-  expect desk.press(sum_key).contains("[ ] Spaces count [ ] Capitals only")
-  expect desk.press("\t\t\t ").contains("[ ] Spaces count [x] Capitals only")
-  expect not desk.press(escape).contains("capitals only")
-  expect desk.press(sum_key).contains("[ ] Capitals only")
-  expect desk.press("\t\t\t \r")
+  expect desk.press(key.sum).contains("[ ] Spaces count [ ] Capitals only")
+  expect desk.press(key.capitals_box).contains("[ ] Spaces count [x] Capitals only")
+  expect not desk.press(key.escape).contains("capitals only")
+  expect desk.press(key.sum).contains("[ ] Capitals only")
+  expect desk.press("{key.capitals_box}\r")
     .contains("by simple sum modulo 256, ignoring spaces, capitals only")
-  expect desk.press("{sum_key}{right}\r")
+  expect desk.press("{key.sum}{key.right}\r")
     .contains("weighted sum modulo 256, ignoring spaces, capitals")
-  expect not desk.press(toggle_capitals).contains("capitals only")
+  expect not desk.press(key.toggle_capitals).contains("capitals only")
 }
 
 test "ticking or clearing Capitals only changes no line, clue, choice or status" {
   var desk = Desk {}
-  _ = desk.press("10 end\r56\r30 PRINT \"Hi\"\r229\r60 GOS▒B 500\r155\r{clue_key}t-v\r")
-  expect desk.press("{readings_key}{down}\r").contains("1 verified, 1 deduced, 1 failing")
+  _ = desk.press("10 end\r56\r30 PRINT \"Hi\"\r229\r60 GOS▒B 500\r155\r{key.clues}t-v\r")
+  expect desk.press("{key.readings}{key.down}\r").contains("1 verified, 1 deduced, 1 failing")
   before = copy desk.app.survey
   for is_ticked in [true, false] {
-    expect desk.press(toggle_capitals).contains("capitals only") == is_ticked
+    expect desk.press(key.toggle_capitals).contains("capitals only") == is_ticked
     expect desk.app.survey.listing.lines == before.listing.lines
     expect desk.app.survey.statuses == before.statuses
     expect desk.app.survey.warnings == before.warnings
   }
 }
 
-fn pasted(text: Str) -> Text { "\x1b[200~{text}\x1b[201~" }
-
 test "with Capitals only, small letters become capitals as they're typed" {
   var desk = Desk {}
-  expect desk.press("{toggle_capitals}10 end").contains("Line   10 END")
+  expect desk.press("{key.toggle_capitals}10 end").contains("Line   10 END")
   expect desk.press("\r56\r").contains("✓ verified      56 10 END")
 
-  screen = desk.press("{toggle_capitals}10 end\r56\r")
+  screen = desk.press("{key.toggle_capitals}10 end\r56\r")
   expect screen.contains("✗ failing       56 10 end") and screen.contains("adds up to 152, not 56")
 }
 
 test "so do those that are pasted or in quotes, and no other character changes" {
   var desk = Desk {}
-  expect desk.press("{toggle_capitals}{pasted(`70 print "height";h`)}\r116\r")
+  expect desk.press("{key.toggle_capitals}{key.paste(`70 print "height";h`)}\r116\r")
     .contains(`✓ verified     116 70 PRINT "HEIGHT";H`)
   expect desk.press("80 print \"café £5\"\r196\r").contains(`✓ verified     196 80 PRINT "CAFé £5"`)
-  expect desk.press("90 rem @az[`\{ßÿı{smudge_key}").contains("Line   90 REM @AZ[`\{ßÿı▒")
+  expect desk.press("90 rem @az[`\{ßÿı{key.smudge}").contains("Line   90 REM @AZ[`\{ßÿı▒")
 }
 
 test "a slip that's typed in small letters has the readings of its capitals" {
   var desk = Desk {}
-  expect desk.press("{toggle_capitals}20 x=o+o\r161\r").contains("✗ failing      161 20 X=O+O")
+  expect desk.press("{key.toggle_capitals}20 x=o+o\r161\r").contains("✗ failing      161 20 X=O+O")
   expect desk.app.found.readings == ["20 X=0+O", "20 X=O+0"]
 }
 
 test "in a correction, only what's then typed becomes capitals" {
   var desk = Desk {}
   row = `✓ verified     229 30 PRINT "Hi"`
-  expect desk.press("30 PRINT \"Hi\"\r229\r{toggle_capitals}").contains(row)
+  expect desk.press("30 PRINT \"Hi\"\r229\r{key.toggle_capitals}").contains(row)
   before = copy desk.app.survey.listing
-  expect desk.press("{edit_key}\r\r").contains(row) and desk.app.survey.listing == before
-  expect desk.press("{edit_key};a\r{clear_key}97\r").contains(`✓ verified      97 30 PRINT "Hi";A`)
-  expect desk.press("{edit_key}{left.repeat(3)}y{pasted("a")}").contains(`Line   30 PRINT "HiYA";A`)
+  expect desk.press("{key.correct}\r\r").contains(row) and desk.app.survey.listing == before
+  expect desk.press("{key.correct};a\r{key.clear}97\r")
+    .contains(`✓ verified      97 30 PRINT "Hi";A`)
+  expect desk.press("{key.correct}{key.left.repeat(3)}y{key.paste("a")}")
+    .contains(`Line   30 PRINT "HiYA";A`)
 }
 
 test "a half-typed line keeps its small letters when the box is ticked" {
-  expect screen_after("10 en{toggle_capitals}d").contains("Line   10 enD")
+  expect screen_after("10 en{key.toggle_capitals}d").contains("Line   10 enD")
 }
 
 test "the box doesn't send the keys of a check value or a dialog to the line" {
   var desk = Desk {}
-  expect desk.press("{toggle_capitals}10 end\r{pasted("5")}6\r").contains("1 line: 1 verified")
-  expect desk.press("{delete_key}y").contains("0 lines") and desk.app.draft.is_empty()
+  expect desk.press("{key.toggle_capitals}10 end\r{key.paste("5")}6\r")
+    .contains("1 line: 1 verified")
+  expect desk.press("{key.delete}y").contains("0 lines") and desk.app.draft.is_empty()
 }
 
 // What's pressed with Caps Lock off, and with it on.
-table Stroke  | small: Str                        | capital: Str {
-  letter      | "a"                               | "A"
-  words       | "go to z"                         | "GO TO Z"
-  others      | "5-é\x18"                         | "5-é\x18"
-  paste       | "\x1b[200~if é\x1b[201~"          | "\x1b[200~IF é\x1b[201~"
-  paste_line  | "\x1b[200~end\r\n\n\x1b[201~"     | "\x1b[200~END\r\n\n\x1b[201~"
-  paste_lines | "\x1b[200~b\r\n\rc\nd\n\x1b[201~" | "\x1b[200~B\r\n\rC\nD\n\x1b[201~"
-  paste_break | "\x1b[200~\r\x1b[201~"            | "\x1b[200~\r\x1b[201~"
-  left        | "\x1b[D"                          | "\x1b[D"
-  word_left   | "\x1bb"                           | "\x1bb"
-  backspace   | "\x7f"                            | "\x7f"
-  cut_word    | "\x17"                            | "\x17"
-  put_back    | "\x19"                            | "\x19"
-  undo        | "\x1f"                            | "\x1f"
-  new_line    | "\n\x1b\r"                        | "\n\x1b\r"
-  search      | "\x13"                            | "\x13"
-  search_back | "\x12"                            | "\x12"
-  shift_enter | "\x1b[13;2u"                      | "\x1b[13;2u"
+table Stroke  | small: Str                      | capital: Str {
+  letter      | "a"                             | "A"
+  words       | "go to z"                       | "GO TO Z"
+  others      | "5-é{key.smudge}"               | "5-é{key.smudge}"
+  paste       | key.paste("if é")               | key.paste("IF é")
+  paste_line  | key.paste("end\r\n\n")          | key.paste("END\r\n\n")
+  paste_lines | key.paste("b\r\n\rc\nd\n")      | key.paste("B\r\n\rC\nD\n")
+  paste_break | key.paste("\r")                 | key.paste("\r")
+  left        | key.left                        | key.left
+  word_left   | key.word_left                   | key.word_left
+  backspace   | key.backspace                   | key.backspace
+  cut_word    | key.cut_word                    | key.cut_word
+  put_back    | key.put_back                    | key.put_back
+  undo        | key.undo                        | key.undo
+  new_line    | "{key.new_line}{key.alt_enter}" | "{key.new_line}{key.alt_enter}"
+  search      | key.save                        | key.save
+  search_back | key.readings                    | key.readings
+  shift_enter | key.shift_enter                 | key.shift_enter
 }
 
 type Strokes = List<Stroke> where it.size <= 20
@@ -703,8 +690,8 @@ test "with the box ticked, a line in small letters gives just what its capitals 
 ) {
   set_time_limit(120s)
   var small = Desk {}, capital = Desk {}
-  _ = small.press("{toggle_capitals}10 ")
-  _ = capital.press("{if is_other_ticked { toggle_capitals } else { "" }}10 ")
+  _ = small.press("{key.toggle_capitals}10 ")
+  _ = capital.press("{if is_other_ticked { key.toggle_capitals } else { "" }}10 ")
   for stroke in strokes {
     _ = small.press(stroke.small)
     _ = capital.press(stroke.capital)
@@ -722,31 +709,31 @@ test "the very first key in a listing that opens with the box ticked gives a cap
   var listing = Listing.new()
   listing.scheme.is_capitals_only = true
   var desk = Desk { app: App.new(listing) }
-  expect desk.press(each("a", pasted("a"))).contains("Line   A")
+  expect desk.press(each("a", key.paste("a"))).contains("Line   A")
 }
 
 test "with Capitals only, a clue is typed or pasted in capitals" {
   var desk = Desk {}
-  _ = desk.press("{toggle_capitals}60 gos{smudge_key}b 500\r123\r{clue_key}")
-  expect desk.press(each("t-v", pasted("t-v"))).contains("Smudge 1    T-V")
+  _ = desk.press("{key.toggle_capitals}60 gos{key.smudge}b 500\r123\r{key.clues}")
+  expect desk.press(each("t-v", key.paste("t-v"))).contains("Smudge 1    T-V")
   expect desk.press("\r").contains("Clues: “T-V”") and desk.app.found.readings == ["60 GOSUB 500"]
-  expect desk.press("{readings_key}{down}\r").contains("~ deduced      123 60 GOSUB 500")
+  expect desk.press("{key.readings}{key.down}\r").contains("~ deduced      123 60 GOSUB 500")
 }
 
 test "in an older clue, only what's then typed becomes capitals, and the cursor stays with it" {
   var desk = Desk {}
-  _ = desk.press("{faded_line}{clue_key}t-v\tx\r{toggle_capitals}{clue_key}\r")
+  _ = desk.press("{faded_line}{key.clues}t-v\tx\r{key.toggle_capitals}{key.clues}\r")
   expect desk.clues() == ["t-v", "x"]
-  _ = desk.press("{clue_key}\x01ab{down}{left}c{pasted("d")}e\r")
+  _ = desk.press("{key.clues}{key.line_start}ab{key.down}{key.left}c{key.paste("d")}e\r")
   expect desk.clues() == ["ABt-v", "CDEx"]
 }
 
 test "with the box ticked, the clue dialog still counts readings, refuses and goes back" {
   var desk = Desk {}
-  _ = desk.press("{toggle_capitals}{faded_line}{clue_key}")
+  _ = desk.press("{key.toggle_capitals}{faded_line}{key.clues}")
   expect desk.press("38\t0-9").contains("│ 2 readings pass.")
   expect desk.press("é\r").contains("Clue 2 is refused, since é isn't")
-  _ = desk.press(escape)
+  _ = desk.press(key.escape)
   expect desk.app.dialog is none and desk.clues().is_empty()
 }
 
@@ -761,8 +748,8 @@ test "with the box ticked, a clue in small letters gives just what its capitals 
 ) {
   set_time_limit(120s)
   var small = Desk {}, capital = Desk {}
-  _ = small.press("{toggle_capitals}{faded_line}{clue_key}")
-  _ = capital.press("{faded_line}{clue_key}")
+  _ = small.press("{key.toggle_capitals}{faded_line}{key.clues}")
+  _ = capital.press("{faded_line}{key.clues}")
   for strokes in [first, second, first] {
     for stroke in strokes {
       _ = small.press(stroke.small)
@@ -778,23 +765,23 @@ test "with the box ticked, a clue in small letters gives just what its capitals 
 test "with Capitals only, the previews, Ctrl-R, the choice and the record are in capitals" {
   var desk = Desk {}
   expect desk.press("10 E▒▒\r56\r").contains("81 readings pass")
-  expect desk.press(toggle_capitals).contains("47 readings pass")
+  expect desk.press(key.toggle_capitals).contains("47 readings pass")
   expect desk.app.found.readings.all(reading => reading == reading.upper_ascii())
 
   rows = report.record(desk.app.survey).lines().filter_map(row => row.cut_text("could be:").1)
   expect rows.size == 47
     and rows.all(row => row.cut_text("   (").0 == row.cut_text("   (").0.upper_ascii())
-  expect desk.press(readings_key).contains("╭ 47 readings pass")
-  expect desk.press("{down}\r").contains("~ deduced       56 10 END")
+  expect desk.press(key.readings).contains("╭ 47 readings pass")
+  expect desk.press("{key.down}\r").contains("~ deduced       56 10 END")
 }
 
 test "a choice with a small letter stays when the box is ticked, though it's no longer found" {
   var desk = Desk {}
   row = "~ deduced       88 10 ENd"
-  expect desk.press("10 EN▒\r88\r{readings_key}{down}\r{toggle_capitals}").contains(row)
-  expect desk.press(readings_key).contains("0 readings pass")
+  expect desk.press("10 EN▒\r88\r{key.readings}{key.down}\r{key.toggle_capitals}").contains(row)
+  expect desk.press(key.readings).contains("0 readings pass")
     and desk.app.dialog is some(:picker(0))
-  expect desk.press(escape).contains(row)
+  expect desk.press(key.escape).contains(row)
 }
 
 const needless_repair_warning = "! it passes as it was typed, so the repair may be needless"
@@ -802,16 +789,16 @@ const needless_repair_warning = "! it passes as it was typed, so the repair may 
 test "a repair gets a warning while its line passes as it was typed" {
   var desk = Desk {}
   row = "✓ verified     223 130 PRINT AB;"
-  repaired = desk.press("{sum_key}{right}\r130 PRINT A;B\r223\r{readings_key}{down}\r")
+  repaired = desk.press("{key.sum}{key.right}\r130 PRINT A;B\r223\r{key.readings}{key.down}\r")
   expect repaired.contains(row) and not repaired.contains("!")
 
-  screen = desk.press("{sum_key}{left}\r140 END\r108\r")
+  screen = desk.press("{key.sum}{key.left}\r140 END\r108\r")
   expect screen.contains(row) and screen.contains("2 lines: 2 verified")
   expect screen.contains(needless_repair_warning)
-  expect not desk.press(next_key).contains("No line is in doubt") and desk.app.selected == 0
+  expect not desk.press(key.next_doubt).contains("No line is in doubt") and desk.app.selected == 0
 
   (keys, text) =
-    each(("{sum_key}{right}\r", "130 PRINT AB;"), ("{readings_key}\r", "130 PRINT A;B"))
+    each(("{key.sum}{key.right}\r", "130 PRINT AB;"), ("{key.readings}\r", "130 PRINT A;B"))
   ended = desk.press(keys)
   expect ended.contains("✓ verified     223 {text}") and not ended.contains("!")
 }
@@ -819,17 +806,17 @@ test "a repair gets a warning while its line passes as it was typed" {
 test "an older line with small letters is offered both ways, and neither is chosen" {
   var desk = Desk {}
   _ = desk.press("{each(`5O PRINT "Hello World"`, `50 PRINT "Hello Worl▒"`)}\r50\r")
-  expect desk.press(toggle_capitals).contains("2 readings pass.")
+  expect desk.press(key.toggle_capitals).contains("2 readings pass.")
   expect desk.app.found.readings.sorted() == [`50 PRINT "HELLO WORLD"`, `50 PRINT "Hello World"`]
   expect desk.entry().choice is none
 }
 
 test "an older line in small letters isn't searched in capitals" {
   var desk = Desk {}
-  expect desk.press("20 x=▒\r70\r10 en▒\r56\r{toggle_capitals}")
+  expect desk.press("20 x=▒\r70\r10 en▒\r56\r{key.toggle_capitals}")
     .contains("No character fits, so there's probably a slip as well.")
   expect desk.entry().typed == "10 en▒" and desk.app.found.readings.is_empty()
-  _ = desk.press(down)
+  _ = desk.press(key.down)
   expect desk.app.found.readings == ["20 x=/"]
 }
 
@@ -869,12 +856,12 @@ test "any window of 40 by 10 or more shows both fields and every message, unless
   }
 
   // These close any dialog, and then drop any draft.
-  for _ in 0..2 { _ = desk.press(escape) }
+  for _ in 0..2 { _ = desk.press(key.escape) }
 
   typing = desk.press("10 {"A=A:".repeat(statements)}Z")
   expect typing.contains("Z")
   desk.expect_fields_and_messages(typing)
-  for keys in ["\r58", save_key, quit_key, "x\r"] {
+  for keys in ["\r58", key.save, key.quit, "x\r"] {
     screen = desk.press(keys)
     expect screen.contains("│Check  58")
     desk.expect_fields_and_messages(screen)
@@ -884,9 +871,9 @@ test "any window of 40 by 10 or more shows both fields and every message, unless
 test "the keys work as usual when the listing has no rows, and the Line field has one" {
   var desk = Desk { session: ui.Session.new((40, 10)) }
   desk.app.save_failure = "\"{"old/".repeat(100)}game.json\": no space left"
-  screen = desk.press("10 A\r\r20 B\r\r30 C\r\r{up}{up}{down}")
+  screen = desk.press("10 A\r\r20 B\r\r30 C\r\r{key.up}{key.up}{key.down}")
   expect not screen.contains("Listing") and desk.app.selected == 1
-  expect desk.press("{pasted("40 D\n50 E")}\r\r").contains("can't hold a line break")
+  expect desk.press("{key.paste("40 D\n50 E")}\r\r").contains("can't hold a line break")
 }
 
 test "the hint for many readings is whole" {
@@ -904,16 +891,16 @@ test "at 80 by 24, nothing that's said of a line is cut off, however many readin
   // They're short, so that no preview has to leave anything out.
   line = each("10 END", "20 X=O+O+O+O", "10 EN▒", "10 E▒▒", "60 GOSUB ▒O0", "10 ▒▒▒")
   check = each("", "1", "5▒", "{scheme.value(line.replace("▒", "d").char_list())}")
-  for keys in ["{line}\r{check}", "\r", "{readings_key}{down}\r", "{sum_key}{right}\r"] {
+  for keys in ["{line}\r{check}", "\r", "{key.readings}{key.down}\r", "{key.sum}{key.right}\r"] {
     expect not desk.press(keys).contains("…")
   }
 
-  if line.contains("▒") { expect not desk.press("{clue_key}0-9\r").contains("…") }
+  if line.contains("▒") { expect not desk.press("{key.clues}0-9\r").contains("…") }
 }
 
-const two_clued_smudges = "10 A=▒:C=▒:D=7\r20\r{clue_key}0-9\tX-Z\r"
+const two_clued_smudges = "10 A=▒:C=▒:D=7\r20\r{key.clues}0-9\tX-Z\r"
 
-fn corrected_to(line: Str) -> Text { "{edit_key}{clear_key}{line}\r\r" }
+fn corrected_to(line: Str) -> Text { "{key.correct}{key.clear}{line}\r\r" }
 
 test "a correction that moves a smudge drops the clues, and says so" {
   var desk = Desk {}
@@ -924,9 +911,9 @@ test "a correction that moves a smudge drops the clues, and says so" {
 
 test "a correction that fills in a smudge drops the clues, and a message lasts until the next key" {
   var desk = Desk {}
-  expect desk.press("{faded_line}{clue_key}38\t0-9\r" + corrected_to("900 DATA 13▒"))
+  expect desk.press("{faded_line}{key.clues}38\t0-9\r" + corrected_to("900 DATA 13▒"))
     .contains("The clues were dropped, since the number of smudges has changed.")
-  screen = desk.press(save_key)
+  screen = desk.press(key.save)
   expect screen.contains("There's no key to save. Each change is saved by itself.")
   expect not screen.contains("dropped") and not desk.press("9").contains("no key to save")
 }
@@ -957,7 +944,7 @@ test "a clue stays only with a smudge that hasn't moved, and I'm told whenever c
   after = other else List.filled_by(before.size, at => resized[at] else before[at])
   clues = ["A", "B", "C"][..before.size - 1].map(clue => copy clue)
   var desk = Desk {}
-  _ = desk.press("{line_with(before, "X")}\r\r{clue_key}{clues.join("\t")}\r")
+  _ = desk.press("{line_with(before, "X")}\r\r{key.clues}{clues.join("\t")}\r")
 
   // A £ is one character, though it takes two bytes.
   screen = desk.press(corrected_to(line_with(after, "£")))
@@ -980,7 +967,7 @@ fn Desk.details_and_record(edit self) -> List<Text> {
 
 test "a choice with a small letter isn't said not to fit once the box is ticked" {
   var desk = Desk {}
-  expect desk.press("50 PRINT \"H▒\"\r231\r{readings_key}{down}\r{toggle_capitals}")
+  expect desk.press("50 PRINT \"H▒\"\r231\r{key.readings}{key.down}\r{key.toggle_capitals}")
     .contains(`~ deduced      231 50 PRINT "Hi"`)
   for said in desk.details_and_record() {
     expect said.contains(only_small_letters) and not said.contains("No character fits")
@@ -994,7 +981,8 @@ test "with the box ticked, it says whether small letters would fit, and still do
     ("60 PRINT \"OK\"\r241\r", only_small_letters),
     ("10 EN▒\r1\r", "No character fits, so there's probably a slip as well."),
   )
-  expect desk.press("{toggle_capitals}{keys}{readings_key}").contains("no readings to choose from")
+  expect desk.press("{key.toggle_capitals}{keys}{key.readings}")
+    .contains("no readings to choose from")
   for said in desk.details_and_record() { expect said.contains(expected) }
 }
 
@@ -1019,7 +1007,7 @@ test "whatever the line and its clue, the box is blamed just when it leaves out 
   var places = desk.details_and_record()
   if smudges > 0 {
     // The dialog searches again after each change to a clue.
-    screen = desk.press("{clue_key}?\x7f")
+    screen = desk.press("{key.clues}?{key.backspace}")
     places.push(screen.cut_text("Smudge 1 of").1 else panic("the dialog isn't open"))
   }
 
