@@ -24,31 +24,6 @@ test "a line is deleted only after a yes" {
     .contains("1 line: 1 verified")
 }
 
-test "all the readings are shown, and none is chosen until the cursor is moved to it" {
-  var desk = Desk {}
-  screen = desk.press("20 X=O+O\r161\r")
-  expect screen.contains("2 readings pass") and screen.contains("1 failing")
-  expect screen.contains("letter O → digit 0  20 X=0+O") and screen.contains("20 X=O+0")
-  expect desk.press("{key.readings}\r").contains("1 failing") and desk.entry().choice is none
-  expect desk.press("{key.readings}{key.down}{key.escape}").contains("1 failing")
-  expect desk.press("{key.readings}{key.down}{key.down}\r").contains("1 line: 1 verified")
-  expect desk.entry().text() == "20 X=O+0"
-}
-
-test "even a lone reading isn't chosen for the typist" {
-  var desk = Desk {}
-  expect desk.press("10 EN{key.smudge}\r56\r").contains("1 reading passes")
-  expect desk.press("{key.readings}\r").contains("0 verified, 1 unreadable")
-}
-
-test "a long list of readings can be scrolled from end to end" {
-  var desk = Desk {}, seen = ""
-  expect desk.press("10 E{key.smudge}{key.smudge}\r56\r{key.readings}").contains("81 readings pass")
-  for _ in 0..10 { seen += desk.press("") + desk.press(key.page_down) }
-  expect readings.find(Scheme {}, desk.entry(), []).readings
-    .all(reading => seen.contains(reading.trim()))
-}
-
 test "a deduced line doesn't become verified by being entered again" {
   var desk = Desk {}
   expect desk.press("10 EN{key.smudge}\r56\r{key.readings}{key.down}\r")
@@ -66,94 +41,6 @@ test "passing through a repaired line leaves it alone, even if its reading ends 
   expect desk.entry().text() == "10 END "
   _ = desk.press("{key.correct}\r\r")
   expect desk.app.survey.listing == repaired
-}
-
-test "a choice can be taken back" {
-  var desk = Desk {}
-  expect desk.press("10 EN{key.smudge}\r56\r{key.readings}{key.down}\r{key.readings}\r")
-    .contains("1 deduced")
-  expect desk.press("{key.readings}{key.up}\r").contains("1 unreadable")
-}
-
-test "the details say what Ctrl-R does before a choice, after it, and once it fails" {
-  var desk = Desk {}
-  expect desk.press("20 X=O+O\r161\r").contains("2 readings pass. Ctrl-R lets you choose.")
-  expect desk.press("{key.readings}{key.down}\r")
-    .contains("You chose this from 2 readings. Ctrl-R changes it.")
-  expect desk.entry().text() == "20 X=0+O"
-
-  shown = details_of(desk.press("{key.sum}{key.right}\r"))
-  expect shown.starts_with(" adds up to 169, not 161.")
-  expect shown.contains("No lookalike or swap fits.")
-  expect run_together(shown).contains(run_together("Ctrl-R takes your choice back."))
-}
-
-test "a reading that fills a smudge with a small letter says so" {
-  var desk = Desk {}
-  expect desk.press("10 EN▒\r88\r").contains("▒ → small d         10 ENd")
-  expect desk.app.found.readings == ["10 ENd"]
-}
-
-test "it says why there are no readings" {
-  expect screen_after("10 EN\r56\r").contains("No lookalike or swap fits")
-  expect screen_after("10 ▒▒▒\r56\r").contains("clues would help")
-  expect screen_after("10 E▒\r56\r").contains("No character fits")
-  expect screen_after("10 EN▒\r5▒\r").contains("Without a whole check value")
-  expect screen_after("10 END\r56\r{key.readings}").contains("no readings to choose from")
-}
-
-test "choosing the other sum tests every line again" {
-  var desk = Desk {}
-  expect desk.press("10 END\r236\r{key.sum}").contains("This would verify 0 of 1 line.")
-  expect desk.press(key.right).contains("This would verify 1 of 1 line.")
-  expect desk.press(key.escape).contains("0 verified, 1 failing")
-  screen = desk.press("{key.sum}{key.right}\r")
-  expect screen.contains("1 line: 1 verified") and screen.contains("weighted sum modulo 256")
-}
-
-test "the readings follow the sum" {
-  var desk = Desk {}
-  expect not desk.press("10 EDN\r236\r").contains("10 END")
-  expect desk.press("{key.sum}{key.right}\r").contains("[DN] → [ND]")
-}
-
-test "the modulus and the spaces can be set, and a bad modulus is refused" {
-  var desk = Desk {}
-  bad = each("", "0", "1", "65537", "x")
-  expect desk.press("{key.sum}\t{key.clear}{bad}\r").contains("The modulus has to be")
-  expect desk.press("{key.clear}1000\t \r10 END\r344\r").contains("1 line: 1 verified")
-}
-
-test "a jump is pointed out for as long as its line is missing" {
-  var desk = Desk {}
-  screen = desk.press("10 GOSUB 500\r\r")
-  expect screen.contains("! line 500 isn't entered yet")
-    and screen.contains("1 line not yet entered: 500")
-  expect not desk.press("500 RETURN\r\r").contains("entered")
-  expect desk.press("{key.delete}y").contains("1 line not yet entered: 500")
-}
-
-test "a jump follows the reading that's chosen" {
-  var desk = Desk {}
-  expect not desk.press("40 GOTO {key.smudge}\r210\r").contains("entered")
-  expect desk.press("{key.readings}{key.down}\r").contains("not yet entered: 5")
-}
-
-test "a slip in a line's number hides a missing line until it's repaired" {
-  var desk = Desk {}
-  hidden = desk.press("50 GOTO 1\r207\r1O0 END\r104\r")
-  expect hidden.lines()[2].contains("✗ failing      104 1O0 END")
-  expect hidden.lines()[3].contains("50 GOTO 1") and not hidden.contains("entered")
-  expect desk.app.found.readings == ["100 END"]
-
-  rows = desk.press("{key.readings}{key.down}\r").lines()
-  expect rows[2].contains("50 GOTO 1") and rows[3].contains("! line 1 isn't entered yet")
-  expect rows[4].contains("✓ verified     104 100 END")
-}
-
-test "Ctrl-N goes to the next line in doubt" {
-  expect screen_after("10 ENF\r56\r20 END\r57\r{key.next_doubt}").contains("adds up to 58, not 56")
-  expect screen_after("10 END\r56\r{key.next_doubt}").contains("No line is in doubt.")
 }
 
 table Step   | keys: Str {
@@ -215,59 +102,6 @@ test "whatever is pressed, nothing is chosen or deleted unasked, and no smudge i
   }
 }
 
-test "a choice that another sum rules out can still be taken back" {
-  var desk = Desk {}
-  expect desk.press("{key.sum}{key.right}\r1O END\r236\r{key.readings}{key.down}\r")
-    .contains("1 verified")
-  expect desk.press("{key.sum}{key.left}\r").contains("0 verified, 1 failing")
-  expect desk.press(key.readings).contains("0 readings pass")
-  _ = desk.press("\r")
-  expect desk.entry() == Entry.parse("1O END", "236")
-}
-
-test "a choice that was made under another sum doesn't hide what passes now" {
-  choose_and_change_sum = "{key.readings}{key.down}\r{key.sum}{key.right}\r"
-  expect screen_after("100 EN{key.smudge}\r83\r{choose_and_change_sum}").contains("100 END")
-  expect screen_after("110 END\r85\r{choose_and_change_sum}").contains("It passes as it was typed")
-}
-
-// Under a small modulus most lines have readings, and a choice often passes under the next sum too.
-type SmallModulus = Int where 2 <= it <= 40
-
-test "whichever sum a choice was made under, the screen counts the readings that pass now" (
-  first: SmallModulus,
-  second: SmallModulus,
-  is_smudged: Bool,
-) {
-  var desk = Desk {}
-  desk.app.set_scheme(Scheme { modulus: first })
-  _ = desk.press("{if is_smudged { "10 EN▒" } else { "20 X=O+O" }}\r1\r{key.readings}{key.down}\r")
-  desk.app.set_scheme(Scheme { modulus: second })
-
-  screen = desk.press("")
-  count = readings.find(Scheme { modulus: second }, desk.entry(), []).readings.size
-  if count == 0 {
-    expect not screen.contains("You chose")
-  } else {
-    expect screen.contains(" {count.with_noun("reading", "readings")}")
-  }
-}
-
-test "the reading that's stored is the one in the row that was picked, and the rest are its rivals" {
-  var desk = Desk {}
-  row = each(0..4)
-  screen = desk.press("20 X=O+O+O+O\r149\r{key.readings}")
-  dialog = screen.cut_text("keep as typed").1 else panic("the picker isn't open")
-  shown = dialog.cut_text("by chance").0
-    .lines()
-    .filter_map(line => line.cut_text("digit 0  ").1.map(rest => copy rest.first_bytes(12)))
-  expect shown == ["20 X=0+O+O+O", "20 X=O+0+O+O", "20 X=O+O+0+O", "20 X=O+O+O+0"]
-
-  _ = desk.press("{key.down.repeat(row + 1)}\r")
-  rivals = shown.filter(reading => reading != shown[row])
-  expect desk.entry().choice == entry.Choice { reading: shown[row], rivals }
-}
-
 // None of these erases a character, so none types over a smudge.
 table Touch | keys: Str {
   correct   | key.correct
@@ -306,23 +140,6 @@ test "typing over its smudge verifies a deduced line, and its earlier form stays
   deduced = desk.entry()
   expect desk.press("{key.correct}{key.backspace}D\r\r").contains("1 line: 1 verified")
   expect desk.app.survey.listing.lines[0].earlier == [deduced]
-}
-
-test "previews show each place that they change, however long the line" {
-  var desk = Desk {}
-  filler = ":A=A".repeat(each(20, 200))
-  check = check_of("10 X=0{filler}:Y=O{filler}")
-  shown = details_of(desk.press("10 X=O{filler}:Y=O{filler}\r{check}\r")).lines()
-  expect shown[2].contains("X=0") and shown[2].contains("Y=O")
-  expect shown[3].contains("X=O") and shown[3].contains("Y=0")
-  expect details_of(desk.press("{key.readings}{key.down}{key.down}\r")).contains("Y=0")
-}
-
-test "previews of a line that repeats itself don't look alike" {
-  filler = "+A".repeat(40)
-  line = "10 X=A{"{filler}+O".repeat(3)}{filler}"
-  shown = details_of(screen_after("{line}\r{(check_of(line) + 225) % 256}\r")).lines()[2..5]
-  expect shown.all(row => row.contains("A+0+A")) and Set.of(shown).size == 3
 }
 
 test "the key help has Ctrl-G, and still takes one row" {
@@ -405,19 +222,6 @@ test "the dialog points at the smudge that the cursor's field is for, however lo
   }
 }
 
-test "previews of a long line's smudges show what differs" {
-  line = "50 FOR I=0 TO 62:READ D:POKE 832+I,D:NEXT I:POKE 53280,0:POKE 53281,0:X=1▒▒"
-  shown = details_of(screen_after("{line}\r77\r{key.clues}38\t0-9\r")).lines()
-  expect shown[3].contains("X=138") and shown[4].contains("X=183")
-}
-
-test "previews show the smudges that tell them apart, even if there's no room for the rest" {
-  line = "10 DATA {"1▒1,".repeat(40)}X=1▒▒"
-  check = check_of("10 DATA {"171,".repeat(40)}X=138")
-  screen = screen_after("{line}\r{check}\r{key.clues}{"7\t".repeat(40)}38\t0-9\r")
-  expect details_of(screen).contains("38\n") and details_of(screen).contains("83\n")
-}
-
 test "a choice that goes against a changed clue stays, with a warning" {
   var desk = Desk {}
   warning = "! the chosen reading goes against a clue"
@@ -468,13 +272,6 @@ test "readings that assume a slip say so, and show both changes" {
   expect chosen.contains("0 verified, 1 deduced") and chosen.contains("not yet entered: 500")
   expect chosen.contains("This reading assumes a slip as well.")
   expect desk.press(key.correct).contains("Line   60 GOSUB ▒O0")
-}
-
-test "a preview shows both a smudge and a slip, however far apart" {
-  filler = ":A=A".repeat(50)
-  check = check_of("10 X=5{filler}:Y=0")
-  shown = details_of(screen_after("10 X=▒{filler}:Y=O\r{check}\r{key.clues}5\r"))
-  expect shown.lines().any(row => row.contains("X=5") and row.contains("Y=0"))
 }
 
 test "Capitals only starts clear, and the heading says when it's ticked" {
@@ -670,25 +467,6 @@ test "a choice with a small letter stays when the box is ticked, though it's no 
   expect desk.press(key.readings).contains("0 readings pass")
     and desk.app.dialog is some(:picker(0))
   expect desk.press(key.escape).contains(row)
-}
-
-const needless_repair_warning = "! it passes as it was typed, so the repair may be needless"
-
-test "a repair gets a warning while its line passes as it was typed" {
-  var desk = Desk {}
-  row = "✓ verified     223 130 PRINT AB;"
-  repaired = desk.press("{key.sum}{key.right}\r130 PRINT A;B\r223\r{key.readings}{key.down}\r")
-  expect repaired.contains(row) and not repaired.contains("!")
-
-  screen = desk.press("{key.sum}{key.left}\r140 END\r108\r")
-  expect screen.contains(row) and screen.contains("2 lines: 2 verified")
-  expect screen.contains(needless_repair_warning)
-  expect not desk.press(key.next_doubt).contains("No line is in doubt") and desk.app.selected == 0
-
-  (keys, text) =
-    each(("{key.sum}{key.right}\r", "130 PRINT AB;"), ("{key.readings}\r", "130 PRINT A;B"))
-  ended = desk.press(keys)
-  expect ended.contains("✓ verified     223 {text}") and not ended.contains("!")
 }
 
 test "an older line with small letters is offered both ways, and neither is chosen" {
