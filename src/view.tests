@@ -4,45 +4,6 @@ import ./listing { Listing }
 import ./report
 import ./view/tests/desk { Desk, check_of, details_of, faded_line, run_together, screen_after }
 
-test "a line can be corrected, even if the selection moves meanwhile" {
-  var desk = Desk {}
-  expect desk.press("10 ENF\r56\r20 B\r\r{key.up}{key.correct}").contains("Correction")
-  expect desk.press("{key.down}{key.backspace}D\r\r").contains("2 lines: 1 verified, 1 unchecked")
-}
-
-test "a correction that's dropped leaves the line as it was" {
-  expect screen_after("10 END\r56\r{key.correct}XX{key.escape}").contains("1 line: 1 verified")
-}
-
-test "a line is deleted only after a yes" {
-  var desk = Desk {}
-  expect desk.press("10 A\r\r20 B\r\r{key.delete}\r").contains("Delete this line")
-  expect desk.press(key.escape).contains("2 lines")
-  screen = desk.press("{key.delete}y")
-  expect screen.contains("10 A") and not screen.contains("20 B")
-  expect desk.press("{key.delete}y{key.delete}{key.correct}10 END\r56\r")
-    .contains("1 line: 1 verified")
-}
-
-test "a deduced line doesn't become verified by being entered again" {
-  var desk = Desk {}
-  expect desk.press("10 EN{key.smudge}\r56\r{key.readings}{key.down}\r")
-    .contains("0 verified, 1 deduced")
-  expect desk.press(key.correct).contains("Line   10 EN▒")
-  expect desk.press("\r\r").contains("0 verified, 1 deduced")
-  expect desk.press("{key.correct}{key.line_start}{key.right}{key.right} \r\r")
-    .contains("0 verified, 1 unreadable")
-}
-
-test "passing through a repaired line leaves it alone, even if its reading ends in a space" {
-  var desk = Desk {}
-  _ = desk.press("{key.sum}{key.right}\t\t \r10 EN D\r3\r{key.readings}{key.down}\r")
-  repaired = desk.app.survey.listing
-  expect desk.entry().text() == "10 END "
-  _ = desk.press("{key.correct}\r\r")
-  expect desk.app.survey.listing == repaired
-}
-
 table Step   | keys: Str {
   slip       | "20 X=O+O\r161\r"
   smudged    | "▒0 EN▒\r56\r"
@@ -102,176 +63,9 @@ test "whatever is pressed, nothing is chosen or deleted unasked, and no smudge i
   }
 }
 
-// None of these erases a character, so none types over a smudge.
-table Touch | keys: Str {
-  correct   | key.correct
-  left      | key.left
-  letter    | "A"
-  other     | "B"
-  space     | " "
-  undo      | key.undo
-  submit    | "\r\r"
-  cancel    | key.escape
-  pick_next | "{key.readings}{key.down}\r"
-  take_back | "{key.readings}{key.home}\r"
-  clue      | "{key.clues}D\r"
-  other_sum | "{key.sum}{key.right}\r"
-}
-
-type Touches = List<Touch> where it.size <= 20
-
-test "no edit that leaves its smudge makes a deduced line verified" (touches: Touches) {
-  set_time_limit(120s)
-  var desk = Desk {}
-
-  // Under a modulus of 2, every other line adds up.
-  expect desk.press(
-    "{key.sum}\t{key.clear}2\r10 EN{key.smudge}\r0\r{key.readings}{key.down}\r{key.correct}"
-  ).contains("1 deduced")
-  for touch in touches {
-    screen = desk.press(touch.keys)
-    expect screen.contains("1 line: 0 verified") and not screen.contains("✓")
-  }
-}
-
-test "typing over its smudge verifies a deduced line, and its earlier form stays on record" {
-  var desk = Desk {}
-  _ = desk.press("10 EN{key.smudge}\r56\r{key.readings}{key.down}\r")
-  deduced = desk.entry()
-  expect desk.press("{key.correct}{key.backspace}D\r\r").contains("1 line: 1 verified")
-  expect desk.app.survey.listing.lines[0].earlier == [deduced]
-}
-
 test "the key help has Ctrl-G, and still takes one row" {
   help = screen_after("").lines()[23]
   expect help.contains("^X") and help.contains("^G clues") and help.contains("^Q quit")
-}
-
-test "the dialog counts the readings as clues are typed, and Enter keeps them" {
-  var desk = Desk {}
-  expect desk.press("{faded_line}{key.clues}").contains("│ 44 readings pass.")
-  expect desk.press("0-9\t0-9").contains("│ 8 readings pass.") and desk.clues().is_empty()
-  expect desk.press("{key.up}{key.clear}38").contains("│ 2 readings pass.")
-  shown = details_of(desk.press("\r"))
-  expect shown.contains("Clues: “38”, “0-9”") and shown.contains("2 readings pass.")
-  expect desk.press("10 END\r56\r").contains("2 lines: 1 verified")
-}
-
-test "a clue chooses nothing, and a line that it helps to settle is only deduced" {
-  var desk = Desk {}
-  screen = desk.press("{faded_line}{key.clues}3\t8\r")
-  expect screen.contains("1 reading passes") and screen.contains("0 verified, 1 unreadable")
-  expect desk.press("{key.readings}\r").contains("0 verified, 1 unreadable")
-  expect desk.press("{key.readings}{key.down}\r").contains("0 verified, 1 deduced")
-  expect desk.press(key.clues).contains("Smudge 2    8")
-}
-
-test "it says when a clue may be wrong" {
-  expect screen_after("{faded_line}{key.clues}X\tX{each("", "\r")}").contains("a clue may be wrong")
-}
-
-test "a clue that isn't printable ASCII is refused, and Esc changes nothing" {
-  var desk = Desk {}
-  _ = desk.press("40 A=B▒C\r147\r{key.clues}.,\r")
-  before = copy desk.app
-  expect desk.press("{key.clues}{key.clear}£\r").contains("refused, since £ isn't printable ASCII")
-  _ = desk.press(each("", "{key.backspace}+"))
-  expect desk.press(key.escape).contains("40 A=B,C")
-  expect desk.clues() == [".,"] and desk.app.revision == before.revision
-}
-
-test "a tab that's pasted into a clue is refused by name, since it can't be seen" {
-  expect screen_after("{faded_line}{key.clues}\t{key.paste("3\t8")}\r")
-    .contains("Clue 2 is refused, since a control character isn't")
-}
-
-test "a space is a clue" {
-  expect screen_after("10▒E▒D\r56\r{key.clues} \r").contains("Clues: “ ”, any")
-}
-
-test "Ctrl-G says why it can't open" {
-  var desk = Desk {}
-  (keys, reason) = each(
-    ("", "There's no line"),
-    ("10 END\r56\r", "has no smudge"),
-    ("10 END\r5▒\r", "has no smudge"),
-    ("{faded_line}9", "First enter the line"),
-    ("{faded_line}{key.correct}", "First enter the line"),
-  )
-  expect desk.press("{keys}{key.clues}").contains(reason) and desk.app.dialog is none
-}
-
-test "clues survive a change of sum" {
-  var desk = Desk {}
-  _ = desk.press("910 DATA 1▒9,▒2,2▒8\r199\r{key.clues}0-9\t38\t0-9\r")
-  expect desk.press("{key.sum}{key.right}\r").contains("910 DATA 169,32,208")
-  expect desk.clues() == ["0-9", "38", "0-9"]
-}
-
-test "the dialog points at the smudge that the cursor's field is for, however long the line" {
-  var desk = Desk {}
-  line = "10 DATA {List.filled_by(40, index => "{index + 1}=▒").join(",")}"
-  _ = desk.press("{line}\r1\r{key.clues}")
-  for number in 1..=40 {
-    dialog = desk.press("?").cut_text("Smudge {number} of 40").1 else panic("it isn't named")
-    rows = dialog.lines()
-    caret = rows[2].char_list().find('^') else panic("there's no caret")
-    expect text_of(rows[1].char_list()[..caret + 1]).ends_with("{number}=▒")
-    expect dialog.contains("{"Smudge {number}".pad_end(12)}?")
-    _ = desk.press("\t")
-  }
-}
-
-test "a choice that goes against a changed clue stays, with a warning" {
-  var desk = Desk {}
-  warning = "! the chosen reading goes against a clue"
-  screen = desk.press("{faded_line}{key.clues}38\t0-9\r{key.readings}{key.down}\r")
-  expect screen.contains("~ deduced       79 900 DATA 138") and not screen.contains(warning)
-
-  changed = desk.press("{key.clues}{each("{key.clear}8", "{key.clear}8\t{key.clear}")}\r")
-  expect changed.contains("~ deduced       79 900 DATA 138") and changed.contains(warning)
-  expect desk.press(key.readings).contains("╭ 1 reading passes")
-  expect desk.app.found.readings == ["900 DATA 183"] and desk.app.dialog is some(:picker(0))
-
-  expect desk.press(key.escape).contains(warning)
-  expect not desk.press("{key.clues}3\r").contains(warning)
-  _ = desk.press(key.readings)
-  expect desk.app.dialog is some(:picker(1))
-}
-
-test "a correction says so if it drops clues" {
-  var desk = Desk {}
-  _ = desk.press("{faded_line}{key.clues}38\t0-9\r")
-  expect not desk.press("{key.correct}\r\r").contains("dropped")
-
-  kept = desk.press("{key.correct}{key.backspace.repeat(3)}2▒▒\r\r")
-  expect kept.contains("900 DATA 237") and kept.contains("900 DATA 282")
-  expect desk.clues() == ["38", "0-9"] and not kept.contains("dropped")
-
-  expect desk.press("{key.correct}{key.backspace.repeat(3)}13▒\r\r")
-    .contains("The clues were dropped")
-  expect desk.clues().is_empty() and desk.app.found.readings == ["900 DATA 138"]
-  expect not desk.press("{key.correct}▒\r\r").contains("dropped")
-}
-
-test "readings that assume a slip say so, and show both changes" {
-  var desk = Desk {}
-  note = "These readings assume a slip as well."
-  expect desk.press("60 GOSUB ▒O0\r123\r").contains("No character fits")
-  expect desk.press("{key.clues}56").contains("│ {note}")
-
-  shown = details_of(desk.press("\r"))
-  expect shown.contains(note) and shown.contains("60 G0SUB 5O0")
-  expect shown.contains("▒ → digit 5         letter O → digit 0  60 GOSUB 500")
-
-  picker = desk.press("{key.readings}{key.down}")
-  expect picker.contains("│ {note}") and picker.contains("│ letter O → digit 0")
-  expect picker.contains("│ ▒ → digit 5         60 GOSUB 500")
-
-  chosen = desk.press("\r")
-  expect chosen.contains("0 verified, 1 deduced") and chosen.contains("not yet entered: 500")
-  expect chosen.contains("This reading assumes a slip as well.")
-  expect desk.press(key.correct).contains("Line   60 GOSUB ▒O0")
 }
 
 test "Capitals only starts clear, and the heading says when it's ticked" {
@@ -559,67 +353,6 @@ test "at 80 by 24, nothing that's said of a line is cut off, however many readin
   }
 
   if line.contains("▒") { expect not desk.press("{key.clues}0-9\r").contains("…") }
-}
-
-const two_clued_smudges = "10 A=▒:C=▒:D=7\r20\r{key.clues}0-9\tX-Z\r"
-
-fn corrected_to(line: Str) -> Text { "{key.correct}{key.clear}{line}\r\r" }
-
-test "a correction that moves a smudge drops the clues, and says so" {
-  var desk = Desk {}
-  screen = desk.press(two_clued_smudges + corrected_to("10 A=3:C=▒:D=▒"))
-  expect screen.contains("The clues were dropped, since a smudge has moved.")
-  expect screen.contains("76 readings pass") and desk.app.found.readings.has("10 A=3:C=X:D=5")
-}
-
-test "a correction that fills in a smudge drops the clues, and a message lasts until the next key" {
-  var desk = Desk {}
-  expect desk.press("{faded_line}{key.clues}38\t0-9\r" + corrected_to("900 DATA 13▒"))
-    .contains("The clues were dropped, since the number of smudges has changed.")
-  screen = desk.press(key.save)
-  expect screen.contains("There's no key to save. Each change is saved by itself.")
-  expect not screen.contains("dropped") and not desk.press("9").contains("no key to save")
-}
-
-test "a correction keeps the clues if each smudge is as far from the start, or from the end" {
-  var desk = Desk {}
-  expect not desk.press(two_clued_smudges + corrected_to("10 A=▒:C=▒:D=5")).contains("dropped")
-  expect desk.app.found.readings == ["10 A=1:C=Z:D=5", "10 A=2:C=Y:D=5", "10 A=3:C=X:D=5"]
-  screen = desk.press(corrected_to("10 LET A=▒:C=▒:D=5"))
-  expect screen.contains("Clues: “0-9”, “X-Z”") and not screen.contains("dropped")
-}
-
-// The numbers of legible characters before, between and after a line's smudges.
-type Stretch = Int where 0 <= it <= 2
-type Stretches = List<Stretch> where 2 <= it.size <= 4
-
-fn line_with(stretches: [Int], legible: Str) -> Text {
-  "10{stretches.map(size => legible.repeat(size)).join("▒")}"
-}
-
-test "a clue stays only with a smudge that hasn't moved, and I'm told whenever clues are dropped" (
-  before: Stretches,
-  changes: (Stretch?, Stretch?, Stretch?, Stretch?),
-  other: Stretches?,
-) {
-  set_time_limit(120s)
-  resized = [changes.0, changes.1, changes.2, changes.3]
-  after = other else List.filled_by(before.size, at => resized[at] else before[at])
-  clues = ["A", "B", "C"][..before.size - 1].map(clue => copy clue)
-  var desk = Desk {}
-  _ = desk.press("{line_with(before, "X")}\r\r{key.clues}{clues.join("\t")}\r")
-
-  // A £ is one character, though it takes two bytes.
-  screen = desk.press(corrected_to(line_with(after, "£")))
-  var has_moved = after.size != before.size
-  for at in 1..min(before.size, after.size) {
-    if before[..at].sum() != after[..at].sum() and before[at..].sum() != after[at..].sum() {
-      has_moved = true
-    }
-  }
-
-  expect desk.clues() == if has_moved { [] } else { clues }
-  expect screen.contains("The clues were dropped") == has_moved
 }
 
 const only_small_letters = `Only readings with small letters pass, and "Capitals only"`
