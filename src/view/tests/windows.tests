@@ -1,73 +1,15 @@
-import ./checksum { Scheme }
-import ./key
-import ./view/tests/desk { Desk, check_of, details_of, faded_line, run_together, screen_after }
-
-table Step   | keys: Str {
-  slip       | "20 X=O+O\r161\r"
-  smudged    | "▒0 EN▒\r56\r"
-  jump       | "10 GOTO 20\r\r"
-  digit      | "1"
-  unreadable | key.smudge
-  backspace  | key.backspace
-  enter      | "\r"
-  tab        | "\t"
-  cancel     | key.escape
-  previous   | key.up
-  following  | key.down
-  other_sum  | "{key.sum}{key.right}\r"
-  sum        | key.sum
-  capitals   | key.toggle_capitals
-  correct    | key.correct
-  delete     | key.delete
-  yes        | "y"
-  picker     | key.readings
-  pick_next  | "{key.readings}{key.down}\r"
-  doubt      | key.next_doubt
-  clues      | key.clues
-  give_clues | "{key.clues}0-9\tD\r"
-  paste      | key.paste("30 A\n40 B")
-}
-
-type Steps = List<Step> where it.size <= 40
-
-test "whatever is pressed, nothing is chosen or deleted unasked, and no smudge is verified" (
-  steps: Steps,
-  is_tiny: Bool,
-) {
-  set_time_limit(120s)
-  var desk = Desk { session: ui.Session.new(if is_tiny { (10, 4) } else { (80, 24) }) }
-  for step in steps {
-    before = copy desk.app
-    _ = desk.press(step.keys)
-    lines = desk.app.survey.listing.lines
-
-    may_choose = before.dialog is some(:picker(_)) or step is :pick_next
-    for line in lines {
-      is_unchanged = before.survey.listing.lines.any(was => {
-        was.entry == line.entry and was.earlier == line.earlier
-      })
-
-      expect may_choose or line.entry.choice is none or is_unchanged
-    }
-
-    may_delete = before.dialog is some(:removal) and step is :yes
-    expect lines.size >= before.line_count() - (if may_delete { 1 } else { 0 })
-    expect desk.app.survey.count(:verified)
-      <= lines.count(line => not line.entry.typed.contains("▒"))
-    if desk.app.selected_line() is some(line) {
-      expect desk.app.found.value
-        == readings.find(desk.app.survey.listing.scheme, line.entry, line.clues)
-    }
-  }
-}
-
-test "the key help has Ctrl-G, and still takes one row" {
-  help = screen_after("").lines()[23]
-  expect help.contains("^X") and help.contains("^G clues") and help.contains("^Q quit")
-}
+// What fits on the screen, in windows of many sizes.
+import extra/term_ui as ui
+import /src/checksum { Scheme }
+import /src/key
+import /src/listing { Listing }
+import ./any_keys { Step }
+import ./desk { Desk, details_of, faded_line, run_together, screen_after }
 
 type Columns = Int where 40 <= it <= 90
+
 type Rows = Int where 10 <= it <= 26
+
 type FewSteps = List<Step> where it.size <= 12
 
 fn Desk.expect_fields_and_messages(self, screen: Str) {
@@ -117,6 +59,11 @@ test "the keys work as usual when the listing has no rows, and the Line field ha
   screen = desk.press("10 A\r\r20 B\r\r30 C\r\r{key.up}{key.up}{key.down}")
   expect not screen.contains("Listing") and desk.app.selected == 1
   expect desk.press("{key.paste("40 D\n50 E")}\r\r").contains("can't hold a line break")
+}
+
+test "the key help has Ctrl-G, and still takes one row" {
+  help = screen_after("").lines()[23]
+  expect help.contains("^X") and help.contains("^G clues") and help.contains("^Q quit")
 }
 
 test "the hint for many readings is whole" {
