@@ -2,21 +2,20 @@
 import extra/term_ui as ui
 import extra/tui { Editor, Run, Style }
 import ./app { App, ClueForm, Draft, SchemeForm }
-import ./capitals
 import ./checksum { Scheme, Sum }
 import ./clue
-import ./entry { Entry, LineNumber, Status, smudge_places, text_of }
-import ./excerpt
+import ./entry { Entry, LineNumber, Status, smudge_places }
 import ./listing { Line }
 import ./readings { Found }
 import ./survey { Warning }
+import ./view/capitals
+import ./view/excerpt
+import ./view/widgets {
+  alarm, description_width, excerpt_runs, key_help, marked_up, muted, slip_warning, status_style,
+  warning_style,
+}
 import ./wording
 
-const muted = Style { dim: true }
-const alarm = Style { color: :red, bold: true }
-const warning_style = Style { color: :magenta }
-const changed_style = Style { color: :cyan, bold: true, underline: true }
-const description_width = 19
 const previewed_readings = 3
 const max_clue_rows = 3
 const max_visible_fields = 6
@@ -28,14 +27,6 @@ const fixed_rows = 4
 // A field's name, and with it the draft's two borders.
 const field_name_width = 7
 const beside_line = field_name_width + 2
-
-table status_style(status: Status) -> Style {
-  :verified   => Style { color: :green }
-  :deduced    => Style { color: :cyan }
-  :failing    => Style { color: :red, bold: true }
-  :unreadable => Style { color: :yellow, bold: true }
-  :unchecked  => Style { dim: true }
-}
 
 // This runs again after every key, so the state changes only inside a handler.
 pub fn show(edit app: App) {
@@ -187,29 +178,6 @@ fn missing_lines(missing: [LineNumber]) {
   )
 }
 
-// A reading, with the characters that differ from what was typed picked out.
-fn marked_up(typed: Str, reading: Str) -> List<Run> {
-  changed = wording.differences(typed, reading)
-  var runs = List<Run>(), start = 0
-  chars = reading.char_list()
-  for at in changed {
-    runs.push(Run { text: text_of(chars[start..at]) })
-    runs.push(Run { text: "{chars[at]}", style: changed_style })
-    start = at + 1
-  }
-
-  runs + [Run { text: text_of(chars[start..]) }]
-}
-
-// A run for each piece, with the characters at `marked` picked out.
-fn excerpt_runs(chars: [Char], pieces: [excerpt.Piece], marked: [Size]) -> List<Run> {
-  pieces.map(piece => match piece {
-    :character(at) if marked.has(at) => Run { text: "{chars[at]}", style: changed_style }
-    :character(at) => Run { text: "{chars[at]}" }
-    :gap => Run { text: "…", style: muted }
-  })
-}
-
 // They all show the same parts of the line, so that they can be compared.
 fn previews(typed: Str, shown: [Text]) {
   places = wording.telling_places(typed, shown)
@@ -238,10 +206,6 @@ fn reading_row(typed: Str, reading: Str) {
   })
 }
 
-fn slip_note(typed: Str, found: [Text]) {
-  if wording.slip_note(typed, found) is some(note) { ui.text(note, style: warning_style) }
-}
-
 // The selected line's verdict and its first few readings. They don't open in a dialog by
 // themselves, since that would swallow the next line from a typist who's looking at the page.
 fn details(app: App) {
@@ -264,7 +228,7 @@ fn details(app: App) {
       } else if line.entry.choice is some(choice) {
         among = (choice.rivals.size + 1).with_noun("reading", "readings")
         ui.label("You chose this from {among}. Ctrl-R changes it.", style: muted)
-        slip_note(line.entry.typed, [choice.reading])
+        slip_warning(wording.slip_note(line.entry.typed, [choice.reading]))
         previews(line.entry.typed, [choice.reading])
       }
     })
@@ -286,7 +250,7 @@ fn preview_readings(scheme: Scheme, line: Line, found: Found) {
   outcome = wording.outcome(scheme, line.entry, line.clues, found) + hint
   if offered.is_empty() { return ui.text(outcome) }
   ui.label(outcome)
-  slip_note(line.entry.typed, offered)
+  slip_warning(wording.slip_note(line.entry.typed, offered))
   previews(line.entry.typed, offered.first_items(previewed_readings))
 }
 
@@ -308,7 +272,7 @@ fn picker_dialog(edit app: App, row: Size) {
     app.dialog = :picker(cursor)
 
     ui.separator()
-    slip_note(line.entry.typed, app.found.readings)
+    slip_warning(wording.slip_note(line.entry.typed, app.found.readings))
     ui.text("A reading can pass by chance, so choose one only if the page bears it out.")
     key_help([("↑↓ PgUp PgDn", "move"), ("Enter", "choose"), ("Esc", "back")])
     if ui.is_pressed(:enter) { app.pick(cursor) }
@@ -350,7 +314,7 @@ fn clue_dialog(edit app: App, form: ClueForm) {
 
     if form.clues() is some(clues) {
       ui.text(wording.outcome(scheme, line.entry, clues, form.found.value))
-      slip_note(line.entry.typed, form.found.readings)
+      slip_warning(wording.slip_note(line.entry.typed, form.found.readings))
       if is_submitted { app.set_clues(clues) }
     } else {
       refusal(form.texts())
@@ -504,11 +468,4 @@ fn footer() {
     ("^T", "sum"),
     ("^Q", "quit"),
   ])
-}
-
-fn key_help(keys: [(Str, Str)]) {
-  ui.styled_text(keys.flat_map(((key, action)) => [
-    Run { text: " {key}", style: Style { bold: true } },
-    Run { text: " {action} ", style: muted },
-  ]))
 }

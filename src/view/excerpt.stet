@@ -1,6 +1,6 @@
 // The parts of a long line that matter, for showing it in one row.
 import extra/tui
-import ./entry { text_of }
+import /src/entry { text_of }
 
 // `gap` stands for characters that are left out, and takes one column.
 pub type Piece = character(at: Size) | gap
