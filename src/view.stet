@@ -9,7 +9,11 @@ import ./listing { Line }
 import ./readings { Found }
 import ./survey { Warning }
 import ./view/capitals
+import ./view/clue_dialog
 import ./view/excerpt
+import ./view/picker_dialog
+import ./view/removal_dialog
+import ./view/scheme_dialog
 import ./view/widgets {
   alarm, description_width, excerpt_runs, key_help, marked_up, muted, slip_warning, status_style,
   warning_style,
@@ -18,7 +22,6 @@ import ./wording
 
 const previewed_readings = 3
 const max_clue_rows = 3
-const max_visible_fields = 6
 const max_line_rows = 4
 
 // The tally, the draft's two borders and the Check field.
@@ -51,10 +54,10 @@ pub fn show(edit app: App) {
   ui.with_size((columns, rows) => main_screen(edit app, columns, rows))
   if app.dialog is some(dialog) {
     match dialog {
-      :scheme(form) => scheme_dialog(edit app, form)
-      :removal => removal_dialog(edit app)
-      :clues(form) => clue_dialog(edit app, form)
-      :picker(row) => picker_dialog(edit app, row)
+      :scheme(form) => scheme_dialog.show(edit app, form)
+      :removal => removal_dialog.show(edit app)
+      :clues(form) => clue_dialog.show(edit app, form)
+      :picker(row) => picker_dialog.show(edit app, row)
     }
   }
 }
@@ -199,13 +202,6 @@ fn previews(typed: Str, shown: [Text]) {
   }
 }
 
-fn reading_row(typed: Str, reading: Str) {
-  ui.row(gap: 1, () => {
-    ui.text(wording.describe(typed, reading).join("\n"), width: :fixed(description_width))
-    ui.styled_text(marked_up(typed, reading), width: :fill)
-  })
-}
-
 // The selected line's verdict and its first few readings. They don't open in a dialog by
 // themselves, since that would swallow the next line from a typist who's looking at the page.
 fn details(app: App) {
@@ -254,113 +250,6 @@ fn preview_readings(scheme: Scheme, line: Line, found: Found) {
   previews(line.entry.typed, offered.first_items(previewed_readings))
 }
 
-fn picker_dialog(edit app: App, row: Size) {
-  line = copy app.selected_line() else panic("the dialog opens only for a line")
-  title = app.found.readings.size.with_noun("reading passes", "readings pass")
-  ui.dialog("picker", title, width: :fill, height: :percent(80), () => {
-    cursor = ui.list("readings", app.found.readings.size + 1, row, at => {
-      if at > 0 {
-        return reading_row(line.entry.typed, app.found.readings[at - 1])
-      }
-
-      ui.row(gap: 1, () => {
-        ui.label("keep as typed", width: :fixed(description_width))
-        ui.text(line.entry.typed, width: :fill)
-      })
-    })
-
-    app.dialog = :picker(cursor)
-
-    ui.separator()
-    slip_warning(wording.slip_note(line.entry.typed, app.found.readings))
-    ui.text("A reading can pass by chance, so choose one only if the page bears it out.")
-    key_help([("↑↓ PgUp PgDn", "move"), ("Enter", "choose"), ("Esc", "back")])
-    if ui.is_pressed(:enter) { app.pick(cursor) }
-    if ui.is_pressed(:escape) { app.dialog = none }
-  })
-}
-
-fn clue_dialog(edit app: App, form: ClueForm) {
-  line = copy app.selected_line() else panic("the dialog opens only for a line")
-  scheme = copy app.survey.listing.scheme
-  ui.dialog("clues", "What can you still see of each smudge?", width: :fill, gap: 1, () => {
-    var fields = copy form.fields, is_submitted = false
-    for index, at in smudge_places(line.entry.typed.char_list()) {
-      if ui.has_focus("clue {index}") {
-        point_at(line.entry.typed, at, "Smudge {index + 1} of {fields.size}")
-      }
-    }
-
-    ui.scroll(
-      "fields",
-      takes_focus: false,
-      height: :fixed(min(fields.size, max_visible_fields)),
-      () => {
-        for index, edit field in fields {
-          ui.row(() => {
-            ui.label("Smudge {index + 1}", width: :fixed(12))
-            if clue_input("clue {index}", edit field, scheme) { is_submitted = true }
-          })
-        }
-      },
-    )
-
-    edited = ClueForm { fields, found: form.found }
-    if edited.texts() == form.texts() {
-      app.dialog = :clues(edited)
-    } else {
-      app.try_clues(edited.fields)
-    }
-
-    if form.clues() is some(clues) {
-      ui.text(wording.outcome(scheme, line.entry, clues, form.found.value))
-      slip_warning(wording.slip_note(line.entry.typed, form.found.readings))
-      if is_submitted { app.set_clues(clues) }
-    } else {
-      refusal(form.texts())
-    }
-
-    ui.text(
-      "List the characters that it could be, such as 38, or ranges, such as 0-9A-F.",
-      style: muted,
-    )
-    key_help([("Tab ↑↓", "move"), ("Enter", "keep these"), ("Esc", "back")])
-    if ui.is_pressed(:escape) { app.dialog = none }
-  })
-}
-
-// Returns true at Enter.
-fn clue_input(name: Str, edit field: Editor, scheme: Scheme) -> Bool {
-  if scheme.is_capitals_only { return capitals.text_input(name, edit field, "any") }
-
-  var text = field.text()
-  is_submitted = ui.text_input(name, edit text, placeholder: "any")
-  if text != field.text() { field = Editor.with_text(text, []) }
-  is_submitted
-}
-
-// The line, with a caret below one of its characters.
-fn point_at(line: Str, at: Size, title: Str) {
-  chars = line.char_list()
-  ui.with_size(height: :fixed(3), (columns, _) => {
-    pieces = excerpt.around(chars, [at], columns)
-    runs = excerpt_runs(chars, pieces, [at])
-    ui.label(title)
-    ui.styled_text(runs, wraps: false)
-    if pieces.find(:character(at)) is some(position) {
-      ui.label(" ".repeat(tui.row_width(runs[..position])) + "^")
-    }
-  })
-}
-
-fn refusal(fields: [Text]) {
-  for index, field in fields {
-    char = clue.stray_character(field) else continue
-    name = if char.is_unsafe_to_print() { "a control character" } else { "{char}" }
-    return ui.text("Clue {index + 1} is refused, since {name} isn't printable ASCII.", style: alarm)
-  }
-}
-
 fn draft_panel(edit app: App, line_rows: Size) {
   ui.panel(if app.draft.replaces is none { "New line" } else { "Correction" }, () => {
     ui.row(() => {
@@ -397,64 +286,6 @@ fn live_verdict(app: App) {
   scheme = app.survey.listing.scheme
   status = entry.status(scheme)
   ui.label("{status.mark} {entry.verdict(scheme)}", style: status_style(status))
-}
-
-fn removal_dialog(edit app: App) {
-  line = copy app.selected_line() else panic("the dialog opens only for a line")
-  ui.dialog("removal", "Delete this line and its record?", width: :percent(80), gap: 1, () => {
-    ui.text(line.entry.text())
-    key_help([("Y", "delete"), ("Esc", "keep")])
-    if ui.is_pressed(:char('y')) or ui.is_pressed(:char('Y')) { app.remove_selected() }
-    if ui.is_pressed(:escape) { app.dialog = none }
-  })
-}
-
-fn scheme_dialog(edit app: App, opened: SchemeForm) {
-  var form = copy opened
-  ui.dialog("scheme", "How does the magazine add up a line?", width: :fixed(66), gap: 1, () => {
-    ui.tabs("sum", Sum.all.map(sum => sum.title), edit form.sum)
-    ui.text(sum_help(Sum.all[form.sum]), style: muted)
-    var is_submitted = false
-    ui.row(gap: 1, () => {
-      ui.label("Modulus")
-      is_submitted = ui.text_input("modulus", edit form.modulus, width: :fixed(8))
-      ui.checkbox("spaces", "Spaces count", edit form.counts_spaces)
-      ui.checkbox("capitals", "Capitals only", edit form.is_capitals_only)
-    })
-
-    app.dialog = :scheme(form)
-
-    if form.scheme() is some(scheme) {
-      trial(app, scheme)
-      if ui.is_pressed(:enter) or is_submitted { app.set_scheme(scheme) }
-    } else {
-      ui.label("The modulus has to be from 2 to {checksum.max_modulus}.", style: alarm)
-    }
-
-    key_help([
-      ("←→", "sum"),
-      ("Tab", "next"),
-      ("Space", "tick"),
-      ("Enter", "use this"),
-      ("Esc", "back"),
-    ])
-    if ui.is_pressed(:escape) { app.dialog = none }
-  })
-}
-
-table sum_help(sum: Sum) -> Str {
-  :simple   => "Adds the characters' codes. It can't notice a swap."
-  :weighted => "Adds each character's code times its position."
-}
-
-// The right scheme is the one under which the lines pass.
-fn trial(app: App, scheme: Scheme) {
-  if app.line_count() == 0 {
-    return ui.label("Not sure? Type a few lines, and then compare with Ctrl-T.")
-  }
-
-  passing = app.survey.listing.lines.count(line => line.entry.status(scheme) is :verified)
-  ui.label("This would verify {passing} of {app.line_count().with_noun("line", "lines")}.")
 }
 
 fn footer() {

@@ -82,11 +82,15 @@ fn spell(chars: [Char], positions: [Size]) -> Text {
   }
 }
 
+pub fn passing_count(found: [Text]) -> Text {
+  found.size.with_noun("reading passes", "readings pass")
+}
+
 // Sums up a search, or says why it has no readings to offer.
 pub fn outcome(scheme: Scheme, entry: Entry, clues: [Clue], found: Found) -> Text {
   smudges = entry.smudge_count()
   if not found.readings.is_empty() {
-    found.readings.size.with_noun("reading passes", "readings pass") + "."
+    "{passing_count(found.readings)}."
   } else if found.are_all_left_out {
     `Only readings with small letters pass, and "Capitals only" leaves them out.`
   } else if entry.is_verified_as_typed(scheme) {
