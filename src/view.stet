@@ -2,15 +2,13 @@
 import extra/term_ui as ui
 import extra/tui { Editor, Run, Style }
 import ./app { App, ClueForm, Draft, SchemeForm }
-import ./checksum { Scheme, Sum }
-import ./clue
 import ./entry { Entry, LineNumber, Status, smudge_places }
 import ./listing { Line }
 import ./readings { Found }
 import ./survey { Warning }
 import ./view/capitals
 import ./view/clue_dialog
-import ./view/excerpt
+import ./view/details
 import ./view/picker_dialog
 import ./view/removal_dialog
 import ./view/scheme_dialog
@@ -20,8 +18,6 @@ import ./view/widgets {
 }
 import ./wording
 
-const previewed_readings = 3
-const max_clue_rows = 3
 const max_line_rows = 4
 
 // The tally, the draft's two borders and the Check field.
@@ -76,7 +72,7 @@ fn main_screen(edit app: App, columns: Size, rows: Size) {
   ui.with_size((_, _) => {
     listing_panel(edit app)
     missing_lines(app.survey.missing)
-    details(app)
+    details.show(app)
   })
 
   draft_panel(edit app, line_rows)
@@ -179,75 +175,6 @@ fn missing_lines(missing: [LineNumber]) {
     " Jumps to {missing.size.with_noun("line", "lines")} not yet entered: {numbers}",
     style: warning_style,
   )
-}
-
-// They all show the same parts of the line, so that they can be compared.
-fn previews(typed: Str, shown: [Text]) {
-  places = wording.telling_places(typed, shown)
-  for reading in shown {
-    ui.row(gap: 1, () => {
-      for change in wording.describe(typed, reading) {
-        ui.label(change, width: :fixed(description_width))
-      }
-
-      ui.with_size(height: :fixed(1), (columns, _) => {
-        chars = reading.char_list()
-        pieces = excerpt.around(chars, places, columns)
-        ui.styled_text(
-          excerpt_runs(chars, pieces, wording.differences(typed, reading)),
-          wraps: false,
-        )
-      })
-    })
-  }
-}
-
-// The selected line's verdict and its first few readings. They don't open in a dialog by
-// themselves, since that would swallow the next line from a typist who's looking at the page.
-fn details(app: App) {
-  line = app.selected_line() else return ui.column(height: :fixed(2 + previewed_readings), () => {})
-  scheme = app.survey.listing.scheme
-  status = app.survey.statuses[app.selected]
-  ui.column(padding: (1, 0), () => {
-    ui.label("This line {line.entry.verdict(scheme)}.", style: status_style(status))
-    if not line.clues.is_empty() {
-      ui.column(
-        height: :at_most(max_clue_rows),
-        () => ui.text("Clues: {clue.describe(line.clues)}"),
-      )
-    }
-
-    note = wording.slip_note(line.entry.typed, app.found.readings)
-    ui.column(height: :fixed(previewed_readings + if note is none { 1 } else { 2 }), () => {
-      if not line.entry.is_settled(scheme, app.found.readings) {
-        preview_readings(scheme, line, app.found.value)
-      } else if line.entry.choice is some(choice) {
-        among = (choice.rivals.size + 1).with_noun("reading", "readings")
-        ui.label("You chose this from {among}. Ctrl-R changes it.", style: muted)
-        slip_warning(wording.slip_note(line.entry.typed, [choice.reading]))
-        previews(line.entry.typed, [choice.reading])
-      }
-    })
-  })
-}
-
-fn preview_readings(scheme: Scheme, line: Line, found: Found) {
-  offered = found.readings
-  hint = if offered.size > previewed_readings {
-    " These are the first {previewed_readings}. Ctrl-R shows them all."
-  } else if offered.size > 0 {
-    " Ctrl-R lets you choose."
-  } else if line.entry.choice is not none {
-    " Ctrl-R takes your choice back."
-  } else {
-    ""
-  }
-
-  outcome = wording.outcome(scheme, line.entry, line.clues, found) + hint
-  if offered.is_empty() { return ui.text(outcome) }
-  ui.label(outcome)
-  slip_warning(wording.slip_note(line.entry.typed, offered))
-  previews(line.entry.typed, offered.first_items(previewed_readings))
 }
 
 fn draft_panel(edit app: App, line_rows: Size) {
