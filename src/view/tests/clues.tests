@@ -1,4 +1,5 @@
 // Giving clues with Ctrl-G. What a correction does to them is in corrections.tests.
+import extra/term_ui as ui
 import /src/clue { Clue }
 import /src/entry { text_of }
 import /src/key
@@ -44,6 +45,14 @@ test "a tab that's pasted into a clue is refused by name, since it can't be seen
 
 test "a space is a clue" {
   expect screen_after("10▒E▒D\r56\r{key.clues} \r").contains("Clues: “ ”, any")
+}
+
+test "a clue that's too long for its field scrolls sideways, or with Capitals only by whole rows" {
+  var desk = Desk { session: ui.Session.new((60, 20)) }
+  digits = "0123456789"
+  (keys, shown) = each(("", "89{digits.repeat(4)}"), (key.toggle_capitals, "23456789"))
+  expect desk.press("{keys}{faded_line}{key.clues}{digits.repeat(5)}")
+    .contains("Smudge 1    {shown} ")
 }
 
 test "Ctrl-G says why it can't open" {
