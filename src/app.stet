@@ -2,6 +2,7 @@
 import extra/tui { Editor }
 import ./checksum { Modulus, Scheme, Sum }
 import ./clue { Clue, clue_at }
+import ./clue_form { ClueForm }
 import ./entry { Entry, Refusal, has_smudge }
 import ./listing { Line, Listing, is_pick, without }
 import ./readings { Found }
@@ -32,20 +33,6 @@ pub fn SchemeForm.scheme(self) -> Scheme? {
     counts_spaces: @counts_spaces,
     is_capitals_only: @is_capitals_only,
   }
-}
-
-// A line's clues as they're being typed, with a field for each smudge. `found` has the readings
-// that they would leave, so that the search runs only when a field changes.
-pub data ClueForm { fields: List<Editor>, found: Frozen<Found> }
-
-pub fn ClueForm.texts(self) -> List<Text> { @fields.map(field => field.text()) }
-
-// Returns none if any field is refused.
-pub fn ClueForm.clues(self) -> List<Clue>? {
-  var clues = List<Clue>()
-  for field in @fields { clues.push(try Clue.of(field.text())) }
-
-  clues
 }
 
 // In `picker`, row 0 keeps the line as it was typed, and the readings follow.
@@ -264,24 +251,18 @@ pub fn App.ask_for_clues(edit self) {
     return
   }
 
-  smudges = line.entry.smudge_count()
-  if smudges == 0 {
+  if line.entry.smudge_count() == 0 {
     @notice = "This line has no smudge to give a clue for. Those in a check value take none."
     return
   }
 
-  fields = List.filled_by(smudges, index => Editor.with_text(clue_at(line.clues, index), []))
-  @dialog = :clues(ClueForm { fields, found: @found })
+  @dialog = :clues(ClueForm.new(line, @survey.listing.scheme, @found))
 }
 
-// Works out what these clues would leave, without keeping them.
-pub fn App.try_clues(edit self, take fields: List<Editor>) {
-  var form = ClueForm { fields, found: Frozen.of(Found {}) }
-  if form.clues() is some(clues) {
-    form.found = Frozen.of(@survey.listing.search(@selected, trial_clues: clues))
-  }
-
-  @dialog = :clues(form)
+// Takes the dialog's fields as they now are, and works out what they would leave. It keeps no clue.
+pub fn App.try_clues(edit self, take fields: List<clue_form.Field>) {
+  some(:clues(form)) = edit @dialog else panic("the dialog isn't open")
+  form.set_fields(fields, clues => @survey.listing.search(@selected, trial_clues: clues))
 }
 
 pub fn App.set_clues(edit self, clues: [Clue]) {

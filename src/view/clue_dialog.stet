@@ -1,9 +1,9 @@
 // The dialog that Ctrl-G opens, which takes a clue for each smudge.
 import extra/term_ui as ui
-import extra/tui { Editor }
-import /src/app { App, ClueForm }
-import /src/checksum { Scheme }
+import extra/tui
+import /src/app { App }
 import /src/clue
+import /src/clue_form { ClueForm, Field }
 import /src/entry { smudge_places }
 import /src/wording
 import ./capitals
@@ -31,19 +31,13 @@ pub fn show(edit app: App, form: ClueForm) {
         for index, edit field in fields {
           ui.row(() => {
             ui.label("Smudge {index + 1}", width: :fixed(12))
-            if clue_input("clue {index}", edit field, scheme) { is_submitted = true }
+            if clue_input("clue {index}", edit field) { is_submitted = true }
           })
         }
       },
     )
 
-    edited = ClueForm { fields, found: form.found }
-    if edited.texts() == form.texts() {
-      app.dialog = :clues(edited)
-    } else {
-      app.try_clues(edited.fields)
-    }
-
+    app.try_clues(fields)
     if form.clues() is some(clues) {
       ui.text(wording.outcome(scheme, line.entry, clues, form.found.value))
       slip_warning(wording.slip_note(line.entry.typed, form.found.readings))
@@ -62,13 +56,11 @@ pub fn show(edit app: App, form: ClueForm) {
 }
 
 // Returns true at Enter.
-fn clue_input(name: Str, edit field: Editor, scheme: Scheme) -> Bool {
-  if scheme.is_capitals_only { return capitals.text_input(name, edit field, "any") }
-
-  var text = field.text()
-  is_submitted = ui.text_input(name, edit text, placeholder: "any")
-  if text != field.text() { field = Editor.with_text(text, []) }
-  is_submitted
+fn clue_input(name: Str, edit field: Field) -> Bool {
+  match edit field {
+    :as_typed(text) => ui.text_input(name, edit text, placeholder: "any")
+    :in_capitals(editor) => capitals.text_input(name, edit editor, placeholder: "any")
+  }
 }
 
 // The line, with a caret below one of its characters.

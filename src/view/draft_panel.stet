@@ -1,7 +1,6 @@
 // The two fields in which a line and its check value are typed.
 import extra/term_ui as ui
 import /src/app { App, Draft }
-import /src/listing { Line }
 import ./widgets { status_style }
 
 const max_line_rows = 4
