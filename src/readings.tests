@@ -1,54 +1,13 @@
 import ./entry { text_of }
 import ./faults { lookalikes_of }
+import ./readings_model as model { KnownClue }
 import ./wording
 
 const weighted = Scheme { sum: :weighted }
 
-// The check value, written from README.md's words. It shares nothing with the program.
-fn model_value(scheme: Scheme, line: Str) -> Int {
-  counted = if scheme.counts_spaces { line } else { line.replace(" ", "") }
-  var sum = 0
-  for at, char in counted.char_list() {
-    sum += Int(char) * (if scheme.sum is :weighted { at + 1 } else { 1 })
-  }
-
-  sum % scheme.modulus
-}
-
-fn model_capitals(line: Str) -> Text {
-  var capitals = copy line
-  for at, small in "abcdefghijklmnopqrstuvwxyz".char_list() {
-    capitals = capitals.replace("{small}", "{"ABCDEFGHIJKLMNOPQRSTUVWXYZ".char_list()[at]}")
-  }
-
-  capitals
-}
-
-// What's offered for a line that passes, from the words of NOTES.md. `own` is all that was typed,
-// in the line and its clues. `allowed` has what each smudge can be, or nothing if there are no
-// clues.
-fn model_offer(scheme: Scheme, line: Str, own: Str, allowed: [List<Char>] = []) -> List<Text> {
-  if not scheme.is_capitals_only { return [copy line] }
-  capitals = model_capitals(line)
-  filled = smudge_places(own.char_list()).map(at => capitals.char_list()[at])
-  fits_clues =
-    List.filled_by(allowed.size, index => allowed[index].has(filled[index])).all(fits => fits)
-  var offers = List<Text>()
-  if model_capitals(own) != own { offers.push(line) }
-  if fits_clues and model_value(scheme, capitals) == model_value(scheme, line) {
-    offers.push(capitals)
-  }
-
-  offers
-}
-
-fn model_offers(scheme: Scheme, lines: [Text], own: Str, allowed: [List<Char>] = []) -> List<Text> {
-  Set.of(lines.flat_map(line => model_offer(scheme, line, own, allowed))).keys().sorted()
-}
-
 // What's offered to someone who types `typed` from a page that says `page`.
 fn offered(scheme: Scheme, typed: Str, page: Str) -> List<Text> {
-  find(scheme, Entry.parse(typed, "{model_value(scheme, page)}"), []).readings
+  find(scheme, Entry.parse(typed, "{model.value(scheme, page)}"), []).readings
 }
 
 test "a lookalike is found, even in the line number" {
@@ -93,75 +52,24 @@ test "one smudge gives exactly the characters that fit" (scheme: Scheme, body: B
   page = page_of(body)
   at = 1 + place % (page.size - 1)
   (before, after) = (text_of(page[..at]), text_of(page[at + 1..]))
-  printed = model_value(scheme, text_of(page))
+  printed = model.value(scheme, text_of(page))
   every_filling = List.filled_by(95, offset => "{before}{Char(u8(32 + offset))}{after}")
-  fitting = every_filling.filter(line => model_value(scheme, line) == printed)
+  fitting = every_filling.filter(line => model.value(scheme, line) == printed)
   expect offered(scheme, "{before}▒{after}", text_of(page)).sorted()
-    == model_offers(scheme, fitting, "{before}▒{after}")
-}
-
-// Every pair that's mistaken for each other, either way round. It's written apart from the
-// program's groups, so that a pair can't drop out of both at once.
-const confused_pairs = """
-  0O 0o Oo 0D 0Q OD OQ DQ 08
-  1I 1l Il 1| I| l| 1! I! l! |! 1i 17 7/
-  2Z 38 4A 5S 5$ S$ 56 68 6G 6b 89 8B 8& 9g 9q gq
-  BR CG C( EF HM HN MN IT KX MW PF PR UV VY
-  Cc Kk Pp Ss Uu Vv Ww Xx Zz ce hn ij uv
-  ., ,; :; "' '` -= -_ -+ +*
-  ([ (\{ (< [\{ [< \{< )] )} )> ]} ]> }>
-  """
-
-const printable = List.filled_by(95, offset => Char(u8(32 + offset)))
-
-fn confused_with(char: Char) -> List<Char> {
-  confused_pairs.words().filter_map(pair => match pair.char_list() {
-    [first, second] if first == char => second
-    [first, second] if second == char => first
-    else => none
-  })
+    == model.offers(scheme, fitting, "{before}▒{after}")
 }
 
 test "the lookalikes are the usual pairs, and each is repaired either way round" {
-  for char in printable {
-    expect lookalikes_of(char).sorted() == confused_with(char).sorted()
-    for other in confused_with(char) {
+  for char in model.printable {
+    expect lookalikes_of(char).sorted() == model.confused_with(char).sorted()
+    for other in model.confused_with(char) {
       expect offered(Scheme {}, "10 {char};", "10 {other};").has("10 {other};")
     }
   }
 }
 
-// Every line that README.md says is tried, built without the program's guesses.
-fn model_candidates(typed: [Char]) -> Set<Text> {
-  var lines = Set<Text>()
-  match text_of(typed).replace("▒", "\n").split('\n').list() {
-    [_] => for start in 0..typed.size {
-      before = text_of(typed[..start])
-      char = typed[start]
-      run_size = typed[start..].find_where(other => other != char) else (typed.size - start)
-      begins_run = start == 0 or typed[start - 1] != char
-      for other in confused_with(char) {
-        for size in [1, if begins_run { run_size } else { 1 }] {
-          lines.add("{before}{"{other}".repeat(size)}{text_of(typed[start + size..])}")
-        }
-      }
-
-      if typed.get(start + 1) is some(next) {
-        lines.add("{before}{next}{char}{text_of(typed[start + 2..])}")
-      }
-    }
-    [before, after] => for char in printable { lines.add("{before}{char}{after}") }
-    [before, between, after] => for first in printable {
-      for second in printable { lines.add("{before}{first}{between}{second}{after}") }
-    }
-    else => {}
-  }
-
-  lines
-}
-
-// With a small modulus many readings pass, so one that's left out is noticed.
-type SmallModulus = Int where 2 <= it <= 8
+// With a tiny modulus many readings pass, so one that's left out is noticed.
+type TinyModulus = Int where 2 <= it <= 8
 
 // Few characters, so that runs and several smudges are common.
 table Glyph | char: Char {
@@ -180,7 +88,7 @@ type Glyphs = List<Glyph> where it.size <= 8
 
 test "the readings are exactly the lines that are tried and pass, each once" (
   sum: checksum.Sum,
-  modulus: SmallModulus,
+  modulus: TinyModulus,
   counts_spaces: Bool,
   is_capitals_only: Bool,
   first: u8,
@@ -192,11 +100,11 @@ test "the readings are exactly the lines that are tried and pass, each once" (
   printed = Int(check) % modulus
   start = ["0", "1", "5", "▒"][first % 4]
   line = Entry.parse(start + text_of(glyphs.map(glyph => glyph.char)), "{printed}")
-  is_sound = not line.typed.contains("▒") and model_value(scheme, line.typed) == printed
-  expected = model_candidates(line.typed.char_list())
-    .filter(text => not is_sound and text[0].is_digit() and model_value(scheme, text) == printed)
+  is_sound = not line.typed.contains("▒") and model.value(scheme, line.typed) == printed
+  expected = model.candidates(line.typed.char_list())
+    .filter(text => not is_sound and text[0].is_digit() and model.value(scheme, text) == printed)
   expect find(scheme, line, []).readings.sorted()
-    == model_offers(scheme, expected.keys(), line.typed)
+    == model.offers(scheme, expected.keys(), line.typed)
 }
 
 test "what's on the page is offered, once, after any slip that's searched for" (
@@ -211,7 +119,7 @@ test "what's on the page is offered, once, after any slip that's searched for" (
   match other % 3 {
     0 => typed.swap(at, at + 1)
     1 => {
-      similar = confused_with(page[at])
+      similar = model.confused_with(page[at])
       if not similar.is_empty() { typed[at] = similar[other % similar.size] }
     }
     else => {
@@ -220,14 +128,14 @@ test "what's on the page is offered, once, after any slip that's searched for" (
     }
   }
 
-  printed = model_value(scheme, text_of(page))
+  printed = model.value(scheme, text_of(page))
   found = offered(scheme, text_of(typed), text_of(page))
-  goes_unnoticed = not typed.has(smudge) and model_value(scheme, text_of(typed)) == printed
-  offers = model_offer(scheme, text_of(page), text_of(typed))
+  goes_unnoticed = not typed.has(smudge) and model.value(scheme, text_of(typed)) == printed
+  offers = model.offers(scheme, [text_of(page)], text_of(typed))
   for offer in offers { expect found.has(offer) == not goes_unnoticed }
   expect offers.has(text_of(page)) or not found.has(text_of(page))
 
-  expect found.all(line => model_value(scheme, line) == printed)
+  expect found.all(line => model.value(scheme, line) == printed)
   expect Set.of(found).size == found.size
 }
 
@@ -279,7 +187,7 @@ test "10,000 ways are all tried, and beyond that none is" {
 test "forty smudges are searched only with clues" {
   line = "920 DATA {"▒".repeat(40)}"
   page = "920 DATA {"7".repeat(40)}"
-  check = "{model_value(weighted, page)}"
+  check = "{model.value(weighted, page)}"
   expect told(weighted, line, check, []).contains("clues would help")
   expect clued(weighted, line, check, List.filled(40, "7")) == [page]
 }
@@ -290,7 +198,7 @@ test "a slip is tried as well if no filling passes, and every smudge has a clue"
 }
 
 fn finds(scheme: Scheme, typed: Str, clues: List<Clue>, page: Str) -> Bool {
-  clued(scheme, typed, "{model_value(scheme, page)}", clues).has(page)
+  clued(scheme, typed, "{model.value(scheme, page)}", clues).has(page)
 }
 
 // Under this modulus, a filling seldom passes by chance.
@@ -308,64 +216,12 @@ test "no slip is tried beyond 100 ways, or while a smudge has no clue" {
   (typed, page) = ("10 PR1NT ▒▒", "10 PRINT 12")
   expect finds(exact, typed, ["0-9", "0-9"], page)
   expect not finds(exact, typed, each(["0-9", "0-9."], ["1", ""]), page)
-  expect finds(exact, typed, ["1", text_of(printable)], page)
-}
-
-// A clue, and what it allows, written out by hand. An empty one allows anything.
-table Hint | clue: Str | allowed: Str {
-  nothing  | ""        | ""
-  zero     | "0"       | "0"
-  pair     | "O5O"     | "5O"
-  blank    | " ;"      | " ;"
-  backward | "5-0"     | "-05"
-  digits   | "0-9"     | "0123456789"
-  eleven   | "0-9B"    | "0123456789B"
-  small    | "a-cB"    | "Babc"
-}
-
-fn Hint.choices(self) -> List<Char> {
-  if self is :nothing { printable } else { @allowed.char_list() }
-}
-
-fn model_fillings(line: Str, hints: [Hint]) -> List<Text> {
-  (before, some(after)) = line.cut_text("▒") else return [copy line]
-  endings = model_fillings(after, hints[1..])
-  hints[0].choices().flat_map(char => endings.map(ending => "{before}{char}{ending}"))
-}
-
-// The readings of a smudged line, from the words of README.md. A slip lies in one legible stretch.
-fn model_readings(scheme: Scheme, line: Str, hints: [Hint], printed: Int) -> List<Text> {
-  var ways = 1
-  for hint in hints { ways *= hint.choices().size }
-
-  if ways > 10_000 { return [] }
-  filled = model_passing(scheme, model_fillings(line, hints), printed)
-  if not filled.is_empty() or ways > 100 or hints.has(:nothing) { return filled }
-
-  stretches = line.split_text("▒").map(stretch => copy stretch)
-  var tried = List<Text>()
-  for at, stretch in stretches {
-    for slipped in model_candidates(stretch.char_list()) {
-      parts = stretches[..at] + [slipped] + stretches[at + 1..]
-      tried.append(model_fillings(parts.join("▒"), hints))
-    }
-  }
-
-  model_passing(scheme, tried, printed)
-}
-
-fn model_passing(scheme: Scheme, lines: [Text], printed: Int) -> List<Text> {
-  Set.of(lines.filter(line => line[0].is_digit() and model_value(scheme, line) == printed)).keys()
-}
-
-fn model_clued_offers(scheme: Scheme, lines: [Text], typed: Str, hints: [Hint]) -> List<Text> {
-  own = typed + hints.map(hint => hint.clue).join("")
-  model_offers(scheme, lines, own, hints.map(hint => hint.choices()))
+  expect finds(exact, typed, ["1", text_of(model.printable)], page)
 }
 
 // Each smudge, with the legible characters that follow it.
-type Stretch = List<Glyph> where it.size <= 3
-type Smudges = List<(Hint, Stretch)> where 1 <= it.size <= 4
+type Legible = List<Glyph> where it.size <= 3
+type Smudges = List<(KnownClue, Legible)> where 1 <= it.size <= 4
 
 test "with clues, the readings are exactly the lines that are tried and pass, each once" (
   sum: checksum.Sum,
@@ -384,10 +240,10 @@ test "with clues, the readings are exactly the lines that are tried and pass, ea
   })
 
   line = Entry.parse((if has_number { "10" } else { "" }) + stretches.join(""), "{printed}")
-  hints = smudges.map(((hint, _)) => hint)
-  expected = model_readings(scheme, line.typed, hints, printed)
-  expect find(scheme, line, hints.map(hint => Clue(hint.clue))).readings.sorted()
-    == model_clued_offers(scheme, expected, line.typed, hints)
+  clues = smudges.map(((known, _)) => known)
+  expected = model.readings(scheme, line.typed, clues, printed)
+  expect find(scheme, line, clues.map(known => Clue(known.text))).readings.sorted()
+    == model.offers(scheme, expected, line.typed, clues)
 }
 
 test "what's on the page is offered after a smudge and a slip, unless a filling passes by itself" (
@@ -395,20 +251,20 @@ test "what's on the page is offered after a smudge and a slip, unless a filling 
   body: Body,
   place: u8,
   pick: u8,
-  hint: Hint,
+  known: KnownClue,
 ) {
   legible = text_of(page_of(body))
-  slipped = model_candidates(legible.char_list()).keys().filter(text => text[0].is_digit())
-  page = "{slipped[pick % slipped.size]}{hint.choices()[place % hint.choices().size]};"
-  printed = model_value(scheme, page)
-  found = clued(scheme, "{legible}▒;", "{printed}", [Clue(hint.clue)])
-  expected = model_readings(scheme, "{legible}▒;", [hint], printed)
-  expect found == model_clued_offers(scheme, expected, "{legible}▒;", [hint])
+  slipped = model.candidates(legible.char_list()).keys().filter(text => text[0].is_digit())
+  page = "{slipped[pick % slipped.size]}{known.choices()[place % known.choices().size]};"
+  printed = model.value(scheme, page)
+  found = clued(scheme, "{legible}▒;", "{printed}", [Clue(known.text)])
+  expected = model.readings(scheme, "{legible}▒;", [known], printed)
+  expect found == model.offers(scheme, expected, "{legible}▒;", [known])
 
-  filled = model_passing(scheme, model_fillings("{legible}▒;", [hint]), printed)
-  if filled.is_empty() and hint is not :nothing {
+  filled = model.passing(scheme, model.fillings("{legible}▒;", [known]), printed)
+  if filled.is_empty() and known is not :nothing {
     expect found.has(page) or scheme.is_capitals_only
-    expect model_clued_offers(scheme, [page], "{legible}▒;", [hint]).all(offer => found.has(offer))
+    expect model.offers(scheme, [page], "{legible}▒;", [known]).all(offer => found.has(offer))
   }
 }
 

@@ -147,10 +147,11 @@ table Typing | line: Str      | check: Str {
   faded      | "40 END"       | "5▒"
 }
 
-table Hint | clue: Str {
-  nothing  | ""
-  digit    | "0-9"
-  few      | "1D"
+// A clue that's given for all of a line's smudges.
+table SameClue | clue: Str {
+  nothing      | ""
+  digit        | "0-9"
+  few          | "1D"
 }
 
 type Change =
@@ -158,7 +159,7 @@ type Change =
   | revise(u8, Typing)
   | choose(u8, u8)
   | take_back(u8)
-  | hint(u8, Hint)
+  | give_clues(u8, SameClue)
   | other_sum
 
 type Changes = List<Change> where it.size <= 12
@@ -189,9 +190,9 @@ test "after any changes and a reload, the record has every reading and all that 
         if offered > 0 { _ = listing.choose(at % count, pick % offered) }
       }
       :take_back(at) => if count > 0 { _ = listing.choose(at % count, none) }
-      :hint(at, hint) => if count > 0 {
+      :give_clues(at, same) => if count > 0 {
         smudges = listing.lines[at % count].entry.smudge_count()
-        listing.set_clues(at % count, List.filled(smudges, clue.Clue(hint.clue)))
+        listing.set_clues(at % count, List.filled(smudges, clue.Clue(same.clue)))
       }
       :other_sum => listing.scheme.sum = if listing.scheme.sum is :simple {
         :weighted

@@ -25,9 +25,9 @@ table Touch | keys: Str {
 type Touches = List<Touch> where it.size <= 20
 
 // The numbers of legible characters before, between and after a line's smudges.
-type Stretch = Int where 0 <= it <= 2
+type StretchSize = Int where 0 <= it <= 2
 
-type Stretches = List<Stretch> where 2 <= it.size <= 4
+type StretchSizes = List<StretchSize> where 2 <= it.size <= 4
 
 fn line_with(stretches: [Int], legible: Str) -> Text {
   "10{stretches.map(size => legible.repeat(size)).join("▒")}"
@@ -134,9 +134,9 @@ test "a correction keeps the clues if each smudge is as far from the start, or f
 }
 
 test "a clue stays only with a smudge that hasn't moved, and I'm told whenever clues are dropped" (
-  before: Stretches,
-  changes: (Stretch?, Stretch?, Stretch?, Stretch?),
-  other: Stretches?,
+  before: StretchSizes,
+  changes: (StretchSize?, StretchSize?, StretchSize?, StretchSize?),
+  other: StretchSizes?,
 ) {
   set_time_limit(120s)
   resized = [changes.0, changes.1, changes.2, changes.3]
