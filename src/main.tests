@@ -197,6 +197,47 @@ test "the listing and its record can be printed" with scenarios {
   })
 }
 
+test "README.md's first listing prints as it shows" with scenarios {
+  on_machine(() => {
+    editor = start_editor("game.json", "How does the magazine add up a line?")
+    choose = "{key.readings}{key.down}\r"
+    press(editor, "\r10 PRINT X\r70\r20 X=O+O\r161\r", "2 readings pass")
+    press(editor, "{choose}30 GOTO 5{key.smudge}\r1\r", "1 reading passes")
+    press(editor, "{choose}40 DATA 1{key.smudge}{key.smudge}\r26\r", "44 readings pass")
+    press(editor, "{key.clues}38\t0-9\r", "Clues: “38”, “0-9”")
+    expect quit(editor) == 0
+    expect run_command("game.json --print listing") == scenarios.CommandResult {
+      stdout: "10 PRINT X\n20 X=0+O\n30 GOTO 50\n40 DATA 1▒▒\n",
+      stderr: "typist: some lines are in doubt, and --print record lists them\n",
+    }
+
+    expect run_command("game.json --print record").stdout == """
+      Checked by simple sum modulo 256, ignoring spaces
+      4 lines: 2 verified, 1 deduced, 1 unreadable
+
+      20 X=0+O
+        verified:   adds up to 161, as printed
+        typed:      20 X=O+O   (check 161)
+        chosen:     20 X=0+O   (letter O → digit 0)
+        not chosen: 20 X=O+0   (letter O → digit 0)
+
+      30 GOTO 50
+        deduced:    adds up to 1, but only by a guess at what's unreadable
+        warning:    line 50 isn't entered yet
+        typed:      30 GOTO 5▒   (check 1)
+        chosen:     30 GOTO 50   (▒ → digit 0)
+
+      40 DATA 1▒▒
+        unreadable: has 2 unreadable characters
+        clues:      “38”, “0-9”
+        search:     2 readings pass.
+        could be:   40 DATA 138   ([▒▒] → [38])
+        could be:   40 DATA 183   ([▒▒] → [83])
+
+      """
+  })
+}
+
 test "a corrected line isn't in doubt, and the record has its earlier forms, latest first"
     with scenarios {
   on_machine(() => {
