@@ -37,7 +37,7 @@
 ### Sums and readings
 - A sum uses ASCII codes, or Unicode beyond them, and is printed in decimal. Sums over tokenized
   BASIC, and checks printed as letters, won't match.
-- No readings are offered unless the whole check value is legible.
+- A reading has to start with a digit, and none is offered unless the whole check value is legible.
 - The search never assumes two separate slips, because chance matches would bury the right reading.
 - When a slip is tried beside smudges, a smudge ends a run, whatever fills it, and is never swapped.
   Such a reading shows both changes.
