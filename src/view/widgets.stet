@@ -32,6 +32,7 @@ pub fn marked_up(typed: Str, reading: Str) -> List<Run> {
 // A run for each piece, with the characters at `marked` picked out.
 pub fn excerpt_runs(chars: [Char], pieces: [excerpt.Piece], marked: [Size]) -> List<Run> {
   var runs = List<Run>()
+  runs.reserve(pieces.size)
   for piece in pieces {
     match piece {
       :character(at) => add_runs(edit runs, chars, at, at + 1, marked)
